@@ -1,0 +1,41 @@
+// The routes for the catalog of books.
+import error
+import json { Json }
+import server/http { Request, Response, SignedIn, Staff }
+import server/verbs { Verbs }
+import ./book { Book, BookId, Chapters, Title }
+import ./state { database }
+
+pub fn add_routes(edit router: http.Router<Text>) {
+  router.with(http.Options { max_body: 2_000_000 }, group => group.write("PUT /books/:id", add))
+  router.read("GET /books/:id", show)
+}
+
+data NewBook is Json { author: Text, title: Title, chapters: Chapters }
+data BookReply is Json { id: BookId, title: Title, chapters: Chapters }
+
+// Word counts decide what authors are paid, so staff enter them and authors don't.
+fn add(caller: Staff<Text>, request: Request, id: BookId, new: NewBook) -> Response {
+  database.write(request, caller, (state, tx) => {
+    _ = error.check_field("author", tx.members.get(new.author), "must be a member's id")
+    book = Book { author: new.author, title: new.title, chapters: new.chapters }
+    reply = BookReply { id, title: new.title, chapters: new.chapters }
+    if state.books.get(id) is some(existing) {
+      if existing != book {
+        fail error.conflict("a book can't be changed", code: "book_exists")
+      }
+
+      return http.json_of(200, reply)
+    }
+
+    state.books.insert(id, book)
+    http.json_of(201, reply)
+  })
+}
+
+fn show(_: SignedIn<Text>, request: Request, id: BookId) -> BookReply {
+  database.read(request, state => {
+    book = error.found(state.books.get(id))
+    BookReply { id, title: book.title, chapters: book.chapters }
+  })
+}

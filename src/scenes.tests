@@ -1,0 +1,27 @@
+// Helpers for tests that run the real server on a simulated network, disk and clock. Each scene
+// begins on 1 March 2027, just after 09:00 UTC.
+import json
+import server/scenarios { Reply, TestClient, anonymous, as_user }
+import ./book { Chapter }
+import ./main
+
+pub fn with_server(scene: fn()) {
+  scenarios.run(main.main, settings: ["ADMIN_NAME=boss", "ADMIN_PASSWORD=boss password"], scene)
+}
+
+pub data Person { id: Text, client: TestClient }
+
+fn enter(path: Str, name: Str) -> Person {
+  reply = anonymous().post(path, "name={name}&password={name}+password", :form)
+  Person { id: reply.text_at("id"), client: as_user(name).with_login(reply) }
+}
+
+pub fn sign_up(name: Str) -> Person { enter("/join", name) }
+pub fn log_in(name: Str) -> Person { enter("/login", name) }
+pub fn admin() -> TestClient { log_in("boss").client }
+
+pub fn add_book(staff: TestClient, id: Int, author: Person, chapter_words: [Int]) -> Reply {
+  chapters = chapter_words.map(words => Chapter { title: "A chapter", words })
+  body = json.object().put("author", author.id).put("title", "Book {id}").put("chapters", chapters)
+  staff.put("/books/{id}", body.finish())
+}
