@@ -1,12 +1,15 @@
-// Signing up, and logging in and out. Accounts aren't deleted, since closed statements
-// refer to them.
-import server/http { Anyone, NoLimit, Request, Response, SignedIn }
+// Signing up, logging in and out, and appointing staff. Accounts aren't deleted, since closed
+// statements refer to them.
+import error
+import json { Json }
+import server/http { Anyone, NoLimit, Request, Response, SignedIn, Staff }
 import server/members
 import server/verbs { Verbs }
-import ./state { database }
+import ./state { admin_role, database, finance_role }
 
 pub fn add_routes(edit router: http.Router<Text>) {
   router.write("POST /logout", log_out)
+  router.write("PUT /members/:id/role", set_role)
 
   // These hash a password, so they get a longer time limit.
   router.with(members.slow, group => {
@@ -26,4 +29,19 @@ fn log_in(_: Anyone<NoLimit>, request: Request) -> Response {
 
 fn log_out(caller: SignedIn<Text>, request: Request) -> Response {
   members.log_out(request, caller, database)
+}
+
+table Role | level: Int {
+  member   | 0
+  finance  | finance_role
+}
+
+data NewRole is Json { role: Role }
+
+fn set_role(caller: Staff<Text>, request: Request, id: Str, new: NewRole) -> Response {
+  if caller.role < admin_role { fail error.forbidden("only an admin appoints finance staff") }
+  database.write(request, caller, (_, tx) => {
+    members.set_role(edit tx, id, new.role.level, members.as_staff(caller), database)
+    http.empty(204)
+  })
 }

@@ -15,7 +15,7 @@ fn set_up_customer(name: Str) -> Customer {
     people: [owner.client],
     leavers: [(spare, spare.new_request("POST", "/logout", ""))],
     staff: [staff],
-    staff_only: ["PUT /books/:id"],
+    staff_only: ["PUT /books/:id", "/members/*"],
   }
 }
 
