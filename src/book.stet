@@ -19,3 +19,7 @@ pub type Chapters = List<Chapter>
 
 // `author` is a member's id.
 pub data Book { author: Text, title: Title, chapters: Chapters }
+
+// A book's first chapter is number 1.
+pub type ChapterNumber = Int where 1 <= it <= max_chapters
+pub data ChapterId { book: BookId, number: ChapterNumber }
