@@ -11,11 +11,13 @@ import server/members
 import server/saved_state
 import ./accounts
 import ./catalog
+import ./finance
 import ./state { admin_role, database, finance_role }
 
 fn add_routes(edit router: http.Router<Text>) {
   accounts.add_routes(edit router)
   catalog.add_routes(edit router)
+  finance.add_routes(edit router)
   router.health("/healthz", () => true)
 }
 
@@ -27,7 +29,11 @@ pub fn main() {
   system.private_file_modes()  // so that this machine's other users can't read what it saves
   host = settings.host("HOST") else "127.0.0.1"
   port = settings.port("PORT") else 8080
-  http_config = http.Config { max_body: 65_536, staff_role: finance_role, logged_params: ["id"] }
+  http_config = http.Config {
+    max_body: 65_536,
+    staff_role: finance_role,
+    logged_params: ["id", "month"],
+  }
 
   // Check the settings first, since opening the data may upgrade it, and that can't be undone.
   http_config.validate(host)

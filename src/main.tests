@@ -2,7 +2,7 @@
 import server/access_test { Customer }
 import server/request_search
 import server/scenarios
-import ./scenes { add_book, admin, log_in, sign_up, with_server }
+import ./scenes { add_book, admin, log_in, set_fee, sign_up, with_server }
 
 // A customer is one member, who both writes and reads. The next two tests find each route by
 // themselves. If one of them can't make a request work, send that route one here.
@@ -11,11 +11,12 @@ fn set_up_customer(name: Str) -> Customer {
   book_id = 9_780_000_000_000 + name.bytes.sum(byte => Int(byte))
   expect add_book(staff, book_id, owner, [100, 200]).status() == 201
   expect owner.client.get("/books/{book_id}").status() == 200
+  set_fee(staff, owner, "2027-01", 150_000)
   Customer {
     people: [owner.client],
     leavers: [(spare, spare.new_request("POST", "/logout", ""))],
     staff: [staff],
-    staff_only: ["PUT /books/:id", "/members/*"],
+    staff_only: ["PUT /books/:id", "/members/*", "/readers/*"],
   }
 }
 

@@ -25,3 +25,8 @@ pub fn add_book(staff: TestClient, id: Int, author: Person, chapter_words: [Int]
   body = json.object().put("author", author.id).put("title", "Book {id}").put("chapters", chapters)
   staff.put("/books/{id}", body.finish())
 }
+
+pub fn set_fee(staff: TestClient, reader: Person, month: Str, kobo: Int) {
+  body = json.object().put("distributable_kobo", kobo).finish()
+  expect staff.put("/readers/{reader.id}/fees/{month}", body).status() == 204
+}

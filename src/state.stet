@@ -3,12 +3,17 @@
 import server/saved_state { Tx }
 import server/store
 import ./book { Book, BookId }
+import ./ledger { Ledger, earned_in, unallocated_in }
 
 // Everyone who signs up has role 0, and is a reader, an author or both.
 pub const finance_role = 1
 pub const admin_role = 2
 
-pub type State { pub books: store.Table<BookId, Book> = store.Table() }
+pub type State {
+  pub books: store.Table<BookId, Book> = store.Table(),
+  pub ledger: Ledger = Ledger(),
+}
+
 pub State is store.Tables
 
 pub const database = saved_state.Database<State>.new()
@@ -19,7 +24,7 @@ pub State is saved_state.Stored {
   // This runs after every change, whichever route made it. If a rule is broken, nothing is saved.
   fn rules(before: State, after: State, edit tx: Tx) {
     // A new table won't compile until it's listed here.
-    State { books } = after
+    State { books, ledger } = after
     is_finance = tx.role >= finance_role
 
     finance_adds_books = books.all_changes(before.books, (_, _, _) => is_finance)
@@ -28,5 +33,20 @@ pub State is saved_state.Stored {
     // What has been read is stored as positions in a book's chapters.
     books_are_fixed = books.all_old_rows(before.books, _ => false)
     tx.guard_rule("a book never changes", books_are_fixed)
+
+    finance_sets_fees = ledger.splits.all_changes(before.ledger.splits, (_, was, now) => {
+      is_finance or (was?.fee else 0) == (now?.fee else 0)
+    })
+
+    tx.guard_rule("only finance staff set fees", finance_sets_fees)
+
+    fees = ledger.splits.total_change(before.ledger.splits, divided => divided.fee)
+    earned = ledger.entries.total_change(before.ledger.entries, earned_in)
+    unallocated = ledger.totals.total_change(before.ledger.totals, unallocated_in)
+    kept_fees =
+      tx.keeps_rule("every kobo of a fee is earned or unallocated", fees == earned + unallocated)
+    proved require kept_fees
+
+    tx.guard_rule("each statement balances", ledger.stays_balanced(before.ledger))
   }
 }

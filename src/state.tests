@@ -1,6 +1,7 @@
 // These tests break each rule in `State.rules` on purpose. The routes never do, so nothing else
 // would notice if a rule were weakened or removed.
 import ./book { Chapter }
+import ./ledger { Totals, forge_entry, forge_totals }
 
 fn novel(author: Str) -> Book {
   Book { author, title: "Harmattan", chapters: [Chapter { title: "One", words: 100 }] }
@@ -27,4 +28,24 @@ test "only finance staff add books" {
 test "a book never changes" {
   expect broken_rule("fin", state => state.books.put(1, novel("bo"))) == "a book never changes"
   expect broken_rule("fin", state => state.books.remove(1)) == "a book never changes"
+}
+
+test "only finance staff set fees" {
+  expect broken_rule("fin", state => state.ledger.set_fee("ada", 5, 100)) == ""
+  expect broken_rule("ada", state => state.ledger.set_fee("ada", 5, 100))
+    == "only finance staff set fees"
+}
+
+test "every kobo of a fee is earned or unallocated" {
+  expect broken_rule("fin", state => {
+    forge_entry(edit state.ledger, (5, 1, 5, 1), 100)
+    forge_totals(edit state.ledger, 5, 5, Totals { fees: 100 })
+  }) == "every kobo of a fee is earned or unallocated"
+}
+
+test "each statement balances" {
+  expect broken_rule("fin", state => {
+    forge_entry(edit state.ledger, (5, 1, 5, 1), 100)
+    forge_entry(edit state.ledger, (6, 1, 6, 1), -100)
+  }) == "each statement balances"
 }

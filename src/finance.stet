@@ -1,0 +1,49 @@
+// The routes for finance staff.
+import error
+import json { Json }
+import time { YearMonth }
+import server/http { Request, Response, Staff }
+import server/verbs { Verbs }
+import ./months
+import ./split { Fee, Split }
+import ./state { database }
+
+pub fn add_routes(edit router: http.Router<Text>) {
+  router.write("PUT /readers/:id/fees/:month", record_fee)
+  router.read("GET /readers/:id/fees/:month", show_fee)
+}
+
+data NewFee is Json { distributable_kobo: Fee }
+
+data ShareReply { book: Int, chapter: Int, words: Int, kobo: Int }
+data FeeReply is Json { distributable_kobo: Int, unallocated_kobo: Int, shares: List<ShareReply> }
+
+fn record_fee(
+  caller: Staff<Text>,
+  request: Request,
+  id: Str,
+  month: YearMonth,
+  new: NewFee,
+) -> Response {
+  database.write(request, caller, (state, tx) => {
+    _ = error.found(tx.members.get(id))
+    state.ledger.set_fee(id, months.number(month), new.distributable_kobo)
+    http.empty(204)
+  })
+}
+
+fn show_fee(_: Staff<Text>, request: Request, id: Str, month: YearMonth) -> FeeReply {
+  database.read(request, state => {
+    divided = error.found(state.ledger.splits.get((id, months.number(month))))
+    FeeReply {
+      distributable_kobo: divided.fee,
+      unallocated_kobo: divided.unallocated(),
+      shares: divided.shares.map(share => ShareReply {
+        book: share.chapter.book,
+        chapter: share.chapter.number,
+        words: share.words,
+        kobo: share.kobo,
+      }),
+    }
+  })
+}

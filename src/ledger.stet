@@ -1,0 +1,92 @@
+// The money: how each fee is divided now, and what each month's statement says.
+//
+// Whenever a fee is divided again, the old shares are taken off a statement and the new ones are
+// put on it, in the same change. So a statement is always up to date and always balances.
+import server/store
+import ./book { BookId, ChapterNumber }
+import ./months { Month }
+import ./split { Fee, NewWords, Split }
+
+// Where an amount is shown. `month` is the month of the fee and the reading.
+pub data Posting { statement: Month, month: Month }
+
+// What one chapter earned, over all readers.
+pub data Entry { words: Int = 0, kobo: Int = 0 }
+pub type EntryKey = (Month, BookId, Month, ChapterNumber)  // the statement's month comes first
+
+pub data Totals { fees: Int = 0, unallocated: Int = 0 }
+
+pub fn earned_in(entry: Entry) -> Int { entry.kobo }
+pub fn unallocated_in(totals: Totals) -> Int { totals.unallocated }
+
+pub type Ledger {
+  pub readonly splits: store.Table<(Text, Month), Split> = store.Table(),  // by reader and month
+  pub readonly entries: store.Table<EntryKey, Entry> = store.Table(),
+  pub readonly totals: store.Table<(Month, Month), Totals> = store.Table(),  // by statement, month
+}
+
+pub Ledger is store.Tables
+
+pub fn Ledger.new() -> Ledger { Ledger {} }
+
+// Records a fee, or corrects one.
+pub fn Ledger.set_fee(edit self, reader: Str, month: Month, fee: Fee) {
+  shares = @splits.get((reader, month))?.shares else []
+  read = shares.map(share => NewWords { chapter: share.chapter, words: share.words })
+  @replace_split(reader, month, split.divide(fee, read))
+}
+
+fn Ledger.replace_split(edit self, reader: Str, month: Month, take new: Split) {
+  posting = Posting { statement: month, month }
+  if @splits.get((reader, month)) is some(earlier) {
+    if earlier == new { return }
+    @post(posting, earlier, -1)
+  }
+
+  @post(posting, new, 1)
+  @splits.put((reader, month), new)
+}
+
+type Sign = Int where it == 1 or it == -1
+
+fn Ledger.post(edit self, posting: Posting, divided: Split, sign: Sign) {
+  claim @entries.sum_change(old @entries, earned_in)
+    == some(sign * (divided.fee - divided.unallocated()))
+  claim @totals.sum_change(old @totals, unallocated_in) == some(sign * divided.unallocated())
+  claim identical(@splits, old @splits)
+
+  for at, share in divided.shares {
+    invariant @entries.sum_change(old @entries, earned_in)
+      == sign * divided.shares[..at].sum(done => done.kobo)
+
+    key = (posting.statement, share.chapter.book, posting.month, share.chapter.number)
+    var entry = @entries.get(key) else Entry {}
+    entry.words += sign * share.words
+    entry.kobo += sign * share.kobo
+    if entry == Entry {} { @entries.remove(key) } else { @entries.put(key, entry) }
+  }
+
+  var totals = @totals.get((posting.statement, posting.month)) else Totals {}
+  totals.fees += sign * divided.fee
+  totals.unallocated += sign * divided.unallocated()
+  @totals.put((posting.statement, posting.month), totals)
+}
+
+// Returns whether the changes since `before` left each month of each statement in balance.
+pub fn Ledger.stays_balanced(self, before: Ledger) -> Bool {
+  var unexplained = Map<Posting, Int>()
+  _ = @totals.all_changes(before.totals, ((statement, month), was, now) => {
+    allocated = (now?.fees else 0) - (now?.unallocated else 0)
+    was_allocated = (was?.fees else 0) - (was?.unallocated else 0)
+    unexplained.get_or_insert(Posting { statement, month }, 0) += allocated - was_allocated
+    true
+  })
+
+  _ = @entries.all_changes(before.entries, ((statement, _, month, _), was, now) => {
+    earned = (now?.kobo else 0) - (was?.kobo else 0)
+    unexplained.get_or_insert(Posting { statement, month }, 0) -= earned
+    true
+  })
+
+  unexplained.all((_, kobo) => kobo == 0)
+}
