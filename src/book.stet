@@ -20,6 +20,8 @@ pub type Chapters = List<Chapter>
 // `author` is a member's id.
 pub data Book { author: Text, title: Title, chapters: Chapters }
 
+pub fn Book.words(self) -> Int { @chapters.sum(chapter => chapter.words) }
+
 // A book's first chapter is number 1.
 pub type ChapterNumber = Int where 1 <= it <= max_chapters
 pub data ChapterId { book: BookId, number: ChapterNumber }
