@@ -29,6 +29,12 @@ pub Ledger is store.Tables
 
 pub fn Ledger.new() -> Ledger { Ledger {} }
 
+// The first month for which this reader has a fee, even one of 0.
+pub fn Ledger.first_month(self, reader: Str) -> Month? {
+  (_, month) = try @splits.all().under(reader).limit(1).keys().first()
+  month
+}
+
 // Records a fee, or corrects one.
 pub fn Ledger.set_fee(edit self, reader: Str, month: Month, fee: Fee) {
   shares = @splits.get((reader, month))?.shares else []

@@ -12,12 +12,14 @@ import server/saved_state
 import ./accounts
 import ./catalog
 import ./finance
+import ./reports
 import ./state { admin_role, database, finance_role }
 
 fn add_routes(edit router: http.Router<Text>) {
   accounts.add_routes(edit router)
   catalog.add_routes(edit router)
   finance.add_routes(edit router)
+  reports.add_routes(edit router)
   router.health("/healthz", () => true)
 }
 

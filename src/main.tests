@@ -2,7 +2,7 @@
 import server/access_test { Customer }
 import server/request_search
 import server/scenarios
-import ./scenes { add_book, admin, log_in, set_fee, sign_up, with_server }
+import ./scenes { add_book, admin, log_in, report, set_fee, sign_up, viewed, with_server }
 
 // A customer is one member, who both writes and reads. The next two tests find each route by
 // themselves. If one of them can't make a request work, send that route one here.
@@ -12,6 +12,7 @@ fn set_up_customer(name: Str) -> Customer {
   expect add_book(staff, book_id, owner, [100, 200]).status() == 201
   expect owner.client.get("/books/{book_id}").status() == 200
   set_fee(staff, owner, "2027-01", 150_000)
+  expect report(owner, [viewed(book_id, 50, 150, "2027-01")]).int_at("counted") == 1
   Customer {
     people: [owner.client],
     leavers: [(spare, spare.new_request("POST", "/logout", ""))],
@@ -23,7 +24,12 @@ fn set_up_customer(name: Str) -> Customer {
 // This fails if one member can see or change another's data, or use a route that's for staff.
 test "each route keeps members apart" with scenarios {
   set_time_limit(5m)
-  access_test.run(with_server, set_up_customer, [:shared("GET /books/:id")])
+
+  // Anyone may read any book, and ask what they themselves have read of it.
+  access_test.run(with_server, set_up_customer, [
+    :shared("GET /books/:id"),
+    :shared_input("GET /reading/:id", "id"),
+  ])
 }
 
 // This sends thousands of generated requests, and fails if one breaks a rule in state.stet, causes

@@ -17,6 +17,8 @@ pub type Passages { pub readonly list: List<Passage> = [] }
 
 pub Passages is store.Row, Equal
 
+pub fn Passages.new() -> Passages { Passages {} }
+
 // Later than any month.
 const unread = month_count
 

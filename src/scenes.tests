@@ -1,9 +1,11 @@
 // Helpers for tests that run the real server on a simulated network, disk and clock. Each scene
 // begins on 1 March 2027, just after 09:00 UTC.
 import json
+import time
 import server/scenarios { Reply, TestClient, anonymous, as_user }
 import ./book { Chapter }
 import ./main
+import ./views { View }
 
 pub fn with_server(scene: fn()) {
   scenarios.run(main.main, settings: ["ADMIN_NAME=boss", "ADMIN_PASSWORD=boss password"], scene)
@@ -29,4 +31,14 @@ pub fn add_book(staff: TestClient, id: Int, author: Person, chapter_words: [Int]
 pub fn set_fee(staff: TestClient, reader: Person, month: Str, kobo: Int) {
   body = json.object().put("distributable_kobo", kobo).finish()
   expect staff.put("/readers/{reader.id}/fees/{month}", body).status() == 204
+}
+
+// A view at the start of a month such as "2027-01", which was just slow enough to count.
+pub fn viewed(book: Int, from: Int, to: Int, month: Str) -> View {
+  shown_at = time.parse("{month}-01T00:00:00+01:00") else panic("that's a month")
+  View { book, from, to, shown_at, shown_ms: max(1_000, 100 * (to - from)) }
+}
+
+pub fn report(reader: Person, views: [View]) -> Reply {
+  reader.client.post("/reports", json.object().put("views", views).finish())
 }

@@ -4,6 +4,7 @@ import server/saved_state { Tx }
 import server/store
 import ./book { Book, BookId }
 import ./ledger { Ledger, earned_in, unallocated_in }
+import ./reading { Reading }
 
 // Everyone who signs up has role 0, and is a reader, an author or both.
 pub const finance_role = 1
@@ -11,6 +12,7 @@ pub const admin_role = 2
 
 pub type State {
   pub books: store.Table<BookId, Book> = store.Table(),
+  pub reading: Reading = Reading(),
   pub ledger: Ledger = Ledger(),
 }
 
@@ -24,7 +26,7 @@ pub State is saved_state.Stored {
   // This runs after every change, whichever route made it. If a rule is broken, nothing is saved.
   fn rules(before: State, after: State, edit tx: Tx) {
     // A new table won't compile until it's listed here.
-    State { books, ledger } = after
+    State { books, reading, ledger } = after
     is_finance = tx.role >= finance_role
 
     finance_adds_books = books.all_changes(before.books, (_, _, _) => is_finance)
@@ -33,6 +35,13 @@ pub State is saved_state.Stored {
     // What has been read is stored as positions in a book's chapters.
     books_are_fixed = books.all_old_rows(before.books, _ => false)
     tx.guard_rule("a book never changes", books_are_fixed)
+
+    own_reading = reading.histories.all_changes(before.reading.histories, ((reader, _), _, _) => {
+      reader == tx.user_id
+    })
+
+    kept_own_reading = tx.keeps_rule("only a reader reports their own reading", own_reading)
+    proved require kept_own_reading
 
     finance_sets_fees = ledger.splits.all_changes(before.ledger.splits, (_, was, now) => {
       is_finance or (was?.fee else 0) == (now?.fee else 0)

@@ -1,0 +1,78 @@
+// The routes for readers and their phones.
+import error
+import json { Json }
+import time { YearMonth }
+import server/http { Request, Response, SignedIn }
+import server/verbs { Verbs }
+import ./book { BookId }
+import ./months
+import ./reading { History }
+import ./state { State, database }
+import ./views { Dropped, Piece, View }
+
+pub fn add_routes(edit router: http.Router<Text>) {
+  router.with(http.Options { max_body: 500_000 }, group => group.write("POST /reports", upload))
+  router.read("GET /reading/:id", show_passages)
+}
+
+type Views = List<View> where it.size <= 1_000, "must have at most 1,000 views"
+data Report is Json { views: Views }
+
+// `view` is a position in the report, counting from 0.
+data DroppedView { view: Int, reason: Dropped }
+data Receipt is Json { counted: Int, dropped: List<DroppedView> }
+
+// Merging a view again changes nothing, so a phone can resend a report as often as it likes.
+fn upload(caller: SignedIn<Text>, request: Request, report: Report) -> Response {
+  database.write(request, caller, (state, tx) => {
+    http.json_of(200, apply_report(edit state, tx.user_id, report.views, tx.now))
+  })
+}
+
+fn apply_report(edit state: State, reader: Str, shown: [View], now: Moment) -> Receipt {
+  subscribed = state.ledger.first_month(reader)
+    else fail error.forbidden("no fee has been recorded for you yet", code: "not_subscribed")
+
+  var pieces = List<Piece>(), dropped = List<DroppedView>()
+  for index, view in shown {
+    verdict = if BookId.of(view.book) is some(id) {
+      state.books.read(id, book => views.judge(view, book, subscribed, now))
+    } else {
+      none
+    }
+
+    match verdict else :dropped(:unknown_book) {
+      :counted(counted) => pieces.extend(counted)
+      :dropped(reason) => dropped.push(DroppedView { view: index, reason })
+    }
+  }
+
+  state.reading.record(reader, pieces)
+  Receipt { counted: shown.size - dropped.size, dropped }
+}
+
+// As in a view, the words are numbered through the whole book.
+data PassageReply { chapter: Int, from: Int, to: Int, first_read: YearMonth }
+data PassagesReply is Json { passages: List<PassageReply> }
+
+fn show_passages(caller: SignedIn<Text>, request: Request, id: BookId) -> PassagesReply {
+  database.read(request, state => {
+    book = error.found(state.books.get(id))
+    history = state.reading.histories.get((caller.id, id)) else History {}
+    var passages = List<PassageReply>(), start = 0
+    for index, chapter in book.chapters {
+      for passage in history.chapters.get(index + 1)?.list else [] {
+        passages.push(PassageReply {
+          chapter: index + 1,
+          from: start + passage.from,
+          to: start + passage.to,
+          first_read: months.name(passage.month),
+        })
+      }
+
+      start += chapter.words
+    }
+
+    PassagesReply { passages }
+  })
+}
