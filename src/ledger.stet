@@ -2,10 +2,14 @@
 //
 // Whenever a fee is divided again, the old shares are taken off a statement and the new ones are
 // put on it, in the same change. So a statement is always up to date and always balances.
+import error
 import server/store
-import ./book { BookId, ChapterNumber }
+import ./book { Book, BookId, ChapterId, ChapterNumber }
 import ./months { Month }
 import ./split { Fee, NewWords, Split }
+
+// A quota on how much work one reader's report can cause.
+const max_chapters_per_month = 5_000
 
 // Where an amount is shown. `month` is the month of the fee and the reading.
 pub data Posting { statement: Month, month: Month }
@@ -40,6 +44,44 @@ pub fn Ledger.set_fee(edit self, reader: Str, month: Month, fee: Fee) {
   shares = @splits.get((reader, month))?.shares else []
   read = shares.map(share => NewWords { chapter: share.chapter, words: share.words })
   @replace_split(reader, month, split.divide(fee, read))
+}
+
+// Divides a month's fee again, now that these chapters have these counts of new words. If no fee is
+// recorded yet, the words are kept under a fee of 0 until one is.
+pub fn Ledger.set_new_words(
+  edit self,
+  reader: Str,
+  month: Month,
+  counts: Map<ChapterId, Int>,
+  books: store.Table<BookId, Book>,
+) {
+  earlier = @splits.get((reader, month)) else split.divide(0, [])
+  var words = Map<ChapterId, Int>()
+  for share in earlier.shares { words[share.chapter] = share.words }
+  for chapter, count in counts { words[chapter] = count }
+  words.retain((_, count) => count > 0)
+  if words.size > max_chapters_per_month {
+    fail error.conflict("a month's reading is in too many chapters", code: "over_quota")
+  }
+
+  @replace_split(reader, month, split.divide(earlier.fee, in_order_of_author(words, books)))
+}
+
+// `split.divide` is only fair to an author whose chapters are together. A fixed order also keeps
+// the rounding from depending on which report came first.
+fn in_order_of_author(
+  words: Map<ChapterId, Int>,
+  books: store.Table<BookId, Book>,
+) -> List<NewWords> {
+  var authors = Map<BookId, Text>()
+  for chapter, _ in words {
+    _ = authors.get_or_insert_by(chapter.book, () => {
+      books.read(chapter.book, book => copy book.author) else panic("books are never removed")
+    })
+  }
+
+  read = words.map((chapter, count) => NewWords { chapter, words: count })
+  read.sorted_by(new => (authors[new.chapter.book][..], new.chapter.book, new.chapter.number))
 }
 
 fn Ledger.replace_split(edit self, reader: Str, month: Month, take new: Split) {

@@ -120,3 +120,4 @@ proof fn count_last_passage(list: [Passage], month: Month) {
 }
 
 pub fn Passages.words(self) -> Int { @list.sum(passage => passage.size()) }
+pub fn Passages.months(self) -> Set<Month> { Set.of(@list.map(passage => passage.month)) }

@@ -1,7 +1,8 @@
 // What every reader has read.
 import error
 import server/store
-import ./book { BookId, ChapterNumber }
+import ./book { BookId, ChapterId, ChapterNumber }
+import ./months { Month }
 import ./passages { Passages }
 import ./views { Piece }
 
@@ -19,11 +20,37 @@ pub Reading is store.Tables
 
 pub fn Reading.new() -> Reading { Reading {} }
 
-pub fn Reading.record(edit self, reader: Str, pieces: [Piece]) {
+// For each month, the chapters whose count of new words has changed, and what it is now. That can
+// be lower than it was, or 0, if the words turn out to have been read earlier.
+pub type Recounts = Map<Month, Map<ChapterId, Int>>
+
+pub fn Reading.record(edit self, reader: Str, pieces: [Piece]) -> Recounts {
+  claim every key: (Text, BookId) {
+    if key.0 != reader { identical(@histories.row(key), (old @histories).row(key)) }
+  }
+
+  var recounts = Recounts()
   for book_id, in_book in pieces.group_by(piece => piece.chapter.book) {
     earlier = @histories.get((reader, book_id)) else History {}
     merged = earlier.merged_with(in_book)
-    if merged != earlier { @histories.put((reader, book_id), merged) }
+    if merged == earlier { continue }
+    for number, now in merged.chapters {
+      was = earlier.chapters.get(number) else Passages()
+      if now != was {
+        recount(edit recounts, ChapterId { book: book_id, number }, was, now)
+      }
+    }
+
+    @histories.put((reader, book_id), merged)
+  }
+
+  recounts
+}
+
+fn recount(edit recounts: Recounts, chapter: ChapterId, was: Passages, now: Passages) {
+  for month in was.months().union(now.months()) {
+    words = now.new_words(month)
+    if words != was.new_words(month) { recounts.get_or_insert(month, Map()).put(chapter, words) }
   }
 }
 

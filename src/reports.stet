@@ -47,7 +47,10 @@ fn apply_report(edit state: State, reader: Str, shown: [View], now: Moment) -> R
     }
   }
 
-  state.reading.record(reader, pieces)
+  for month, counts in state.reading.record(reader, pieces) {
+    state.ledger.set_new_words(reader, month, counts, state.books)
+  }
+
   Receipt { counted: shown.size - dropped.size, dropped }
 }
 

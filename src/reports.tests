@@ -1,5 +1,5 @@
-import server/scenarios
-import ./scenes { add_book, admin, report, set_fee, sign_up, viewed, with_server, log_in }
+import server/scenarios { TestClient }
+import ./scenes { Person, add_book, admin, report, set_fee, sign_up, viewed, with_server, log_in }
 
 test "overlapping views from two devices are merged, and the others are dropped" with scenarios {
   with_server(() => {
@@ -53,5 +53,58 @@ test "a report that goes over the quota of passages is refused whole" with scena
     expect report(ada, [viewed(1, 25, 26, "2027-01")]).status() == 409
     expect ada.client.get("/reading/1").int_at("passages.size") == 10_000
     expect report(ada, [viewed(1, 0, 30, "2027-01")]).status() == 200
+  })
+}
+
+// Shows each share of a fee as BOOK.CHAPTER=KOBO.
+fn shares(staff: TestClient, reader: Person, month: Str) -> Text {
+  fee = staff.get("/readers/{reader.id}/fees/{month}")
+  List
+    .filled_by(fee.int_at("shares.size"), i => {
+      share = "shares.{i}"
+      "{fee.int_at("{share}.book")}.{fee.int_at("{share}.chapter")}={fee.int_at("{share}.kobo")}"
+    })
+    .sorted()
+    .join(" ")
+}
+
+test "a fee is divided by newly read words, and rereading earns nothing" with scenarios {
+  with_server(() => {
+    (staff, ada) = (admin(), sign_up("ada"))
+    _ = add_book(staff, 1, sign_up("ann"), [100, 200])
+    _ = add_book(staff, 2, sign_up("bo"), [500])
+    set_fee(staff, ada, "2027-01", 100_000)
+
+    january = [viewed(1, 0, 300, "2027-01"), viewed(2, 0, 100, "2027-01")]
+    for _ in 0..2 {
+      _ = report(ada, january + [View { ..viewed(2, 100, 500, "2027-01"), shown_ms: 39_999 }])
+      expect shares(staff, ada, "2027-01") == "1.1=25000 1.2=50000 2.1=25000"
+    }
+
+    // February's reading arrives before its fee does.
+    _ = report(ada, [viewed(1, 0, 300, "2027-02"), viewed(2, 0, 101, "2027-02")])
+    expect shares(staff, ada, "2027-02") == "2.1=0"
+    set_fee(staff, ada, "2027-02", 80_000)
+    expect shares(staff, ada, "2027-02") == "2.1=80000"
+
+    // Another phone had shown that one word in January.
+    _ = report(ada, [viewed(2, 0, 200, "2027-01")])
+    expect shares(staff, ada, "2027-01") == "1.1=20000 1.2=40000 2.1=40000"
+    expect staff.get("/readers/{ada.id}/fees/2027-02").int_at("unallocated_kobo") == 80_000
+  })
+}
+
+test "a report that goes over the quota of chapters is refused whole" with scenarios {
+  with_server(() => {
+    (staff, ada, ann) = (admin(), sign_up("ada"), sign_up("ann"))
+    for id in 1..=3 { _ = add_book(staff, id, ann, List.filled(2_000, 1)) }
+    set_fee(staff, ada, "2027-01", 1_000)
+    for id in 1..=2 {
+      expect report(ada, [viewed(id, 0, 2_000, "2027-01")]).status() == 200
+    }
+
+    expect report(ada, [viewed(3, 0, 1_001, "2027-01")]).status() == 409
+    expect ada.client.get("/reading/3").int_at("passages.size") == 0
+    expect report(ada, [viewed(3, 0, 1_000, "2027-01")]).status() == 200
   })
 }

@@ -2,7 +2,7 @@
 // would notice if a rule were weakened or removed.
 import ./book { Chapter }
 import ./ledger { Totals, forge_entry, forge_totals }
-import ./views { Piece, View }
+import ./views { View }
 
 fn novel(author: Str) -> Book {
   Book { author, title: "Harmattan", chapters: [Chapter { title: "One", words: 100 }] }
@@ -31,16 +31,15 @@ test "a book never changes" {
   expect broken_rule("fin", state => state.books.remove(1)) == "a book never changes"
 }
 
-// The pieces of a view of book 1's first ten words.
-fn ten_words() -> List<Piece> {
+fn read_ten_words(edit state: State, reader: Str) {
   view = View { book: 1, from: 0, to: 10, shown_at: Moment.epoch(), shown_ms: 1_000 }
   :counted(pieces) = views.judge(view, novel("ann"), 0, Moment.epoch()) else panic("it counts")
-  pieces
+  _ = state.reading.record(reader, pieces) catch _ { panic("it's within the quota") }
 }
 
 test "only a reader reports their own reading" {
-  expect broken_rule("ada", state => state.reading.record("ada", ten_words()) catch _ {}) == ""
-  expect broken_rule("fin", state => state.reading.record("ada", ten_words()) catch _ {})
+  expect broken_rule("ada", state => read_ten_words(edit state, "ada")) == ""
+  expect broken_rule("fin", state => read_ten_words(edit state, "ada"))
     == "only a reader reports their own reading"
 }
 
