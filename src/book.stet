@@ -1,5 +1,6 @@
 // A book, as far as royalties need to know it: who wrote it, and how long its chapters are.
 import json { Json }
+import server/store
 
 pub const max_chapters = 2_000
 pub const max_chapter_words = 1_000_000
@@ -21,6 +22,13 @@ pub type Chapters = List<Chapter>
 pub data Book { author: Text, title: Title, chapters: Chapters }
 
 pub fn Book.words(self) -> Int { @chapters.sum(chapter => chapter.words) }
+
+pub type Books = store.Table<BookId, Book>
+
+// The id has to be one that was in the catalog when it was stored.
+pub fn author_of(books: Books, id: BookId) -> Text {
+  books.read(id, book => copy book.author) else panic("books are never removed")
+}
 
 // A book's first chapter is number 1.
 pub type ChapterNumber = Int where 1 <= it <= max_chapters

@@ -5,12 +5,15 @@ import time { YearMonth }
 import server/http { Request, Response, Staff }
 import server/verbs { Verbs }
 import ./months
-import ./split { Fee, Split }
+import ./split { Fee }
 import ./state { database }
+import ./statements { Statement }
 
 pub fn add_routes(edit router: http.Router<Text>) {
   router.write("PUT /readers/:id/fees/:month", record_fee)
   router.read("GET /readers/:id/fees/:month", show_fee)
+  router.read("GET /months/:month", show_month)
+  router.write("POST /months/:month/close", close_month)
 }
 
 data NewFee is Json { distributable_kobo: Fee }
@@ -45,5 +48,16 @@ fn show_fee(_: Staff<Text>, request: Request, id: Str, month: YearMonth) -> FeeR
         kobo: share.kobo,
       }),
     }
+  })
+}
+
+fn show_month(_: Staff<Text>, request: Request, month: YearMonth) -> Statement {
+  database.read(request, state => statements.for_finance(state, months.number(month)))
+}
+
+fn close_month(caller: Staff<Text>, request: Request, month: YearMonth) -> Response {
+  database.write(request, caller, (state, tx) => {
+    state.ledger.close(months.number(month), tx.now)
+    http.empty(204)
   })
 }

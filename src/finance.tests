@@ -1,5 +1,5 @@
-import server/scenarios
-import ./scenes { admin, set_fee, sign_up, with_server }
+import server/scenarios { Reply, move_clock, day }
+import ./scenes { Person, add_book, admin, close, report, set_fee, sign_up, viewed, with_server }
 
 test "a fee is unallocated until something is read, and can be corrected" with scenarios {
   with_server(() => {
@@ -23,5 +23,76 @@ test "a fee needs staff, a member, a month and a whole number of kobo" with scen
     for kobo in ["-1", "1.5", "1000000001"] {
       expect staff.put(path, body.replace("1", kobo)).status() == 400
     }
+  })
+}
+
+test "months are closed once, in order, after they've ended" with scenarios {
+  with_server(() => {
+    (staff, ada) = (admin(), sign_up("ada"))
+    set_fee(staff, ada, "2026-11", 1_000)
+    expect close(ada.client, "2026-11").status() == 403
+    expect close(staff, "2027-01").contains("earlier_month_open")
+    expect close(staff, "2026-11").status() == 204
+    expect close(staff, "2026-11").contains("already_closed")
+
+    // Nothing happened in December or January.
+    expect close(staff, "2027-02").status() == 204
+    expect close(staff, "2026-12").contains("already_closed")
+
+    move_clock(day * 30 + 13h)  // It's just after 23:00 on 31 March in Lagos.
+    expect close(admin(), "2027-03").contains("not_ended")
+    move_clock(1h)
+    expect close(admin(), "2027-03").status() == 204
+  })
+}
+
+// Returns an author's royalties and adjustments.
+fn earnings_of(author: Person, statement: Reply) -> (Int, Int) {
+  for i in 0..statement.int_at("authors.size") {
+    if statement.text_at("authors.{i}.id") != author.id { continue }
+    line = "authors.{i}.earnings"
+    return (statement.int_at("{line}.royalties_kobo"), statement.int_at("{line}.adjustments_kobo"))
+  }
+
+  (0, 0)
+}
+
+test "late reading leaves a closed month alone, and is an adjustment in the next" with scenarios {
+  with_server(() => {
+    (staff, ada, ann, bo) = (admin(), sign_up("ada"), sign_up("ann"), sign_up("bo"))
+    _ = (add_book(staff, 1, ann, [1_000]), add_book(staff, 2, bo, [1_000]))
+    for month in ["2027-01", "2027-02"] { set_fee(staff, ada, month, 100_000) }
+    _ = report(ada, [viewed(1, 0, 300, "2027-01"), viewed(1, 0, 400, "2027-02")])
+    expect close(staff, "2027-01").status() == 204
+    january = staff.get("/months/2027-01")
+    expect earnings_of(ann, january) == (100_000, 0) and january.json_at("closed") == "true"
+
+    _ = report(ada, [viewed(2, 0, 100, "2027-01")])
+    expect staff.get("/months/2027-01").body == january.body
+    february = staff.get("/months/2027-02")
+    expect earnings_of(ann, february) == (100_000, -25_000)
+    expect earnings_of(bo, february) == (0, 25_000)
+    expect february.json_at("adjustments")
+      == `[{"month":"2027-01","change":`
+        + `{"distributable_kobo":0,"earned_kobo":0,"unallocated_kobo":0}}]`
+  })
+}
+
+test "late reading claims an unallocated fee, and a refund takes it back" with scenarios {
+  with_server(() => {
+    (staff, ada, ann) = (admin(), sign_up("ada"), sign_up("ann"))
+    _ = add_book(staff, 1, ann, [1_000])
+    set_fee(staff, ada, "2027-01", 500)
+    expect close(staff, "2027-01").status() == 204
+    expect staff.get("/months/2027-01").int_at("this_month.unallocated_kobo") == 500
+
+    _ = report(ada, [viewed(1, 0, 300, "2027-01")])
+    expect close(staff, "2027-02").status() == 204
+    expect staff.get("/months/2027-02").json_at("adjustments.0.change")
+      == `{"distributable_kobo":0,"earned_kobo":500,"unallocated_kobo":-500}`
+
+    set_fee(staff, ada, "2027-01", 0)
+    expect staff.get("/months/2027-03").json_at("adjustments.0.change")
+      == `{"distributable_kobo":-500,"earned_kobo":-500,"unallocated_kobo":0}`
   })
 }

@@ -2,9 +2,11 @@
 //
 // Whenever a fee is divided again, the old shares are taken off a statement and the new ones are
 // put on it, in the same change. So a statement is always up to date and always balances.
+// That's the fee's own statement while it's open, and afterward the first one that's still open.
+// Closing a month therefore only has to move `first_open`, however many readers there are.
 import error
 import server/store
-import ./book { Book, BookId, ChapterId, ChapterNumber }
+import ./book { BookId, Books, ChapterId, ChapterNumber }
 import ./months { Month }
 import ./split { Fee, NewWords, Split }
 
@@ -27,11 +29,41 @@ pub type Ledger {
   pub readonly splits: store.Table<(Text, Month), Split> = store.Table(),  // by reader and month
   pub readonly entries: store.Table<EntryKey, Entry> = store.Table(),
   pub readonly totals: store.Table<(Month, Month), Totals> = store.Table(),  // by statement, month
+  pub readonly first_open: Month = 0,
 }
 
 pub Ledger is store.Tables
 
 pub fn Ledger.new() -> Ledger { Ledger {} }
+
+pub fn Ledger.is_closed(self, month: Month) -> Bool { month < @first_open }
+
+pub spec fn Ledger.has_closed_statements_of(self, earlier: Ledger) -> Bool {
+  @first_open == earlier.first_open
+    and every key: EntryKey {
+      if key.0 < @first_open { @entries.row(key) == earlier.entries.row(key) }
+    }
+    and every key: (Month, Month) {
+      if key.0 < @first_open { @totals.row(key) == earlier.totals.row(key) }
+    }
+}
+
+// Any earlier months that have nothing on their statements are closed along with this one.
+pub fn Ledger.close(edit self, month: Month, now: Moment) {
+  if @is_closed(month) {
+    fail error.conflict("that month is closed", code: "already_closed")
+  }
+
+  if month >= months.containing(now) {
+    fail error.conflict("that month hasn't ended in Lagos", code: "not_ended")
+  }
+
+  if @totals.all().from(@first_open).before(month).count() > 0 {
+    fail error.conflict("an earlier month has to be closed first", code: "earlier_month_open")
+  }
+
+  @first_open = month + 1
+}
 
 // The first month for which this reader has a fee, even one of 0.
 pub fn Ledger.first_month(self, reader: Str) -> Month? {
@@ -53,7 +85,7 @@ pub fn Ledger.set_new_words(
   reader: Str,
   month: Month,
   counts: Map<ChapterId, Int>,
-  books: store.Table<BookId, Book>,
+  books: Books,
 ) {
   earlier = @splits.get((reader, month)) else split.divide(0, [])
   var words = Map<ChapterId, Int>()
@@ -69,15 +101,10 @@ pub fn Ledger.set_new_words(
 
 // `split.divide` is only fair to an author whose chapters are together. A fixed order also keeps
 // the rounding from depending on which report came first.
-fn in_order_of_author(
-  words: Map<ChapterId, Int>,
-  books: store.Table<BookId, Book>,
-) -> List<NewWords> {
+fn in_order_of_author(words: Map<ChapterId, Int>, books: Books) -> List<NewWords> {
   var authors = Map<BookId, Text>()
   for chapter, _ in words {
-    _ = authors.get_or_insert_by(chapter.book, () => {
-      books.read(chapter.book, book => copy book.author) else panic("books are never removed")
-    })
+    _ = authors.get_or_insert_by(chapter.book, () => book.author_of(books, chapter.book))
   }
 
   read = words.map((chapter, count) => NewWords { chapter, words: count })
@@ -85,7 +112,7 @@ fn in_order_of_author(
 }
 
 fn Ledger.replace_split(edit self, reader: Str, month: Month, take new: Split) {
-  posting = Posting { statement: month, month }
+  posting = Posting { statement: max(month, @first_open), month }
   if @splits.get((reader, month)) is some(earlier) {
     if earlier == new { return }
     @post(posting, earlier, -1)
@@ -101,7 +128,12 @@ fn Ledger.post(edit self, posting: Posting, divided: Split, sign: Sign) {
   claim @entries.sum_change(old @entries, earned_in)
     == some(sign * (divided.fee - divided.unallocated()))
   claim @totals.sum_change(old @totals, unallocated_in) == some(sign * divided.unallocated())
-  claim identical(@splits, old @splits)
+  claim identical(@splits, old @splits) and @first_open == old @first_open
+  claim every key: EntryKey {
+    if key.0 != posting.statement { @entries.row(key) == (old @entries).row(key) }
+  }
+
+  claim @totals.differs_only_at(old @totals, (posting.statement, posting.month))
 
   for at, share in divided.shares {
     invariant @entries.sum_change(old @entries, earned_in)

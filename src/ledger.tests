@@ -6,3 +6,5 @@ pub fn forge_entry(edit ledger: Ledger, key: EntryKey, kobo: Int) {
 pub fn forge_totals(edit ledger: Ledger, statement: Month, month: Month, totals: Totals) {
   ledger.totals.put((statement, month), totals)
 }
+
+pub fn forge_first_open(edit ledger: Ledger, month: Month) { ledger.first_open = month }

@@ -2,7 +2,7 @@
 import server/access_test { Customer }
 import server/request_search
 import server/scenarios
-import ./scenes { add_book, admin, log_in, report, set_fee, sign_up, viewed, with_server }
+import ./scenes { add_book, admin, close, log_in, report, set_fee, sign_up, viewed, with_server }
 
 // A customer is one member, who both writes and reads. The next two tests find each route by
 // themselves. If one of them can't make a request work, send that route one here.
@@ -13,11 +13,15 @@ fn set_up_customer(name: Str) -> Customer {
   expect owner.client.get("/books/{book_id}").status() == 200
   set_fee(staff, owner, "2027-01", 150_000)
   expect report(owner, [viewed(book_id, 50, 150, "2027-01")]).int_at("counted") == 1
+
+  // A month only closes once, so each customer has their own.
+  turn = access_test.names.find(name) else panic("it's one of those names")
+  expect close(staff, "2027-0{turn + 1}").status() == 204
   Customer {
     people: [owner.client],
     leavers: [(spare, spare.new_request("POST", "/logout", ""))],
     staff: [staff],
-    staff_only: ["PUT /books/:id", "/members/*", "/readers/*"],
+    staff_only: ["PUT /books/:id", "/members/*", "/readers/*", "/months/*"],
   }
 }
 

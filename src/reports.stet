@@ -48,6 +48,8 @@ fn apply_report(edit state: State, reader: Str, shown: [View], now: Moment) -> R
   }
 
   for month, counts in state.reading.record(reader, pieces) {
+    invariant state.ledger.has_closed_statements_of(old state.ledger)
+
     state.ledger.set_new_words(reader, month, counts, state.books)
   }
 

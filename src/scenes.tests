@@ -42,3 +42,5 @@ pub fn viewed(book: Int, from: Int, to: Int, month: Str) -> View {
 pub fn report(reader: Person, views: [View]) -> Reply {
   reader.client.post("/reports", json.object().put("views", views).finish())
 }
+
+pub fn close(staff: TestClient, month: Str) -> Reply { staff.post("/months/{month}/close", "") }

@@ -2,8 +2,9 @@
 // synced to a log on disk before its response is sent.
 import server/saved_state { Tx }
 import server/store
-import ./book { Book, BookId }
+import ./book { Books }
 import ./ledger { Ledger, earned_in, unallocated_in }
+import ./months
 import ./reading { Reading }
 
 // Everyone who signs up has role 0, and is a reader, an author or both.
@@ -11,7 +12,7 @@ pub const finance_role = 1
 pub const admin_role = 2
 
 pub type State {
-  pub books: store.Table<BookId, Book> = store.Table(),
+  pub books: Books = store.Table(),
   pub reading: Reading = Reading(),
   pub ledger: Ledger = Ledger(),
 }
@@ -57,5 +58,18 @@ pub State is saved_state.Stored {
     proved require kept_fees
 
     tx.guard_rule("each statement balances", ledger.stays_balanced(before.ledger))
+
+    first_open = before.ledger.first_open
+    closed_is_final = ledger.first_open >= first_open
+      and ledger.entries.all_changes(before.ledger.entries, (key, _, _) => key.0 >= first_open)
+      and ledger.totals.all_changes(before.ledger.totals, (key, _, _) => key.0 >= first_open)
+    kept_closed = tx.keeps_rule("a closed statement never changes", closed_is_final)
+    proved require kept_closed
+
+    may_close = is_finance and ledger.first_open <= months.containing(tx.now)
+    tx.guard_rule(
+      "only finance staff close a month, once it has ended",
+      ledger.first_open == first_open or may_close,
+    )
   }
 }

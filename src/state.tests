@@ -1,7 +1,7 @@
 // These tests break each rule in `State.rules` on purpose. The routes never do, so nothing else
 // would notice if a rule were weakened or removed.
-import ./book { Chapter }
-import ./ledger { Totals, forge_entry, forge_totals }
+import ./book { Book, Chapter }
+import ./ledger { Totals, forge_entry, forge_first_open, forge_totals }
 import ./views { View }
 
 fn novel(author: Str) -> Book {
@@ -9,10 +9,11 @@ fn novel(author: Str) -> Book {
 }
 
 // Returns the name of the rule that refuses this edit, or "" if none does. "fin" is on the finance
-// staff.
+// staff, and months 0 to 2 are closed.
 fn broken_rule(user_id: Str, make_edit: fn(edit State)) -> Text {
   var before = State {}
   before.books.insert(1, novel("ann"))
+  forge_first_open(edit before.ledger, 3)
   role = if user_id == "fin" { finance_role } else { 0 }
   var after = copy before, tx = saved_state.fake_tx(user_id, Moment.epoch(), role)
   make_edit(edit after)
@@ -61,4 +62,22 @@ test "each statement balances" {
     forge_entry(edit state.ledger, (5, 1, 5, 1), 100)
     forge_entry(edit state.ledger, (6, 1, 6, 1), -100)
   }) == "each statement balances"
+}
+
+test "a closed statement never changes" {
+  rule = "a closed statement never changes"
+  expect broken_rule("fin", state => forge_first_open(edit state.ledger, 2)) == rule
+  expect broken_rule("fin", state => forge_totals(edit state.ledger, 2, 2, Totals {})) == rule
+  expect broken_rule("fin", state => {
+    forge_entry(edit state.ledger, (2, 1, 2, 1), 100)
+    forge_entry(edit state.ledger, (2, 1, 2, 2), -100)
+  }) == rule
+}
+
+test "only finance staff close a month, once it has ended" {
+  rule = "only finance staff close a month, once it has ended"
+  this_month = 1970 * 12
+  expect broken_rule("fin", state => forge_first_open(edit state.ledger, this_month)) == ""
+  expect broken_rule("ann", state => forge_first_open(edit state.ledger, this_month)) == rule
+  expect broken_rule("fin", state => forge_first_open(edit state.ledger, this_month + 1)) == rule
 }

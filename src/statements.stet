@@ -1,0 +1,59 @@
+// A month's statement, as it's sent to clients.
+import json { Json }
+import time { YearMonth }
+import ./book { BookId }
+import ./months { Month }
+import ./state { State }
+
+// Royalties are for the statement's own month, and adjustments are for months that were closed.
+pub data Earnings { royalties_kobo: Int = 0, adjustments_kobo: Int = 0, total_kobo: Int = 0 }
+
+fn Earnings.add(edit self, statement: Month, month: Month, kobo: Int) {
+  if month == statement { @royalties_kobo += kobo } else { @adjustments_kobo += kobo }
+  @total_kobo += kobo
+}
+
+pub data Balance { distributable_kobo: Int = 0, earned_kobo: Int = 0, unallocated_kobo: Int = 0 }
+
+// How much a closed month's figures have moved.
+pub data Adjustment { month: YearMonth, change: Balance }
+
+pub data AuthorLine { id: Text, earnings: Earnings }
+
+pub data Statement is Json {
+  month: YearMonth,
+  closed: Bool,
+  this_month: Balance,
+  adjustments: List<Adjustment>,
+  authors: List<AuthorLine>,
+}
+
+pub fn for_finance(state: State, statement: Month) -> Statement {
+  var balances = Map<Month, Balance>()
+  for ((_, month), totals) in state.ledger.totals.all().under(statement).to_list() {
+    balances[month] = Balance {
+      distributable_kobo: totals.fees,
+      unallocated_kobo: totals.unallocated,
+    }
+  }
+
+  var authors = Map<Text, Earnings>(), author_of = Map<BookId, Text>()
+  for row in state.ledger.entries.all().under(statement) {
+    ((_, book_id, month, _), kobo) = (row.key(), row.value().kobo)
+    author = author_of.get_or_insert_by(book_id, () => book.author_of(state.books, book_id))
+    authors.get_or_insert(author, Earnings {}).add(statement, month, kobo)
+    balances[month].earned_kobo += kobo
+  }
+
+  Statement {
+    month: months.name(statement),
+    closed: state.ledger.is_closed(statement),
+    this_month: balances.get(statement) else Balance {},
+    adjustments: balances.filter_map((month, change) => {
+      if month == statement { none } else { Adjustment { month: months.name(month), change } }
+    }),
+    authors: authors
+      .map((id, earnings) => AuthorLine { id, earnings })
+      .sorted_by(line => line.id[..]),
+  }
+}
