@@ -23,7 +23,13 @@ pub data Book { author: Text, title: Title, chapters: Chapters }
 
 pub fn Book.words(self) -> Int { @chapters.sum(chapter => chapter.words) }
 
-pub type Books = store.Table<BookId, Book>
+pub data BookIndexes { author: store.Index<Text> }
+
+pub BookIndexes is store.Indexes<BookId, Book> {
+  fn add_keys(edit self, _id: BookId, book: Book) { @author.add(book.author) }
+}
+
+pub type Books = store.Table<BookId, Book, store.InMemory, BookIndexes>
 
 // The id has to be one that was in the catalog when it was stored.
 pub fn author_of(books: Books, id: BookId) -> Text {

@@ -10,6 +10,7 @@ import server/http
 import server/members
 import server/saved_state
 import ./accounts
+import ./authors
 import ./catalog
 import ./finance
 import ./reports
@@ -17,6 +18,7 @@ import ./state { admin_role, database, finance_role }
 
 fn add_routes(edit router: http.Router<Text>) {
   accounts.add_routes(edit router)
+  authors.add_routes(edit router)
   catalog.add_routes(edit router)
   finance.add_routes(edit router)
   reports.add_routes(edit router)

@@ -29,11 +29,12 @@ fn set_up_customer(name: Str) -> Customer {
 test "each route keeps members apart" with scenarios {
   set_time_limit(5m)
 
-  // Anyone may read any book, and ask what they themselves have read of it. The shared
-  // tables hold sums over all readers.
+  // Anyone may read any book, and ask what they themselves have read of it, or earned in
+  // any month. The shared tables hold sums over all readers.
   access_test.run(with_server, set_up_customer, [
     :shared("GET /books/:id"),
     :shared_input("GET /reading/:id", "id"),
+    :shared_input("GET /author/months/:month", "month"),
     :shared_table("ledger.entries"),
     :shared_table("ledger.totals"),
   ])

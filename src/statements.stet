@@ -57,3 +57,49 @@ pub fn for_finance(state: State, statement: Month) -> Statement {
       .sorted_by(line => line.id[..]),
   }
 }
+
+pub type LineKind = royalty | adjustment
+
+// What one chapter earned from one month's fees. An adjustment's numbers are changes.
+pub data Line {
+  book: BookId,
+  chapter: Int,
+  month: YearMonth,
+  kind: LineKind,
+  words: Int,
+  kobo: Int,
+}
+
+pub data AuthorStatement is Json {
+  month: YearMonth,
+  closed: Bool,
+  earnings: Earnings,
+  lines: List<Line>,
+}
+
+pub fn for_author(state: State, author: Str, statement: Month) -> AuthorStatement {
+  claim every line in result.lines {
+    state.books.row(line.book) is some(own) and own.author == author
+  }
+
+  claim result.earnings.total_kobo == result.lines.sum(line => line.kobo)
+
+  var earnings = Earnings {}, lines = List<Line>()
+  for book_id in state.books.all_with_key(it => it.author, author).keys() {
+    for row in state.ledger.entries.all().under((statement, book_id)) {
+      ((_, _, month, chapter), entry) = (row.key(), row.value())
+      earnings.add(statement, month, entry.kobo)
+      lines.push(Line {
+        book: book_id,
+        chapter,
+        month: months.name(month),
+        kind: if month == statement { :royalty } else { :adjustment },
+        words: entry.words,
+        kobo: entry.kobo,
+      })
+    }
+  }
+
+  closed = state.ledger.is_closed(statement)
+  AuthorStatement { month: months.name(statement), closed, earnings, lines }
+}
