@@ -1,15 +1,18 @@
 // The routes for authors. Each shows only the caller's own books, and never who read them.
+import error
 import json { Json }
 import time { YearMonth }
 import server/http { Request, SignedIn }
 import server/verbs { Verbs }
 import ./book { BookId }
 import ./months
-import ./state { database }
+import ./reading { Reach }
+import ./state { State, database }
 import ./statements { AuthorStatement }
 
 pub fn add_routes(edit router: http.Router<Text>) {
   router.read("GET /author/books", list_books)
+  router.read("GET /author/books/:id/reach", show_reach)
   router.read("GET /author/months/:month", show_earnings)
 }
 
@@ -25,4 +28,40 @@ fn list_books(caller: SignedIn<Text>, request: Request) -> BookList {
 
 fn show_earnings(caller: SignedIn<Text>, request: Request, month: YearMonth) -> AuthorStatement {
   database.read(request, state => statements.for_author(state, caller.id, months.number(month)))
+}
+
+data ChapterReach {
+  chapter: Int,
+  title: Text,
+  words: Int,
+  readers: Int,
+  finished: Int,
+  words_read: Int,
+}
+
+data BookReach is Json { chapters: List<ChapterReach> }
+
+fn show_reach(caller: SignedIn<Text>, request: Request, id: BookId) -> BookReach {
+  database.read(request, state => error.found(reach_for(state, caller.id, id)))
+}
+
+fn reach_for(state: State, author: Str, id: BookId) -> BookReach? {
+  claim (result is not none) == (state.books.row(id) is some(own) and own.author == author)
+
+  book = try state.books.get(id)
+  if book.author != author { return none }
+  var chapters = List<ChapterReach>()
+  for index, chapter in book.chapters {
+    reach = state.reading.reach.get((id, index + 1)) else Reach {}
+    chapters.push(ChapterReach {
+      chapter: index + 1,
+      title: chapter.title,
+      words: chapter.words,
+      readers: reach.readers,
+      finished: reach.finished,
+      words_read: reach.words,
+    })
+  }
+
+  BookReach { chapters }
 }

@@ -30,3 +30,23 @@ test "an author sees their own earnings by chapter, with adjustments apart" with
     expect ada.client.get("/author/months/2027-01").int_at("lines.size") == 0
   })
 }
+
+test "reach counts each reader of a chapter once, and only its author sees it" with scenarios {
+  with_server(() => {
+    (staff, ann, ada, obi) = (admin(), sign_up("ann"), sign_up("ada"), sign_up("obi"))
+    _ = add_book(staff, 1, ann, [100, 200, 50])
+    for reader in [ada, obi] { set_fee(staff, reader, "2027-01", 1_000) }
+    _ = report(ada, [viewed(1, 0, 150, "2027-02")])
+    _ = report(ada, [viewed(1, 0, 160, "2027-01")])
+    _ = report(obi, [viewed(1, 1, 100, "2027-01")])
+
+    reach = ann.client.get("/author/books/1/reach")
+    for index, expected in [(2, 1, 199), (1, 0, 60), (0, 0, 0)] {
+      at = "chapters.{index}"
+      (readers, finished) = (reach.int_at("{at}.readers"), reach.int_at("{at}.finished"))
+      expect (readers, finished, reach.int_at("{at}.words_read")) == expected
+    }
+
+    expect ada.client.get("/author/books/1/reach").status() == 404
+  })
+}

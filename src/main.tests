@@ -37,6 +37,7 @@ test "each route keeps members apart" with scenarios {
     :shared_input("GET /author/months/:month", "month"),
     :shared_table("ledger.entries"),
     :shared_table("ledger.totals"),
+    :shared_table("reading.reach"),
   ])
 }
 

@@ -1,7 +1,7 @@
 // What every reader has read.
 import error
 import server/store
-import ./book { BookId, ChapterId, ChapterNumber }
+import ./book { BookId, Books, ChapterId, ChapterNumber }
 import ./months { Month }
 import ./passages { Passages }
 import ./views { Piece }
@@ -12,8 +12,13 @@ const max_passages_per_book = 10_000
 // One reader's passages in one book.
 pub data History { chapters: Map<ChapterNumber, Passages> = Map() }
 
+// How far a chapter has reached, over all time. `finished` counts those who read its every word,
+// and `words` counts a word once for each reader.
+pub data Reach { readers: Size = 0, finished: Size = 0, words: Size = 0 }
+
 pub type Reading {
   pub readonly histories: store.Table<(Text, BookId), History> = store.Table(),  // by reader, book
+  pub readonly reach: store.Table<(BookId, ChapterNumber), Reach> = store.Table(),
 }
 
 pub Reading is store.Tables
@@ -24,7 +29,7 @@ pub fn Reading.new() -> Reading { Reading {} }
 // be lower than it was, or 0, if the words turn out to have been read earlier.
 pub type Recounts = Map<Month, Map<ChapterId, Int>>
 
-pub fn Reading.record(edit self, reader: Str, pieces: [Piece]) -> Recounts {
+pub fn Reading.record(edit self, reader: Str, pieces: [Piece], books: Books) -> Recounts {
   claim every key: (Text, BookId) {
     if key.0 != reader { identical(@histories.row(key), (old @histories).row(key)) }
   }
@@ -34,17 +39,26 @@ pub fn Reading.record(edit self, reader: Str, pieces: [Piece]) -> Recounts {
     earlier = @histories.get((reader, book_id)) else History {}
     merged = earlier.merged_with(in_book)
     if merged == earlier { continue }
+    chapters = books.get(book_id)?.chapters else panic("books are never removed")
     for number, now in merged.chapters {
       was = earlier.chapters.get(number) else Passages()
-      if now != was {
-        recount(edit recounts, ChapterId { book: book_id, number }, was, now)
-      }
+      if now == was { continue }
+      recount(edit recounts, ChapterId { book: book_id, number }, was, now)
+      var reach = @reach.get((book_id, number)) else Reach {}
+      reach.grow(was.words(), now.words(), chapters[number - 1].words)
+      @reach.put((book_id, number), reach)
     }
 
     @histories.put((reader, book_id), merged)
   }
 
   recounts
+}
+
+fn Reach.grow(edit self, words_before: Int, words_now: Int, chapter_length: Int) {
+  if words_before == 0 { @readers += 1 }
+  if words_before < chapter_length and words_now == chapter_length { @finished += 1 }
+  @words += words_now - words_before
 }
 
 fn recount(edit recounts: Recounts, chapter: ChapterId, was: Passages, now: Passages) {

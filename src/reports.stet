@@ -47,7 +47,7 @@ fn apply_report(edit state: State, reader: Str, shown: [View], now: Moment) -> R
     }
   }
 
-  for month, counts in state.reading.record(reader, pieces) {
+  for month, counts in state.reading.record(reader, pieces, state.books) {
     invariant state.ledger.has_closed_statements_of(old state.ledger)
 
     state.ledger.set_new_words(reader, month, counts, state.books)

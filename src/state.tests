@@ -35,7 +35,7 @@ test "a book never changes" {
 fn read_ten_words(edit state: State, reader: Str) {
   view = View { book: 1, from: 0, to: 10, shown_at: Moment.epoch(), shown_ms: 1_000 }
   :counted(pieces) = views.judge(view, novel("ann"), 0, Moment.epoch()) else panic("it counts")
-  _ = state.reading.record(reader, pieces) catch _ { panic("it's within the quota") }
+  _ = state.reading.record(reader, pieces, state.books) catch _ { panic("it's within the quota") }
 }
 
 test "only a reader reports their own reading" {
