@@ -19,8 +19,8 @@ type Views = List<View> where it.size <= 1_000, "must have at most 1,000 views"
 data Report is Json { views: Views }
 
 // `view` is a position in the report, counting from 0.
-data DroppedView { view: Int, reason: Dropped }
-data Receipt is Json { counted: Int, dropped: List<DroppedView> }
+pub data DroppedView { view: Int, reason: Dropped }
+pub data Receipt is Json { counted: Int, dropped: List<DroppedView> }
 
 // Merging a view again changes nothing, so a phone can resend a report as often as it likes.
 fn upload(caller: SignedIn<Text>, request: Request, report: Report) -> Response {
@@ -29,7 +29,7 @@ fn upload(caller: SignedIn<Text>, request: Request, report: Report) -> Response 
   })
 }
 
-fn apply_report(edit state: State, reader: Str, shown: [View], now: Moment) -> Receipt {
+pub fn apply_report(edit state: State, reader: Str, shown: [View], now: Moment) -> Receipt {
   subscribed = state.ledger.first_month(reader)
     else fail error.forbidden("no fee has been recorded for you yet", code: "not_subscribed")
 

@@ -1,0 +1,198 @@
+// Compares the statements with a model that remembers each word separately, and shares no
+// arithmetic with the program.
+import time
+import ./book { Book, Chapter }
+import ./reports
+import ./state { State }
+import ./statements { Statement }
+import ./views { View }
+
+type Reader = ada | obi
+type SmallMonth = Int where 0 <= it <= 3  // January to April 2027
+type SmallBook = Int where 1 <= it <= 3
+type Word = Int where 0 <= it < 12
+type Pace = slow | just_enough | too_quick
+
+data Shown { book: SmallBook, first: Word, last: Word, month: SmallMonth, pace: Pace }
+type Step = pay(Reader, SmallMonth, u16) | upload(Reader, List<Shown>) | close
+
+const january = 2027 * 12
+const authors: List<Text> = ["ann", "bo"]
+
+// Ann's books aren't neighbors in the catalog. Each book has three chapters of four words.
+fn author_of(book_id: Int) -> Str {
+  if book_id == 2 { "bo" } else { "ann" }
+}
+
+fn new_state() -> State {
+  var fresh = State {}
+  for id in 1..=3 {
+    chapters = List.filled(3, Chapter { title: "A chapter", words: 4 })
+    fresh.books.insert(id, Book { author: author_of(id), title: "A book", chapters })
+  }
+
+  fresh
+}
+
+fn mid_month(month: Int) -> Moment {
+  time.parse("2027-0{month + 1}-15T12:00:00Z") else panic("that's a time")
+}
+
+fn Shown.view(self) -> View {
+  (from, to) = (min(@first, @last), max(@first, @last) + 1)
+  needed = max(1_000, (to - from) * 100)
+  shown_ms = match @pace {
+    :slow => 60_000
+    :just_enough => needed
+    :too_quick => needed - 1
+  }
+
+  View { book: @book, from, to, shown_at: mid_month(@month), shown_ms }
+}
+
+data Model {
+  fees: Map<(Reader, Int), Int> = Map(),
+  first_read: Map<(Reader, Int, Int), Int> = Map(),  // by reader, book and word
+  counted: List<(Reader, Shown)> = [],
+  closed: List<Statement> = [],
+}
+
+fn Model.upload(edit self, reader: Reader, shown: Shown) {
+  is_subscribed = @fees.any(((payer, month), _) => payer == reader and month <= shown.month)
+  if shown.pace is :too_quick or not is_subscribed { return }
+  @counted.push((reader, shown))
+  for word in min(shown.first, shown.last)..=max(shown.first, shown.last) {
+    key = (reader, Int(shown.book), word)
+    @first_read[key] = min(@first_read.get(key) else shown.month, shown.month)
+  }
+}
+
+// What each chapter has earned from each month, over all statements, as words and kobo.
+fn lifetime_earnings(real: State) -> Map<(Int, Int, Int), (Int, Int)> {
+  var earned = Map<(Int, Int, Int), (Int, Int)>()
+  for author in authors {
+    for statement in 0..=4 {
+      for line in statements.for_author(real, author, january + statement).lines {
+        edit sum = earned.get_or_insert((line.book, line.chapter, line.month.month - 1), (0, 0))
+        sum = (sum.0 + line.words, sum.1 + line.kobo)
+      }
+    }
+  }
+
+  earned.retain((_, sum) => sum != (0, 0))
+  earned
+}
+
+fn check_each_word_earns_once(real: State, model: Model) {
+  var expected = Map<(Int, Int, Int), Int>()
+  for (_, book_id, word), month in model.first_read {
+    expected.increment((book_id, word / 4 + 1, month))
+  }
+
+  expect Map.of_pairs(lifetime_earnings(real).map((key, sum) => (key, sum.0))) == expected
+
+  // Nor is a word on two closed statements while its correction waits in an open one.
+  var paid_words = 0
+  for author in authors {
+    for month in 0..model.closed.size {
+      paid_words += statements.for_author(real, author, january + month).lines.sum(it => it.words)
+    }
+  }
+
+  expect paid_words <= model.first_read.count((_, month) => month < model.closed.size)
+}
+
+fn check_shares_are_fair(real: State, model: Model) {
+  var paid = Map<(Int, Int, Int), Int>()
+  for (reader, month), fee in model.fees {
+    books_of_words = model.first_read.filter_map(((who, book_id, _), first) => {
+      if who == reader and first == month { book_id } else { none }
+    })
+
+    divided = real.ledger.splits.get((reader.name, january + month)) else panic("it has a fee")
+    expect divided.unallocated() == if books_of_words.is_empty() { fee } else { 0 }
+    for share in divided.shares {
+      paid.get_or_insert((share.chapter.book, share.chapter.number, month), 0) += share.kobo
+    }
+
+    for author in authors {
+      kobo =
+        divided.shares.filter(it => author_of(it.chapter.book) == author).sum(it => Int(it.kobo))
+      words = books_of_words.count(id => author_of(id) == author)
+      expect (kobo * books_of_words.size - fee * words).abs() < max(books_of_words.size, 1)
+    }
+  }
+
+  for key, (_, kobo) in lifetime_earnings(real) { expect kobo == (paid.get(key) else 0) }
+}
+
+fn check_statements(real: State, model: Model) {
+  var all_fees = 0
+  for month in 0..=4 {
+    statement = statements.for_finance(real, january + month)
+    if month < model.closed.size { expect statement == model.closed[month] }
+    balances = statement.adjustments.map(it => it.change) + [statement.this_month]
+    expect balances.all(it => it.earned_kobo + it.unallocated_kobo == it.distributable_kobo)
+    expect statement.authors.sum(it => it.earnings.total_kobo) == balances.sum(it => it.earned_kobo)
+    for line in statement.authors {
+      expect line.earnings == statements.for_author(real, line.id, january + month).earnings
+    }
+
+    all_fees += balances.sum(it => it.distributable_kobo)
+  }
+
+  expect all_fees == model.fees.values().sum()
+}
+
+fn check_reach(real: State, model: Model) {
+  for book_id in 1..=3 {
+    for chapter in 0..3 {
+      words = Reader.all.map(reader => {
+        [0, 1, 2, 3].count(word => model.first_read.has((reader, book_id, chapter * 4 + word)))
+      })
+
+      reach = real.reading.reach.get((book_id, chapter + 1))
+      expect (reach?.readers else 0) == words.count(it => it > 0)
+      expect (reach?.finished else 0) == words.count(it => it == 4)
+      expect (reach?.words else 0) == words.sum()
+    }
+  }
+}
+
+// The same fees and views, but on time, one by one and in the opposite order.
+fn check_order_is_ignored(real: State, model: Model) {
+  var other = new_state()
+  for (reader, month), fee in model.fees { other.ledger.set_fee(reader.name, january + month, fee) }
+  for (reader, shown) in model.counted.reversed() {
+    _ = reports.apply_report(edit other, reader.name, [shown.view()], mid_month(5))
+  }
+
+  expect lifetime_earnings(other) == lifetime_earnings(real)
+}
+
+test "statements agree with a model that keeps each word" (steps: List<Step>) {
+  var real = new_state(), model = Model {}
+  for step in [Step.pay(:ada, 0, 1_000), Step.pay(:obi, 1, 7)] + steps {
+    match step {
+      :pay(reader, month, fee) => {
+        real.ledger.set_fee(reader.name, january + month, fee)
+        model.fees[(reader, month)] = fee
+      }
+      :upload(reader, report) => {
+        _ = reports.apply_report(edit real, reader.name, report.map(it => it.view()), mid_month(5))
+        for shown in report { model.upload(reader, shown) }
+      }
+      :close => if model.closed.size < 4 {
+        real.ledger.close(january + model.closed.size, mid_month(5))
+        model.closed.push(statements.for_finance(real, january + model.closed.size))
+      }
+    }
+
+    check_each_word_earns_once(real, model)
+    check_shares_are_fair(real, model)
+    check_statements(real, model)
+  }
+
+  check_reach(real, model)
+  check_order_is_ignored(real, model)
+}
