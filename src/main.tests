@@ -1,8 +1,11 @@
 // Tests of the whole server. Each module's own scenes are beside it.
+import tasks
 import server/access_test { Customer }
 import server/request_search
-import server/scenarios
-import ./scenes { add_book, admin, close, log_in, report, set_fee, sign_up, viewed, with_server }
+import server/scenarios { Reply, TestClient }
+import ./scenes {
+  Person, add_book, admin, close, log_in, report, set_fee, sign_up, viewed, with_server,
+}
 
 // A customer is one member, who both writes and reads. The next two tests find each route by
 // themselves. If one of them can't make a request work, send that route one here.
@@ -45,4 +48,64 @@ test "each route keeps members apart" with scenarios {
 // a panic or gets a 500.
 test "no sequence of requests breaks a rule" (seed: request_search.Seed) with scenarios {
   request_search.run(with_server, seed, set_up_customer)
+}
+
+// Ada pays 900 for January and February each. Ann and Bo each have a book of 200 words.
+fn set_up_shop() -> (TestClient, Person, Person, Person) {
+  (staff, ada, ann, bo) = (admin(), sign_up("ada"), sign_up("ann"), sign_up("bo"))
+  _ = (add_book(staff, 1, ann, [100, 100]), add_book(staff, 2, bo, [200]))
+  for month in ["2027-01", "2027-02"] { set_fee(staff, ada, month, 900) }
+  (staff, ada, ann, bo)
+}
+
+// Together these give Ann 600 for January, and Bo 300 for January and 900 for February.
+fn report_from_device(ada: Person, device: Int) -> Reply {
+  report(ada, match device {
+    0 => [viewed(1, 0, 150, "2027-01")]
+    1 => [viewed(1, 100, 200, "2027-01"), viewed(2, 0, 100, "2027-01")]
+    else => [viewed(1, 0, 200, "2027-02"), viewed(2, 50, 200, "2027-02")]
+  })
+}
+
+fn total_earned(author: Person) -> Int {
+  ["2027-01", "2027-02"]
+    .map(month => author.client.get("/author/months/{month}").int_at("earnings.total_kobo"))
+    .sum()
+}
+
+test "three devices upload while two staff close the month" with scenarios {
+  with_server(() => {
+    (staff, ada, ann, bo) = set_up_shop()
+    statuses = simulate(only: [], () => tasks.map_index(5, i => {
+      if i < 3 { report_from_device(ada, i).status() } else { close(staff, "2027-01").status() }
+    }))
+
+    expect statuses.sorted() == [200, 200, 200, 204, 409]
+    expect (total_earned(ann), total_earned(bo)) == (600, 1_200)
+  })
+}
+
+// Each run has a different fault: a crash, a power loss, a full disk or a failed sync.
+test "whatever fails, what was acknowledged is kept and a retry doesn't earn twice" with scenarios {
+  set_time_limit(120s)
+  with_server(() => {
+    (staff, ada, ann, bo) = set_up_shop()
+    replies = simulate(() => [
+      report_from_device(ada, 2),
+      report_from_device(ada, 0),
+      close(staff, "2027-01"),
+      report_from_device(ada, 1),
+    ])
+
+    if replies[2].end is :status(204) {
+      expect staff.get("/months/2027-01").json_at("closed") == "true"
+    }
+
+    // Only the phones that got no answer try again.
+    for (device, reply) in [(2, replies[0]), (0, replies[1]), (1, replies[3])] {
+      if reply.end is not :status(200) { expect report_from_device(ada, device).status() == 200 }
+    }
+
+    expect (total_earned(ann), total_earned(bo)) == (600, 1_200)
+  })
 }
