@@ -108,3 +108,16 @@ test "a report that goes over the quota of chapters is refused whole" with scena
     expect report(ada, [viewed(3, 0, 1_000, "2027-01")]).status() == 200
   })
 }
+
+test "an author of several books isn't a kobo short, wherever they are in the catalog"
+    with scenarios {
+  with_server(() => {
+    (staff, ada, writers) = (admin(), sign_up("ada"), [sign_up("ann"), sign_up("bo")])
+    for id in 1..=6 { _ = add_book(staff, id, writers[id % 2], [10]) }
+    set_fee(staff, ada, "2027-01", 3)
+    _ = report(ada, List.filled_by(6, i => viewed(i + 1, 0, 10, "2027-01")))
+    earned =
+      writers.map(it => it.client.get("/author/months/2027-01").int_at("earnings.total_kobo"))
+    expect earned.sorted() == [1, 2]
+  })
+}
