@@ -15,6 +15,10 @@ pub fn add_routes(edit router: http.Router<Text>) {
   router.read("GET /reading/:id", show_passages)
 }
 
+// Other writers wait while a report is merged. A real screen is in one chapter or two, but a view
+// could name a whole book.
+const max_pieces = 10_000
+
 type Views = List<View> where it.size <= 1_000, "must have at most 1,000 views"
 data Report is Json { views: Views }
 
@@ -44,6 +48,10 @@ pub fn apply_report(edit state: State, reader: Str, shown: [View], now: Moment) 
     match verdict else :dropped(:unknown_book) {
       :counted(counted) => pieces.extend(counted)
       :dropped(reason) => dropped.push(DroppedView { view: index, reason })
+    }
+
+    if pieces.size > max_pieces {
+      fail error.new(413, "the views cross too many chapters, so send fewer", code: "too_large")
     }
   }
 

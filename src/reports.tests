@@ -121,3 +121,15 @@ test "an author of several books isn't a kobo short, wherever they are in the ca
     expect earned.sorted() == [1, 2]
   })
 }
+
+test "a report whose views cross too many chapters is refused whole" with scenarios {
+  with_server(() => {
+    (staff, ada) = (admin(), sign_up("ada"))
+    _ = add_book(staff, 1, sign_up("ann"), List.filled(100, 1))
+    set_fee(staff, ada, "2027-01", 1_000)
+    most = List.filled(100, viewed(1, 0, 100, "2027-01"))
+    expect report(ada, most + [viewed(1, 0, 1, "2027-01")]).status() == 413
+    expect ada.client.get("/reading/1").int_at("passages.size") == 0
+    expect report(ada, most).status() == 200
+  })
+}

@@ -58,11 +58,12 @@ def main(staff, ann, ada, obi):
     for reader in ada, obi:
         set_fee(staff, reader, "2010-01", fee)
 
-    # The most chapters in a month, each as long as it can be, in the most views.
+    # The most chapters in a month, each as long as it can be, in the largest report.
     for book in 1, 2, 3:
         add_book(staff, book, ann, 2000, 1_000_000)
-    report(ada, [(1, 0, 2_000_000_000, "2010-01"), (2, 0, 2_000_000_000, "2010-01")] * 500)
-    report(ada, [(3, 0, 1_000_000_000, "2010-01")])
+    ten_chapters = 10_000_000
+    starts = [(book, i * ten_chapters) for book in (1, 2, 3) for i in range(200)][:500]
+    report(ada, [(book, at, at + ten_chapters, "2010-01") for book, at in starts] * 2)
     assert len(call(staff, "GET", f"/readers/{ada['id']}/fees/2010-01")["shares"]) == 5000
     call(staff, "POST", "/months/2010-01/close", status=204)
 
