@@ -25,3 +25,29 @@ SPEC.md is silent on these. Each has the answer that the program gives today.
 6. An author sees only their own earnings and reach, and never who read.
 7. Only finance staff add books, record fees and close months, and only a reader reports their own
    reading.
+
+## Other rules
+- Months begin and end in Lagos time, and a view belongs to the month in which it began.
+- A subscriber is a member for whom finance has recorded a fee, even one of 0. Until then their
+  reports get 403 `not_subscribed`.
+- A view from before the reader's first month with a fee is dropped, since it's likely to come from
+  a reset clock. So record a reader's earliest fee first, or have the phone send those views again.
+- A view that ends more than ten minutes ahead of the server's clock is dropped.
+- There's no deadline for a late report.
+- If anything new was read, the whole fee goes to authors. Odd kobo go by a fixed order of author,
+  book and chapter.
+- An open month's figures are provisional, and move as reports and fees arrive.
+- A fee that's recorded or corrected after its month has closed is an adjustment too. A refund is a
+  correction to 0.
+- Months close in order, once they've ended. Earlier months with nothing on their statements close
+  along with a later one.
+- A book has one author, and can't be changed or removed. A new edition is a new book, whose words
+  are new to every reader.
+- An author who subscribes earns from reading their own book, out of their own fee.
+- Reach covers all time, and includes reading in months that have no fee.
+- Finance staff can see which chapters a reader's fee went to.
+- Accounts can't be deleted, and there's no route to change or reset a password.
+- A book has at most 2,000 chapters of 1,000,000 words, and a fee is at most ₦10,000,000.
+- A report has at most 1,000 views (400 beyond that), which may cross 10,000 chapters in all (413).
+- A reader may have 10,000 separate passages in a book, and new words in 5,000 chapters in a month.
+  A report that goes over gets 409 `over_quota`.

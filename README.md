@@ -1,3 +1,92 @@
 # Royalties by Words Read
 
-An HTTP service that divides each subscriber's fee among the authors whose words they newly read.
+An HTTP service that divides each subscriber's monthly fee among the authors whose words they newly
+read. Phones upload the word ranges that were on screen, however late and from any number of
+devices. The service merges them and drops pages that were flipped too quickly. Finance staff close
+each month, and reading that arrives afterward appears as an adjustment in the first open one.
+
+NOTES.md has the open questions, and the decisions that were made where SPEC.md is silent.
+
+## Running it
+
+    stet build
+    ADMIN_NAME=boss ADMIN_PASSWORD='a long password' tmp/main
+
+It listens on `HOST` and `PORT` (127.0.0.1:8080), and saves to the folder `DATA` (data/). The two
+admin settings add the first admin. In another shell:
+
+    api() { curl -s -X "$2" "127.0.0.1:8080$3" -H "Authorization: Bearer $1" ${4:+--json "$4"}; echo; }
+    enter() { curl -s "127.0.0.1:8080/$1" -d "name=$2" -d 'password=a long password'; }
+    field() { echo "$2" | sed "s/.*\"$1\":\"\([^\"]*\)\".*/\1/"; }
+    boss=$(field token "$(enter login boss)"); ann=$(enter join ann); ada=$(enter join ada)
+
+    # Ann wrote a book, and Ada paid ₦1,000 for December.
+    api $boss PUT /books/1 '{"author": "'$(field id "$ann")'", "title": "Harmattan",
+      "chapters": [{"title": "One", "words": 300}, {"title": "Two", "words": 500}]}'
+    api $boss PUT /readers/$(field id "$ada")/fees/2026-12 '{"distributable_kobo": 100000}'
+
+    # December is closed before Ada's phone comes online, so Ann gets an adjustment in January.
+    api $boss POST /months/2026-12/close
+    api $(field token "$ada") POST /reports '{"views": [
+      {"book": 1, "from": 0, "to": 400, "shown_at": "2026-12-20T21:00:00+01:00", "shown_ms": 95000},
+      {"book": 1, "from": 400, "to": 800, "shown_at": "2026-12-20T21:02:00+01:00", "shown_ms": 700}]}'
+    api $(field token "$ann") GET /author/months/2027-01
+
+## Routes
+
+Bodies are JSON, money is in whole kobo, and a month is written as `2027-01`. Every route but the
+first row's needs `Authorization: Bearer TOKEN`. A write may carry an `Idempotency-Key`.
+
+| Who | Route | What it does |
+|-|-|-|
+| Anyone | `POST /join`, `POST /login`, `GET /healthz` | The first two take `name` and `password`, and return the member's `id` and `token` |
+| Members | `POST /logout` | Ends the session |
+| Members | `GET /books/:id` | A book's title and chapters |
+| Readers | `POST /reports` | Takes `views`, and returns how many were `counted` and which were `dropped` |
+| Readers | `GET /reading/:id` | Your merged passages in a book, and the month in which each was first read |
+| Authors | `GET /author/books` | Your books |
+| Authors | `GET /author/books/:id/reach` | For each chapter, its `readers`, how many `finished` it, and its `words_read` |
+| Authors | `GET /author/months/:month` | Your royalties and adjustments, by chapter |
+| Finance | `PUT /books/:id` | Adds a book under your catalog's number for it, such as its ISBN-13 |
+| Finance | `PUT /readers/:id/fees/:month` | Records or corrects a fee |
+| Finance | `GET /readers/:id/fees/:month` | How that fee is divided now |
+| Finance | `GET /months/:month` | The month's balance, its adjustments to closed months, and each author's total |
+| Finance | `POST /months/:month/close` | Makes the month's statements final |
+| Admin | `PUT /members/:id/role` | Sets `role` to `finance` or `member`. An admin can also do all that finance can |
+
+A view's words are numbered from 0 through the whole book, and `to` is one past the last. A view is
+dropped as `too_quick`, `unknown_book`, `bad_range`, `in_future` or `before_subscription`, and the
+rest of its report still counts. A report is always safe to send again. One that gets an error saves
+nothing, so the phone should keep it.
+
+## What's proved, and what isn't
+
+Proved, taking the store's own code on trust:
+- **Once per word.** Merging a range leaves each word of a chapter with just the earliest month in
+  which it was read, and a chapter's count for a month is exactly the words that have that month.
+  Carrying those counts into the fee's division is only tested.
+- **To the kobo.** In every change that any route makes, authors' earnings and the unallocated
+  remainder together move by exactly as much as the fees do.
+- **Fair shares.** Any run of neighboring chapters in a division gets its exact part of the fee to
+  within a kobo. That an author's chapters are neighbors is only tested.
+- **Quick flips.** No view counts that was shown for under a second, or under 100 ms a word, and a
+  view that counts yields as many words as it showed. That they land in the right chapter and month
+  is only tested.
+- **Closed months.** No route changes the stored amounts of a closed statement, or reopens it.
+- **Your own data.** No route changes another reader's passages. An author's statement names only
+  that author's books, and reach is only worked out for a book's author. That the routes pass in the
+  caller as the author is only tested.
+
+Checked on every change, which is refused if it breaks one: each month of each statement balances;
+only finance staff add books, set fees and close months; only a month that has ended is closed; and
+a book never changes.
+
+Only tested: that earnings don't depend on the order or timing of reports, and the numbers in
+statements and reach (all against a model that keeps each word separately); who may call each route;
+devices and staff acting at once; crashes and disk faults; and the largest requests.
+
+## Size
+
+All data is held in memory and journaled to disk. A reader who reads 50 chapters in a month adds
+about 6 KB, so 20,000 of them add about 1.5 GB a year. Closing a month takes the same time however
+many readers there are. Backups are up to the operator.
