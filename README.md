@@ -56,8 +56,8 @@ first row's needs `Authorization: Bearer TOKEN`. A write may carry an `Idempoten
 
 A view's words are numbered from 0 through the whole book, and `to` is one past the last. A view is
 dropped as `too_quick`, `unknown_book`, `bad_range`, `in_future` or `before_subscription`, and the
-rest of its report still counts. A report is always safe to send again. One that gets an error saves
-nothing, so the phone should keep it.
+rest of its report still counts. A report is always safe to send again. One that's refused saves
+nothing, so the phone should keep each until it gets a 200.
 
 ## What's proved, and what isn't
 
