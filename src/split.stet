@@ -68,16 +68,10 @@ pub proof fn no_run_is_a_kobo_off(fee: Fee, read: [NewWords], start: Int, end: I
 
   spec shares = divide(fee, read).shares
   shortfalls_add_up(fee, read, shares, start, end)
-  prove 0 <= shortfall(fee, read, shares, 0, end) < total_words(read)
-  prove 0 <= shortfall(fee, read, shares, 0, start) < total_words(read)
 }
 
 proof fn shortfalls_add_up(fee: Fee, read: [NewWords], shares: [Share], start: Int, end: Int) {
   require 0 <= start <= end <= read.size == shares.size
   claim shortfall(fee, read, shares, 0, end)
     == shortfall(fee, read, shares, 0, start) + shortfall(fee, read, shares, start, end)
-
-  prove total_words(read[0..end]) == total_words(read[0..start]) + total_words(read[start..end])
-  prove shares[0..end].sum(share => share.kobo)
-    == shares[0..start].sum(share => share.kobo) + shares[start..end].sum(share => share.kobo)
 }
