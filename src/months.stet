@@ -12,7 +12,13 @@ const lagos_offset = 1h
 pub fn number(month: YearMonth) -> Month { month.year * 12 + month.month - 1 }
 pub fn name(month: Month) -> YearMonth { YearMonth { year: month / 12, month: month % 12 + 1 } }
 
-pub fn containing(moment: Moment) -> Month { number(time.date(moment + lagos_offset).year_month()) }
+pub fn containing(moment: Moment) -> Month {
+  // It's the month that a calendar shows where clocks are an hour ahead of UTC.
+  claim name(result).year == time.date(moment + 1h).year
+  claim name(result).month == time.date(moment + 1h).month
+
+  number(time.date(moment + lagos_offset).year_month())
+}
 
 test "a month's name and number agree" (month: Month) { expect number(name(month)) == month }
 

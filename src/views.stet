@@ -33,13 +33,14 @@ pub fn judge(view: View, book: Book, subscribed: Month, now: Moment) -> Verdict 
     view.shown_ms >= 1_000 and words_in(pieces) * 60_000 <= view.shown_ms * 600
   }
 
-  // Otherwise every word counts, if the range and the time are possible.
-  claim if result is :counted(pieces) { words_in(pieces) == view.to - view.from }
-  claim (result is :counted(_))
-    == (0 <= view.from < view.to <= book.words()
-      and view.shown_ms >= max(1_000, 100 * (view.to - view.from))
-      and not ends_in_future(view, now)
-      and months.containing(view.shown_at) >= subscribed)
+  // Otherwise it counts, if the range and the time are possible.
+  claim (result is :counted(_)) == counts(view, book, subscribed, now)
+
+  // What counts is the very words that were shown, each once, in the month when the view began.
+  claim if result is :counted(pieces) {
+    words_in(pieces) == view.to - view.from
+      and are_words_shown(pieces, view, book, months.containing(view.shown_at))
+  }
 
   if not (0 <= view.from < view.to <= book.words()) { return :dropped(:bad_range) }
   if view.shown_ms < max(min_ms, min_ms_per_word * (view.to - view.from)) {
@@ -58,12 +59,24 @@ fn ends_in_future(view: View, now: Moment) -> Bool {
 
 fn cut_at_chapters(view: View, book: Book, month: Month) -> List<Piece> {
   require 0 <= view.from < view.to <= book.words()
-  claim words_in(result) == view.to - view.from
+  claim words_in(result) == view.to - view.from and are_words_shown(result, view, book, month)
 
   var pieces = List<Piece>(), start = 0
   for index, chapter in book.chapters {
     invariant start == book.chapters[..index].sum(earlier => earlier.words)
     invariant words_in(pieces) == max(min(view.to, start) - view.from, 0)
+    invariant every piece in pieces {
+      piece.chapter.number <= index
+        and piece.passage.month == month
+        and piece.is_in(view.book, book)
+    }
+
+    invariant every number in 1..=index {
+      every word in 0..book.chapters[number - 1].words {
+        pieces.count(piece => piece.has(number, word))
+          == if shows(view, book, number, word) { 1 } else { 0 }
+      }
+    }
 
     (from, to) = (max(view.from - start, 0), min(view.to - start, chapter.words))
     if from < to {
@@ -79,4 +92,41 @@ fn cut_at_chapters(view: View, book: Book, month: Month) -> List<Piece> {
 
 spec fn words_in(pieces: [Piece]) -> Int {
   pieces.sum(piece => piece.passage.to - piece.passage.from)
+}
+
+// The rest is what the claims mean. It shares no limit or helper with the code above.
+pub spec fn counts(view: View, book: Book, subscribed: Month, now: Moment) -> Bool {
+  0 <= view.from < view.to <= book.chapters.sum(chapter => chapter.words)
+    and view.shown_ms >= max(1_000, 100 * (view.to - view.from))
+    and view.shown_at + Duration.from_ms(view.shown_ms) <= now + 10m
+    and months.containing(view.shown_at) >= subscribed
+}
+
+// Whether the view showed this word of this chapter.
+pub spec fn shows(view: View, book: Book, number: Int, word: Int) -> Bool {
+  1 <= number <= book.chapters.size
+    and 0 <= word < book.chapters[number - 1].words
+    and view.from <= book.chapters[..number - 1].sum(earlier => earlier.words) + word < view.to
+}
+
+spec fn Piece.has(self, number: Int, word: Int) -> Bool {
+  @chapter.number == number and @passage.from <= word < @passage.to
+}
+
+spec fn Piece.is_in(self, id: Int, book: Book) -> Bool {
+  @chapter.book == id
+    and @chapter.number <= book.chapters.size
+    and @passage.to <= book.chapters[@chapter.number - 1].words
+}
+
+spec fn are_words_shown(pieces: [Piece], view: View, book: Book, month: Month) -> Bool {
+  every piece in pieces {
+    piece.is_in(view.book, book) and piece.passage.month == month
+  }
+    and every number in 1..=book.chapters.size {
+      every word in 0..book.chapters[number - 1].words {
+        pieces.count(piece => piece.has(number, word))
+          == if shows(view, book, number, word) { 1 } else { 0 }
+      }
+    }
 }

@@ -50,4 +50,5 @@ test "a view from a phone with a wrong clock is dropped" {
   expect verdict(0, 10, 60_000, "9999-12-31T23:59:59Z") == "in_future"
   expect verdict(0, 10, 60_000, "2026-12-31T23:59:59+01:00") == "before_subscription"
   expect verdict(0, 10, 60_000, "1970-01-01T00:00:00Z") == "before_subscription"
+  expect verdict(0, 10, 60_000, "0000-01-01T00:00:00Z") == "before_subscription"
 }
