@@ -2,6 +2,7 @@
 // synced to a log on disk before its response is sent.
 import server/saved_state { Tx }
 import server/store
+import ./audit
 import ./book { Books }
 import ./ledger { Ledger, earned_in, unallocated_in }
 import ./months
@@ -71,5 +72,8 @@ pub State is saved_state.Stored {
       "only finance staff close a month, once it has ended",
       ledger.first_open == first_open or may_close,
     )
+
+    paid_as_read = audit.shares_follow_passages(before, after)
+    tx.guard_rule("a fee is divided by the words that were first read in its month", paid_as_read)
   }
 }

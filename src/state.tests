@@ -1,19 +1,27 @@
 // These tests break each rule in `State.rules` on purpose. The routes never do, so nothing else
 // would notice if a rule were weakened or removed.
-import ./book { Book, Chapter }
+import ./book { Book, Chapter, ChapterId }
 import ./ledger { Totals, forge_entry, forge_first_open, forge_totals }
+import ./months { Month }
+import ./reading { Recounts, forge_forgetting }
 import ./views { View }
 
 fn novel(author: Str) -> Book {
-  Book { author, title: "Harmattan", chapters: [Chapter { title: "One", words: 100 }] }
+  Book { author, title: "Harmattan", chapters: List.filled(2, Chapter { title: "T", words: 100 }) }
 }
 
+// The month of `Moment.epoch()`.
+const this_month = 1970 * 12
+
 // Returns the name of the rule that refuses this edit, or "" if none does. "fin" is on the finance
-// staff, and months 0 to 2 are closed.
+// staff, and months 0 to 2 are closed. Obi's 500 kobo for this month went to Ann's first ten words.
 fn broken_rule(user_id: Str, make_edit: fn(edit State)) -> Text {
   var before = State {}
   before.books.insert(1, novel("ann"))
+  before.books.insert(9, novel("bo"))
   forge_first_open(edit before.ledger, 3)
+  before.ledger.set_fee("obi", this_month, 500)
+  read_ten_words(edit before, "obi")
   role = if user_id == "fin" { finance_role } else { 0 }
   var after = copy before, tx = saved_state.fake_tx(user_id, Moment.epoch(), role)
   make_edit(edit after)
@@ -32,10 +40,24 @@ test "a book never changes" {
   expect broken_rule("fin", state => state.books.remove(1)) == "a book never changes"
 }
 
-fn read_ten_words(edit state: State, reader: Str) {
+// These two are the halves of `read_ten_words`.
+fn record_ten_words(edit state: State, reader: Str) {
   view = View { book: 1, from: 0, to: 10, shown_at: Moment.epoch(), shown_ms: 1_000 }
   :counted(pieces) = views.judge(view, novel("ann"), 0, Moment.epoch()) else panic("it counts")
   _ = state.reading.record(reader, pieces, state.books) catch _ { panic("it's within the quota") }
+}
+
+fn pay_for(edit state: State, reader: Str, month: Month, chapter: ChapterId, words: Int) {
+  state.ledger.set_new_words(reader, month, Map.of_pairs([(chapter, words)]), state.books) catch _ {
+    panic("it's within the quota")
+  }
+}
+
+const first_chapter = ChapterId { book: 1, number: 1 }
+
+fn read_ten_words(edit state: State, reader: Str) {
+  record_ten_words(edit state, reader)
+  pay_for(edit state, reader, this_month, first_chapter, 10)
 }
 
 test "only a reader reports their own reading" {
@@ -76,8 +98,34 @@ test "a closed statement never changes" {
 
 test "only finance staff close a month, once it has ended" {
   rule = "only finance staff close a month, once it has ended"
-  this_month = 1970 * 12
   expect broken_rule("fin", state => forge_first_open(edit state.ledger, this_month)) == ""
   expect broken_rule("ann", state => forge_first_open(edit state.ledger, this_month)) == rule
   expect broken_rule("fin", state => forge_first_open(edit state.ledger, this_month + 1)) == rule
+}
+
+const paid_as_read = "a fee is divided by the words that were first read in its month"
+
+test "words that were read are paid for by that reader, in that month and chapter, and in full" {
+  (reader, month, chapter, words) = each(
+    ("obi", this_month, first_chapter, 20),
+    ("ada", this_month + 1, first_chapter, 10),
+    ("ada", this_month, ChapterId { book: 1, number: 2 }, 10),
+    ("ada", this_month, ChapterId { book: 9, number: 1 }, 10),
+    ("ada", this_month, first_chapter, 11),
+    ("ada", this_month, first_chapter, 9),
+    ("ada", this_month, first_chapter, 0),
+  )
+
+  expect broken_rule("ada", state => {
+    record_ten_words(edit state, "ada")
+    pay_for(edit state, reader, month, chapter, words)
+  }) == paid_as_read
+}
+
+test "a word isn't paid for twice, or without being read" {
+  expect broken_rule("obi", state => pay_for(edit state, "obi", this_month + 1, first_chapter, 10))
+    == paid_as_read
+  expect broken_rule("ada", state => pay_for(edit state, "ada", this_month, first_chapter, 10))
+    == paid_as_read
+  expect broken_rule("obi", state => forge_forgetting(edit state.reading, "obi", 1)) == paid_as_read
 }

@@ -1,0 +1,57 @@
+// The rules in `State.rules` that tie one table to another. Each adds up what a change did to both
+// tables, and expects the two to cancel out, so it only reads the rows that changed. They don't
+// call the code that makes those changes, or a slip there would be in the rule too.
+import ./book { BookId, ChapterNumber }
+import ./months { Month }
+import ./passages { Passages }
+import ./reading { History }
+import ./split { Split }
+import ./state { State }
+
+type ChapterMonth = (BookId, Month, ChapterNumber)
+
+// For each reader, month and chapter, the words that the fee is divided by have moved by as much as
+// the words in the passages that were first read then.
+pub fn shares_follow_passages(before: State, after: State) -> Bool {
+  var unexplained = Map<Text, Map<ChapterMonth, Int>>()  // by reader
+  _ = after.reading.histories.all_changes(before.reading.histories, ((reader, id), was, now) => {
+    edit words = unexplained.get_or_insert(reader, Map())
+    each_changed_chapter(was, now, (number, passages, sign) => {
+      for passage in passages.list {
+        words.get_or_insert((id, passage.month, number), 0) += sign * (passage.to - passage.from)
+      }
+    })
+
+    true
+  })
+
+  _ = after.ledger.splits.all_changes(before.ledger.splits, ((reader, month), was, now) => {
+    edit words = unexplained.get_or_insert(reader, Map())
+    each_version(was, now, (divided, sign) => {
+      for share in divided.shares {
+        key = (share.chapter.book, month, share.chapter.number)
+        words.get_or_insert(key, 0) -= sign * share.words
+      }
+    })
+
+    true
+  })
+
+  unexplained.all((_, words) => words.all((_, count) => count == 0))
+}
+
+// Calls `add` with a row as it was and -1, and with the row as it is now and 1.
+fn each_version<T>(was: T?, now: T?, add: fn(T, Int)) {
+  if was is some(row) { add(row, -1) }
+  if now is some(row) { add(row, 1) }
+}
+
+// The same for each chapter's passages. Most chapters haven't changed, and are skipped.
+fn each_changed_chapter(was: History?, now: History?, add: fn(ChapterNumber, Passages, Int)) {
+  each_version(was, now, (history, sign) => {
+    other = if sign < 0 { now } else { was }
+    for number, passages in history.chapters {
+      if other?.chapters.get(number) != passages { add(number, passages, sign) }
+    }
+  })
+}
