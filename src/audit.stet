@@ -40,6 +40,53 @@ pub fn shares_follow_passages(before: State, after: State) -> Bool {
   unexplained.all((_, words) => words.all((_, count) => count == 0))
 }
 
+// For each chapter and month, the entries on all statements have moved by as many words and kobo as
+// its shares of all readers' fees.
+pub fn entries_follow_shares(before: State, after: State) -> Bool {
+  var unexplained = Map<ChapterMonth, (Int, Int)>()  // words and kobo
+  _ = after.ledger.splits.all_changes(before.ledger.splits, ((_, month), was, now) => {
+    each_version(was, now, (divided, sign) => {
+      for share in divided.shares {
+        key = (share.chapter.book, month, share.chapter.number)
+        edit sum = unexplained.get_or_insert(key, (0, 0))
+        sum = (sum.0 + sign * share.words, sum.1 + sign * share.kobo)
+      }
+    })
+
+    true
+  })
+
+  _ = after.ledger.entries.all_changes(
+    before.ledger.entries,
+    ((_, id, month, number), was, now) => {
+      edit sum = unexplained.get_or_insert((id, month, number), (0, 0))
+      each_version(was, now, (entry, sign) => {
+        sum = (sum.0 - sign * entry.words, sum.1 - sign * entry.kobo)
+      })
+
+      true
+    },
+  )
+
+  unexplained.all((_, sum) => sum == (0, 0))
+}
+
+// For each month, the fees on all statements have moved by as much as all readers' fees.
+pub fn totals_follow_fees(before: State, after: State) -> Bool {
+  var unexplained = Map<Month, Int>()
+  _ = after.ledger.splits.all_changes(before.ledger.splits, ((_, month), was, now) => {
+    unexplained.get_or_insert(month, 0) += (now?.fee else 0) - (was?.fee else 0)
+    true
+  })
+
+  _ = after.ledger.totals.all_changes(before.ledger.totals, ((_, month), was, now) => {
+    unexplained.get_or_insert(month, 0) -= (now?.fees else 0) - (was?.fees else 0)
+    true
+  })
+
+  unexplained.all((_, kobo) => kobo == 0)
+}
+
 // Calls `add` with a row as it was and -1, and with the row as it is now and 1.
 fn each_version<T>(was: T?, now: T?, add: fn(T, Int)) {
   if was is some(row) { add(row, -1) }

@@ -8,3 +8,11 @@ pub fn forge_totals(edit ledger: Ledger, statement: Month, month: Month, totals:
 }
 
 pub fn forge_first_open(edit ledger: Ledger, month: Month) { ledger.first_open = month }
+
+pub fn forge_move(edit ledger: Ledger, from: EntryKey, to: EntryKey, moved: Entry) {
+  for (key, sign) in [(from, -1), (to, 1)] {
+    entry = ledger.entries.get(key) else Entry {}
+    (words, kobo) = (entry.words + sign * moved.words, entry.kobo + sign * moved.kobo)
+    ledger.entries.put(key, Entry { words, kobo })
+  }
+}

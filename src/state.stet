@@ -75,5 +75,22 @@ pub State is saved_state.Stored {
 
     paid_as_read = audit.shares_follow_passages(before, after)
     tx.guard_rule("a fee is divided by the words that were first read in its month", paid_as_read)
+
+    posted_as_shared = audit.entries_follow_shares(before, after)
+    tx.guard_rule("a chapter's entries add up to its shares of the fees", posted_as_shared)
+    tx.guard_rule("a month's totals add up to its fees", audit.totals_follow_fees(before, after))
+
+    // On a later statement an amount would be paid late, and on an earlier one before it's due.
+    posted_on_time = ledger.entries.all_changes(before.ledger.entries, (key, _, _) => {
+      key.2 <= key.0 <= max(key.2, ledger.first_open)
+    })
+      and ledger.totals.all_changes(before.ledger.totals, (key, _, _) => {
+        key.1 <= key.0 <= max(key.1, ledger.first_open)
+      })
+
+    tx.guard_rule(
+      "an amount is on its month's statement, or else the first open one",
+      posted_on_time,
+    )
   }
 }

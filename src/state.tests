@@ -1,7 +1,7 @@
 // These tests break each rule in `State.rules` on purpose. The routes never do, so nothing else
 // would notice if a rule were weakened or removed.
 import ./book { Book, Chapter, ChapterId }
-import ./ledger { Totals, forge_entry, forge_first_open, forge_totals }
+import ./ledger { Entry, Totals, forge_entry, forge_first_open, forge_move, forge_totals }
 import ./months { Month }
 import ./reading { Recounts, forge_forgetting }
 import ./views { View }
@@ -128,4 +128,51 @@ test "a word isn't paid for twice, or without being read" {
   expect broken_rule("ada", state => pay_for(edit state, "ada", this_month, first_chapter, 10))
     == paid_as_read
   expect broken_rule("obi", state => forge_forgetting(edit state.reading, "obi", 1)) == paid_as_read
+}
+
+const posted_as_shared = "a chapter's entries add up to its shares of the fees"
+const anns_entry = (this_month, 1, this_month, 1)
+
+test "money and words aren't posted to another author or chapter" {
+  to = each((this_month, 9, this_month, 1), (this_month, 1, this_month, 2))
+  moved = each(Entry { kobo: 1 }, Entry { words: 1 }, Entry { words: 10, kobo: 500 })
+  expect broken_rule("fin", state => forge_move(edit state.ledger, anns_entry, to, moved))
+    == posted_as_shared
+}
+
+// Moves all that Ann has earned from Obi, so that every statement still balances.
+fn forge_posting(edit state: State, statement: Month, month: Month) {
+  forge_move(edit state.ledger, anns_entry, (statement, 1, month, 1), Entry {
+    words: 10,
+    kobo: 500,
+  })
+
+  forge_totals(edit state.ledger, this_month, this_month, Totals {})
+  forge_totals(edit state.ledger, statement, month, Totals { fees: 500 })
+}
+
+test "earnings aren't posted as another month's" {
+  expect broken_rule("fin", state => forge_posting(edit state, this_month + 1, this_month + 1))
+    == posted_as_shared
+}
+
+test "a month's totals add up to its fees" {
+  expect broken_rule("fin", state => {
+    forge_totals(edit state.ledger, 5, 5, Totals { fees: 100, unallocated: 100 })
+    forge_totals(edit state.ledger, 6, 6, Totals { fees: -100, unallocated: -100 })
+  }) == "a month's totals add up to its fees"
+}
+
+test "an amount is on its month's statement, or else the first open one" {
+  rule = "an amount is on its month's statement, or else the first open one"
+  expect broken_rule("fin", state => state.ledger.set_fee("ada", 1, 100)) == ""
+
+  statement = each(this_month - 1, this_month + 1)
+  expect broken_rule(
+    "fin",
+    state => forge_totals(edit state.ledger, statement, this_month, Totals {}),
+  ) == rule
+  expect broken_rule("fin", state => {
+    forge_move(edit state.ledger, anns_entry, (statement, 1, this_month, 1), Entry { words: 1 })
+  }) == rule
 }
