@@ -87,6 +87,36 @@ pub fn totals_follow_fees(before: State, after: State) -> Bool {
   unexplained.all((_, kobo) => kobo == 0)
 }
 
+// For each chapter, its reach has moved by as much as all readers' passages in it.
+pub fn reach_follows_passages(before: State, after: State) -> Bool {
+  var unexplained = Map<(BookId, ChapterNumber), (Int, Int, Int)>()  // readers, finished and words
+  _ = after.reading.histories.all_changes(before.reading.histories, ((_, id), was, now) => {
+    lengths = after.books.read(id, book => book.chapters.map(chapter => chapter.words)) else []
+    each_changed_chapter(was, now, (number, passages, sign) => {
+      words = passages.list.sum(passage => passage.to - passage.from)
+      edit sum = unexplained.get_or_insert((id, number), (0, 0, 0))
+      if words > 0 { sum.0 += sign }
+      if lengths.get(number - 1) == words { sum.1 += sign }
+      sum.2 += sign * words
+    })
+
+    true
+  })
+
+  _ = after.reading.reach.all_changes(before.reading.reach, (key, was, now) => {
+    edit sum = unexplained.get_or_insert(key, (0, 0, 0))
+    each_version(was, now, (reach, sign) => {
+      sum.0 -= sign * reach.readers
+      sum.1 -= sign * reach.finished
+      sum.2 -= sign * reach.words
+    })
+
+    true
+  })
+
+  unexplained.all((_, sum) => sum == (0, 0, 0))
+}
+
 // Calls `add` with a row as it was and -1, and with the row as it is now and 1.
 fn each_version<T>(was: T?, now: T?, add: fn(T, Int)) {
   if was is some(row) { add(row, -1) }

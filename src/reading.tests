@@ -2,3 +2,7 @@
 pub fn forge_forgetting(edit reading: Reading, reader: Str, id: BookId) {
   reading.histories.remove((reader, id))
 }
+
+pub fn forge_reach(edit reading: Reading, id: BookId, number: ChapterNumber, reach: Reach) {
+  reading.reach.put((id, number), reach)
+}

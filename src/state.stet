@@ -92,5 +92,7 @@ pub State is saved_state.Stored {
       "an amount is on its month's statement, or else the first open one",
       posted_on_time,
     )
+
+    tx.guard_rule("reach adds up to what was read", audit.reach_follows_passages(before, after))
   }
 }

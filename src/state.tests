@@ -3,7 +3,7 @@
 import ./book { Book, Chapter, ChapterId }
 import ./ledger { Entry, Totals, forge_entry, forge_first_open, forge_move, forge_totals }
 import ./months { Month }
-import ./reading { Recounts, forge_forgetting }
+import ./reading { Recounts, Reach, forge_forgetting, forge_reach }
 import ./views { View }
 
 fn novel(author: Str) -> Book {
@@ -175,4 +175,16 @@ test "an amount is on its month's statement, or else the first open one" {
   expect broken_rule("fin", state => {
     forge_move(edit state.ledger, anns_entry, (statement, 1, this_month, 1), Entry { words: 1 })
   }) == rule
+}
+
+test "reach adds up to what was read" {
+  (number, reach) = each(
+    (1, Reach { readers: 2, words: 10 }),
+    (1, Reach { readers: 1, finished: 1, words: 10 }),
+    (1, Reach { readers: 1, words: 9 }),
+    (2, Reach { readers: 1, words: 10 }),
+  )
+
+  expect broken_rule("obi", state => forge_reach(edit state.reading, 1, number, reach))
+    == "reach adds up to what was read"
 }
