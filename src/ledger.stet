@@ -8,7 +8,7 @@ import error
 import server/store
 import ./book { BookId, Books, ChapterId, ChapterNumber }
 import ./months { Month }
-import ./split { Fee, NewWords, Split }
+import ./split { Fee, NewWords, Share, Split }
 
 // A quota on how much work one reader's report can cause.
 const max_chapters_per_month = 5_000
@@ -48,6 +48,11 @@ pub spec fn Ledger.has_closed_statements_of(self, earlier: Ledger) -> Bool {
     }
 }
 
+// The words of this chapter that a reader's fee for this month is divided by.
+pub spec fn Ledger.paid_words(self, reader: Text, month: Month, chapter: ChapterId) -> Int {
+  if @splits.row((reader, month)) is some(divided) { divided.words_in(chapter) } else { 0 }
+}
+
 // Any earlier months that have nothing on their statements are closed along with this one.
 pub fn Ledger.close(edit self, month: Month, now: Moment) {
   if @is_closed(month) {
@@ -73,6 +78,10 @@ pub fn Ledger.first_month(self, reader: Str) -> Month? {
 
 // Records a fee, or corrects one.
 pub fn Ledger.set_fee(edit self, reader: Str, month: Month, fee: Fee) {
+  claim every who: Text, when: Month, chapter: ChapterId {
+    @paid_words(who, when, chapter) == (old self).paid_words(who, when, chapter)
+  }
+
   shares = @splits.get((reader, month))?.shares else []
   read = shares.map(share => NewWords { chapter: share.chapter, words: share.words })
   @replace_split(reader, month, split.divide(fee, read))
@@ -87,11 +96,17 @@ pub fn Ledger.set_new_words(
   counts: Map<ChapterId, Int>,
   books: Books,
 ) {
+  claim @has_closed_statements_of(old self)
+  claim if succeeds {
+    every who: Text, when: Month, chapter: ChapterId {
+      spec count = if who == reader and when == month { counts.get(chapter) } else { none }
+      @paid_words(who, when, chapter)
+        == max(count else (old self).paid_words(who, when, chapter), 0)
+    }
+  }
+
   earlier = @splits.get((reader, month)) else split.divide(0, [])
-  var words = Map<ChapterId, Int>()
-  for share in earlier.shares { words[share.chapter] = share.words }
-  for chapter, count in counts { words[chapter] = count }
-  words.retain((_, count) => count > 0)
+  words = recounted_words(earlier.shares, counts)
   if words.size > max_chapters_per_month {
     fail error.conflict("a month's reading is in too many chapters", code: "over_quota")
   }
@@ -99,9 +114,41 @@ pub fn Ledger.set_new_words(
   @replace_split(reader, month, split.divide(earlier.fee, in_order_of_author(words, books)))
 }
 
+fn recounted_words(shares: [Share], counts: Map<ChapterId, Int>) -> Map<ChapterId, Int> {
+  claim every chapter: ChapterId {
+    (result.get(chapter) else 0)
+      == max(counts.get(chapter) else split.words_shared(shares, chapter), 0)
+  }
+
+  var words = Map<ChapterId, Int>()
+  for at, share in shares {
+    invariant every chapter: ChapterId {
+      (words.get(chapter) else 0) == split.words_shared(shares[..at], chapter)
+    }
+
+    words.get_or_insert(share.chapter, 0) += share.words
+  }
+
+  for chapter, count in counts {
+    invariant every other: ChapterId {
+      spec done = if _rest.has(other) { none } else { counts.get(other) }
+      (words.get(other) else 0) == (done else split.words_shared(shares, other))
+    }
+
+    words[chapter] = count
+  }
+
+  words.retain((_, count) => count > 0)
+  words
+}
+
 // `split.divide` is only fair to an author whose chapters are together. A fixed order also keeps
 // the rounding from depending on which report came first.
 fn in_order_of_author(words: Map<ChapterId, Int>, books: Books) -> List<NewWords> {
+  claim every chapter: ChapterId {
+    split.words_read(result, chapter) == (words.get(chapter) else 0)
+  }
+
   var authors = Map<BookId, Text>()
   for chapter, _ in words {
     _ = authors.get_or_insert_by(chapter.book, () => book.author_of(books, chapter.book))
@@ -112,6 +159,12 @@ fn in_order_of_author(words: Map<ChapterId, Int>, books: Books) -> List<NewWords
 }
 
 fn Ledger.replace_split(edit self, reader: Str, month: Month, take new: Split) {
+  claim @has_closed_statements_of(old self)
+  claim @splits.row((reader, month)) == some(old new)
+  claim every key: (Text, Month) {
+    if key != (reader, month) { @splits.row(key) == (old @splits).row(key) }
+  }
+
   posting = Posting { statement: max(month, @first_open), month }
   if @splits.get((reader, month)) is some(earlier) {
     if earlier == new { return }

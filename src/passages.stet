@@ -86,7 +86,7 @@ fn append(edit list: List<Passage>, from: Position, to: Position, month: Month) 
 
 // The number of words that were first read in this month.
 pub fn Passages.new_words(self, month: Month) -> Int {
-  claim result == count_first_read(@list, month, 0, end_of(@list))
+  claim result == @first_read_in(month)
 
   var words = 0
   for at, passage in @list {
@@ -97,6 +97,10 @@ pub fn Passages.new_words(self, month: Month) -> Int {
   }
 
   words
+}
+
+pub spec fn Passages.first_read_in(self, month: Month) -> Int {
+  count_first_read(@list, month, 0, end_of(@list))
 }
 
 spec fn count_first_read(list: [Passage], month: Month, from: Int, to: Int) -> Int {
@@ -120,4 +124,9 @@ proof fn count_last_passage(list: [Passage], month: Month) {
 }
 
 pub fn Passages.words(self) -> Int { @list.sum(passage => passage.size()) }
-pub fn Passages.months(self) -> Set<Month> { Set.of(@list.map(passage => passage.month)) }
+
+pub fn Passages.months(self) -> Set<Month> {
+  claim every month: Month { result.has(month) or @first_read_in(month) == 0 }
+
+  Set.of(@list.map(passage => passage.month))
+}

@@ -29,18 +29,58 @@ pub fn Reading.new() -> Reading { Reading {} }
 // be lower than it was, or 0, if the words turn out to have been read earlier.
 pub type Recounts = Map<Month, Map<ChapterId, Int>>
 
+pub spec fn recounted(recounts: Recounts, month: Month, chapter: ChapterId) -> Int? {
+  recounts.get(month)?.get(chapter)
+}
+
+// The number of this chapter's words that a reader first read in this month.
+pub spec fn Reading.new_words(self, reader: Text, month: Month, chapter: ChapterId) -> Int {
+  claim result >= 0
+
+  if @histories.row((reader, chapter.book)) is some(history) {
+    history.new_words(month, chapter.number)
+  } else {
+    0
+  }
+}
+
+spec fn History.new_words(self, month: Month, number: ChapterNumber) -> Int {
+  if @chapters.get(number) is some(passages) { passages.first_read_in(month) } else { 0 }
+}
+
 pub fn Reading.record(edit self, reader: Str, pieces: [Piece], books: Books) -> Recounts {
+  claim if succeeds {
+    every month: Month, chapter: ChapterId {
+      @new_words(reader, month, chapter)
+        == (recounted(result, month, chapter) else (old self).new_words(reader, month, chapter))
+    }
+  }
+
   claim every key: (Text, BookId) {
     if key.0 != reader { identical(@histories.row(key), (old @histories).row(key)) }
   }
 
   var recounts = Recounts()
   for book_id, in_book in pieces.group_by(piece => piece.chapter.book) {
+    invariant every month: Month, chapter: ChapterId {
+      @new_words(reader, month, chapter)
+        == (recounted(recounts, month, chapter) else (old self).new_words(reader, month, chapter))
+    }
+
     earlier = @histories.get((reader, book_id)) else History {}
     merged = earlier.merged_with(in_book)
     if merged == earlier { continue }
     chapters = books.get(book_id)?.chapters else panic("books are never removed")
     for number, now in merged.chapters {
+      invariant every month: Month, chapter: ChapterId {
+        (recounted(recounts, month, chapter) else (old self).new_words(reader, month, chapter))
+          == if chapter.book == book_id and not _rest.has(chapter.number) {
+            merged.new_words(month, chapter.number)
+          } else {
+            @new_words(reader, month, chapter)
+          }
+      }
+
       was = earlier.chapters.get(number) else Passages()
       if now == was { continue }
       recount(edit recounts, ChapterId { book: book_id, number }, was, now)
@@ -62,13 +102,38 @@ fn Reach.grow(edit self, words_before: Int, words_now: Int, chapter_length: Int)
 }
 
 fn recount(edit recounts: Recounts, chapter: ChapterId, was: Passages, now: Passages) {
-  for month in was.months().union(now.months()) {
+  claim every month: Month, other: ChapterId {
+    recounted(recounts, month, other)
+      == if other == chapter and now.first_read_in(month) != was.first_read_in(month) {
+        some(now.first_read_in(month))
+      } else {
+        recounted(old recounts, month, other)
+      }
+  }
+
+  either = was.months().union(now.months())
+  for month in either {
+    invariant every when: Month, other: ChapterId {
+      recounted(recounts, when, other)
+        == if other == chapter
+            and not _rest.has(when)
+            and now.first_read_in(when) != was.first_read_in(when) {
+              some(now.first_read_in(when))
+            } else {
+              recounted(old recounts, when, other)
+            }
+    }
+
     words = now.new_words(month)
     if words != was.new_words(month) { recounts.get_or_insert(month, Map()).put(chapter, words) }
   }
 }
 
 fn History.merged_with(self, pieces: [Piece]) -> History {
+  claim if succeeds {
+    every number, _ in @chapters { result.chapters.has(number) }
+  }
+
   var chapters = copy @chapters
   for piece in pieces {
     chapters.get_or_insert(piece.chapter.number, Passages()).merge(piece.passage)

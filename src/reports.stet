@@ -4,8 +4,8 @@ import json { Json }
 import time { YearMonth }
 import server/http { Request, Response, SignedIn }
 import server/verbs { Verbs }
-import ./book { BookId }
-import ./months
+import ./book { BookId, ChapterId }
+import ./months { Month }
 import ./reading { History }
 import ./state { State, database }
 import ./views { Dropped, Piece, View }
@@ -34,6 +34,8 @@ fn upload(caller: SignedIn<Text>, request: Request, report: Report) -> Response 
 }
 
 pub fn apply_report(edit state: State, reader: Str, shown: [View], now: Moment) -> Receipt {
+  claim if succeeds and (old state).pays_as_read() { state.pays_as_read() }
+
   subscribed = state.ledger.first_month(reader)
     else fail error.forbidden("no fee has been recorded for you yet", code: "not_subscribed")
 
@@ -55,8 +57,19 @@ pub fn apply_report(edit state: State, reader: Str, shown: [View], now: Moment) 
     }
   }
 
-  for month, counts in state.reading.record(reader, pieces, state.books) {
+  recounts = state.reading.record(reader, pieces, state.books)
+  for month, counts in recounts {
     invariant state.ledger.has_closed_statements_of(old state.ledger)
+    invariant every who: Text, when: Month, chapter: ChapterId {
+      spec count = if who == reader and not _rest.has(when) {
+        reading.recounted(recounts, when, chapter)
+      } else {
+        none
+      }
+
+      state.ledger.paid_words(who, when, chapter)
+        == max(count else (old state).ledger.paid_words(who, when, chapter), 0)
+    }
 
     state.ledger.set_new_words(reader, month, counts, state.books)
   }

@@ -20,6 +20,16 @@ pub fn Split.unallocated(self) -> Fee {
   if @shares.is_empty() { @fee } else { 0 }
 }
 
+pub spec fn Split.words_in(self, chapter: ChapterId) -> Int { words_shared(@shares, chapter) }
+
+pub spec fn words_shared(shares: [Share], chapter: ChapterId) -> Int {
+  shares.sum(share => if share.chapter == chapter { share.words } else { 0 })
+}
+
+pub spec fn words_read(read: [NewWords], chapter: ChapterId) -> Int {
+  read.sum(new => if new.chapter == chapter { new.words } else { 0 })
+}
+
 // Each share is rounded down, and the fraction that it loses is carried to the next. So any run of
 // neighbors gets its exact part to within a kobo. Keep an author's chapters together in `read`, and
 // that holds for the author too, which it wouldn't if each chapter were rounded by itself.
@@ -29,6 +39,7 @@ pub fn divide(fee: Fee, read: [NewWords]) -> Split {
     result.shares[i].chapter == read[i].chapter and result.shares[i].words == read[i].words
   }
 
+  claim every chapter: ChapterId { result.words_in(chapter) == words_read(read, chapter) }
   claim every end in 1..=read.size {
     0 <= shortfall(fee, read, result.shares, 0, end) < total_words(read)
   }

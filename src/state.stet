@@ -3,9 +3,9 @@
 import server/saved_state { Tx }
 import server/store
 import ./audit
-import ./book { Books }
+import ./book { Books, ChapterId }
 import ./ledger { Ledger, earned_in, unallocated_in }
-import ./months
+import ./months { Month }
 import ./reading { Reading }
 
 // Everyone who signs up has role 0, and is a reader, an author or both.
@@ -19,6 +19,15 @@ pub type State {
 }
 
 pub State is store.Tables
+
+// Each fee is divided by just the words that its reader first read in that month.
+pub spec fn State.pays_as_read(self) -> Bool {
+  every reader: Text, month: Month, chapter: ChapterId {
+    @ledger.paid_words(reader, month, chapter) == @reading.new_words(reader, month, chapter)
+  }
+}
+
+pub proof fn new_state_is_valid() { claim State {}.pays_as_read() }
 
 pub const database = saved_state.Database<State>.new()
 
@@ -94,5 +103,10 @@ pub State is saved_state.Stored {
     )
 
     tx.guard_rule("reach adds up to what was read", audit.reach_follows_passages(before, after))
+
+    // The rules above only compare a change's start with its end. These are about all the rows.
+    if not tx.skips_proof {
+      proved require if before.pays_as_read() { after.pays_as_read() }
+    }
   }
 }
