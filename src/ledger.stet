@@ -8,7 +8,7 @@ import error
 import server/store
 import ./book { BookId, Books, ChapterId, ChapterNumber }
 import ./months { Month }
-import ./split { Fee, NewWords, Share, Split }
+import ./split { Fee, NewWords, Share, Split, Unit }
 
 // A quota on how much work one reader's report can cause.
 const max_chapters_per_month = 5_000
@@ -50,7 +50,40 @@ pub spec fn Ledger.has_closed_statements_of(self, earlier: Ledger) -> Bool {
 
 // The words of this chapter that a reader's fee for this month is divided by.
 pub spec fn Ledger.paid_words(self, reader: Text, month: Month, chapter: ChapterId) -> Int {
-  if @splits.row((reader, month)) is some(divided) { divided.words_in(chapter) } else { 0 }
+  if @splits.row((reader, month)) is some(divided) {
+    split.share_of(divided.shares, chapter, :words)
+  } else {
+    0
+  }
+}
+
+// What a chapter has earned from a month's fees, over all statements.
+spec fn Ledger.posted(self, chapter: ChapterId, month: Month, unit: Unit) -> Int {
+  @entries.entries().sum(((key, entry)) => {
+    if key.1 == chapter.book and key.2 == month and key.3 == chapter.number {
+      entry.amount(unit)
+    } else {
+      0
+    }
+  })
+}
+
+spec fn Entry.amount(self, unit: Unit) -> Int {
+  if unit is :kobo { @kobo } else { @words }
+}
+
+// A chapter's shares of all readers' fees for a month.
+spec fn Ledger.shared(self, chapter: ChapterId, month: Month, unit: Unit) -> Int {
+  @splits.entries().sum(((key, divided)) => {
+    if key.1 == month { split.share_of(divided.shares, chapter, unit) } else { 0 }
+  })
+}
+
+// Each chapter's entries add up to its shares, in words and in kobo.
+pub spec fn Ledger.posts_as_shared(self) -> Bool {
+  every chapter: ChapterId, month: Month, unit: Unit {
+    @posted(chapter, month, unit) == @shared(chapter, month, unit)
+  }
 }
 
 // Any earlier months that have nothing on their statements are closed along with this one.
@@ -78,6 +111,7 @@ pub fn Ledger.first_month(self, reader: Str) -> Month? {
 
 // Records a fee, or corrects one.
 pub fn Ledger.set_fee(edit self, reader: Str, month: Month, fee: Fee) {
+  claim if (old self).posts_as_shared() { @posts_as_shared() }
   claim every who: Text, when: Month, chapter: ChapterId {
     @paid_words(who, when, chapter) == (old self).paid_words(who, when, chapter)
   }
@@ -96,6 +130,7 @@ pub fn Ledger.set_new_words(
   counts: Map<ChapterId, Int>,
   books: Books,
 ) {
+  claim if (old self).posts_as_shared() { @posts_as_shared() }
   claim @has_closed_statements_of(old self)
   claim if succeeds {
     every who: Text, when: Month, chapter: ChapterId {
@@ -117,13 +152,13 @@ pub fn Ledger.set_new_words(
 fn recounted_words(shares: [Share], counts: Map<ChapterId, Int>) -> Map<ChapterId, Int> {
   claim every chapter: ChapterId {
     (result.get(chapter) else 0)
-      == max(counts.get(chapter) else split.words_shared(shares, chapter), 0)
+      == max(counts.get(chapter) else split.share_of(shares, chapter, :words), 0)
   }
 
   var words = Map<ChapterId, Int>()
   for at, share in shares {
     invariant every chapter: ChapterId {
-      (words.get(chapter) else 0) == split.words_shared(shares[..at], chapter)
+      (words.get(chapter) else 0) == split.share_of(shares[..at], chapter, :words)
     }
 
     words.get_or_insert(share.chapter, 0) += share.words
@@ -132,7 +167,7 @@ fn recounted_words(shares: [Share], counts: Map<ChapterId, Int>) -> Map<ChapterI
   for chapter, count in counts {
     invariant every other: ChapterId {
       spec done = if _rest.has(other) { none } else { counts.get(other) }
-      (words.get(other) else 0) == (done else split.words_shared(shares, other))
+      (words.get(other) else 0) == (done else split.share_of(shares, other, :words))
     }
 
     words[chapter] = count
@@ -159,6 +194,7 @@ fn in_order_of_author(words: Map<ChapterId, Int>, books: Books) -> List<NewWords
 }
 
 fn Ledger.replace_split(edit self, reader: Str, month: Month, take new: Split) {
+  claim if (old self).posts_as_shared() { @posts_as_shared() }
   claim @has_closed_statements_of(old self)
   claim @splits.row((reader, month)) == some(old new)
   claim every key: (Text, Month) {
@@ -187,8 +223,25 @@ fn Ledger.post(edit self, posting: Posting, divided: Split, sign: Sign) {
   }
 
   claim @totals.differs_only_at(old @totals, (posting.statement, posting.month))
+  claim every chapter: ChapterId, month: Month, unit: Unit {
+    @posted(chapter, month, unit) - (old self).posted(chapter, month, unit)
+      == if month == posting.month {
+        sign * split.share_of(divided.shares, chapter, unit)
+      } else {
+        0
+      }
+  }
 
   for at, share in divided.shares {
+    invariant every chapter: ChapterId, month: Month, unit: Unit {
+      @posted(chapter, month, unit) - (old self).posted(chapter, month, unit)
+        == if month == posting.month {
+          sign * split.share_of(divided.shares[..at], chapter, unit)
+        } else {
+          0
+        }
+    }
+
     invariant @entries.sum_change(old @entries, earned_in)
       == sign * divided.shares[..at].sum(done => done.kobo)
 

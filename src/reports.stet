@@ -60,6 +60,7 @@ pub fn apply_report(edit state: State, reader: Str, shown: [View], now: Moment) 
   recounts = state.reading.record(reader, pieces, state.books)
   for month, counts in recounts {
     invariant state.ledger.has_closed_statements_of(old state.ledger)
+    invariant if (old state).ledger.posts_as_shared() { state.ledger.posts_as_shared() }
     invariant every who: Text, when: Month, chapter: ChapterId {
       spec count = if who == reader and not _rest.has(when) {
         reading.recounted(recounts, when, chapter)

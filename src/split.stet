@@ -20,10 +20,17 @@ pub fn Split.unallocated(self) -> Fee {
   if @shares.is_empty() { @fee } else { 0 }
 }
 
-pub spec fn Split.words_in(self, chapter: ChapterId) -> Int { words_shared(@shares, chapter) }
+pub type Unit = words | kobo
 
-pub spec fn words_shared(shares: [Share], chapter: ChapterId) -> Int {
-  shares.sum(share => if share.chapter == chapter { share.words } else { 0 })
+// How many words or kobo these shares give to one chapter.
+pub spec fn share_of(shares: [Share], chapter: ChapterId, unit: Unit) -> Int {
+  shares.sum(share => if share.chapter != chapter {
+    0
+  } else if unit is :kobo {
+    share.kobo
+  } else {
+    share.words
+  })
 }
 
 pub spec fn words_read(read: [NewWords], chapter: ChapterId) -> Int {
@@ -39,7 +46,10 @@ pub fn divide(fee: Fee, read: [NewWords]) -> Split {
     result.shares[i].chapter == read[i].chapter and result.shares[i].words == read[i].words
   }
 
-  claim every chapter: ChapterId { result.words_in(chapter) == words_read(read, chapter) }
+  claim every chapter: ChapterId {
+    share_of(result.shares, chapter, :words) == words_read(read, chapter)
+  }
+
   claim every end in 1..=read.size {
     0 <= shortfall(fee, read, result.shares, 0, end) < total_words(read)
   }

@@ -27,7 +27,9 @@ pub spec fn State.pays_as_read(self) -> Bool {
   }
 }
 
-pub proof fn new_state_is_valid() { claim State {}.pays_as_read() }
+pub proof fn new_state_is_valid() {
+  claim State {}.pays_as_read() and State {}.ledger.posts_as_shared()
+}
 
 pub const database = saved_state.Database<State>.new()
 
@@ -107,6 +109,7 @@ pub State is saved_state.Stored {
     // The rules above only compare a change's start with its end. These are about all the rows.
     if not tx.skips_proof {
       proved require if before.pays_as_read() { after.pays_as_read() }
+      proved require if before.ledger.posts_as_shared() { ledger.posts_as_shared() }
     }
   }
 }
