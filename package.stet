@@ -8,3 +8,5 @@ limits src/main.stet
   may edit ($DATA or data) including $MORE_DATA
   // The proofs in `State.rules` leave out a change that calls this.
   nobody may use saved_state.Tx.skip_proof
+  // `apply_report` is proved to record just the words that were shown for long enough.
+  only src/reports may use src/reading.Reading.record

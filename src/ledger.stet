@@ -105,6 +105,11 @@ pub fn Ledger.close(edit self, month: Month, now: Moment) {
 
 // The first month for which this reader has a fee, even one of 0.
 pub fn Ledger.first_month(self, reader: Str) -> Month? {
+  claim if result is some(first) { @splits.row((reader, first)) is not none }
+  claim every other: Month {
+    if @splits.row((reader, other)) is not none { result is some(first) and first <= other }
+  }
+
   (_, month) = try @splits.all().under(reader).limit(1).keys().first()
   month
 }

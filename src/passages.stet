@@ -32,6 +32,11 @@ spec fn first_read(list: [Passage], word: Int) -> Int {
   if word >= last.from { last.month } else { first_read(list[..list.size - 1], word) }
 }
 
+// Whether a word was read in this month or an earlier one.
+pub spec fn Passages.has_read(self, word: Int, month: Month) -> Bool {
+  first_read(@list, word) <= month
+}
+
 spec fn end_of(list: [Passage]) -> Int { list.last()?.to else 0 }
 
 spec fn in_order(list: [Passage]) -> Bool {

@@ -48,7 +48,31 @@ spec fn History.new_words(self, month: Month, number: ChapterNumber) -> Int {
   if @chapters.get(number) is some(passages) { passages.first_read_in(month) } else { 0 }
 }
 
+// Whether a reader had read this word by the end of this month.
+pub spec fn Reading.has_read(
+  self,
+  reader: Text,
+  chapter: ChapterId,
+  word: Int,
+  month: Month,
+) -> Bool {
+  @histories.row((reader, chapter.book)) is some(history)
+    and history.has_read(chapter.number, word, month)
+}
+
+spec fn History.has_read(self, number: ChapterNumber, word: Int, month: Month) -> Bool {
+  @chapters.get(number) is some(passages) and passages.has_read(word, month)
+}
+
 pub fn Reading.record(edit self, reader: Str, pieces: [Piece], books: Books) -> Recounts {
+  claim if succeeds {
+    every chapter: ChapterId, word: Int, month: Month {
+      @has_read(reader, chapter, word, month)
+        == ((old self).has_read(reader, chapter, word, month)
+          or views.any_reads(pieces, chapter, word, month))
+    }
+  }
+
   claim if succeeds {
     every month: Month, chapter: ChapterId {
       @new_words(reader, month, chapter)
@@ -61,7 +85,14 @@ pub fn Reading.record(edit self, reader: Str, pieces: [Piece], books: Books) -> 
   }
 
   var recounts = Recounts()
-  for book_id, in_book in pieces.group_by(piece => piece.chapter.book) {
+  by_book = pieces.group_by(piece => piece.chapter.book)
+  for book_id, in_book in by_book {
+    invariant every chapter: ChapterId, word: Int, month: Month {
+      @has_read(reader, chapter, word, month)
+        == ((old self).has_read(reader, chapter, word, month)
+          or (not _rest.has(chapter.book) and views.any_reads(pieces, chapter, word, month)))
+    }
+
     invariant every month: Month, chapter: ChapterId {
       @new_words(reader, month, chapter)
         == (recounted(recounts, month, chapter) else (old self).new_words(reader, month, chapter))
@@ -131,11 +162,29 @@ fn recount(edit recounts: Recounts, chapter: ChapterId, was: Passages, now: Pass
 
 fn History.merged_with(self, pieces: [Piece]) -> History {
   claim if succeeds {
+    every chapter: ChapterId, word: Int, month: Month {
+      if every piece in pieces { piece.chapter.book == chapter.book } {
+        result.has_read(chapter.number, word, month)
+          == (@has_read(chapter.number, word, month)
+            or views.any_reads(pieces, chapter, word, month))
+      }
+    }
+  }
+
+  claim if succeeds {
     every number, _ in @chapters { result.chapters.has(number) }
   }
 
   var chapters = copy @chapters
-  for piece in pieces {
+  for at, piece in pieces {
+    invariant every chapter: ChapterId, word: Int, month: Month {
+      if every each in pieces { each.chapter.book == chapter.book } {
+        (chapters.get(chapter.number) is some(passages) and passages.has_read(word, month))
+          == (@has_read(chapter.number, word, month)
+            or views.any_reads(pieces[..at], chapter, word, month))
+      }
+    }
+
     chapters.get_or_insert(piece.chapter.number, Passages()).merge(piece.passage)
   }
 

@@ -4,7 +4,7 @@ import json { Json }
 import time { YearMonth }
 import server/http { Request, Response, SignedIn }
 import server/verbs { Verbs }
-import ./book { BookId, ChapterId }
+import ./book { BookId, Books, ChapterId }
 import ./months { Month }
 import ./reading { History }
 import ./state { State, database }
@@ -36,27 +36,20 @@ fn upload(caller: SignedIn<Text>, request: Request, report: Report) -> Response 
 pub fn apply_report(edit state: State, reader: Str, shown: [View], now: Moment) -> Receipt {
   claim if succeeds and (old state).pays_as_read() { state.pays_as_read() }
 
+  // A reader gains the very words that were shown in views that count, and loses none.
+  claim if succeeds {
+    (old state).ledger.first_month(reader) is some(first)
+      and every chapter: ChapterId, word: Int, month: Month {
+        state.reading.has_read(reader, chapter, word, month)
+          == ((old state).reading.has_read(reader, chapter, word, month)
+            or any view in shown { reads(view, state.books, first, now, chapter, word, month) })
+      }
+  }
+
   subscribed = state.ledger.first_month(reader)
     else fail error.forbidden("no fee has been recorded for you yet", code: "not_subscribed")
 
-  var pieces = List<Piece>(), dropped = List<DroppedView>()
-  for index, view in shown {
-    verdict = if BookId.of(view.book) is some(id) {
-      state.books.read(id, book => views.judge(view, book, subscribed, now))
-    } else {
-      none
-    }
-
-    match verdict else :dropped(:unknown_book) {
-      :counted(counted) => pieces.extend(counted)
-      :dropped(reason) => dropped.push(DroppedView { view: index, reason })
-    }
-
-    if pieces.size > max_pieces {
-      fail error.new(413, "the views cross too many chapters, so send fewer", code: "too_large")
-    }
-  }
-
+  (pieces, dropped) = judge_all(shown, state.books, subscribed, now)
   recounts = state.reading.record(reader, pieces, state.books)
   for month, counts in recounts {
     invariant state.ledger.has_closed_statements_of(old state.ledger)
@@ -76,6 +69,62 @@ pub fn apply_report(edit state: State, reader: Str, shown: [View], now: Moment) 
   }
 
   Receipt { counted: shown.size - dropped.size, dropped }
+}
+
+fn judge_all(
+  shown: [View],
+  books: Books,
+  subscribed: Month,
+  now: Moment,
+) -> (List<Piece>, List<DroppedView>) {
+  claim if succeeds {
+    every chapter: ChapterId, word: Int, month: Month {
+      views.any_reads(result.0, chapter, word, month)
+        == any view in shown { reads(view, books, subscribed, now, chapter, word, month) }
+    }
+  }
+
+  var pieces = List<Piece>(), dropped = List<DroppedView>()
+  for index, view in shown {
+    invariant every chapter: ChapterId, word: Int, month: Month {
+      views.any_reads(pieces, chapter, word, month)
+        == any done in shown[..index] { reads(done, books, subscribed, now, chapter, word, month) }
+    }
+
+    verdict = if BookId.of(view.book) is some(id) {
+      books.read(id, book => views.judge(view, book, subscribed, now))
+    } else {
+      none
+    }
+
+    match verdict else :dropped(:unknown_book) {
+      :counted(counted) => pieces.extend(counted)
+      :dropped(reason) => dropped.push(DroppedView { view: index, reason })
+    }
+
+    if pieces.size > max_pieces {
+      fail error.new(413, "the views cross too many chapters, so send fewer", code: "too_large")
+    }
+  }
+
+  (pieces, dropped)
+}
+
+// Whether a view counts, and showed this word in this month or an earlier one.
+spec fn reads(
+  view: View,
+  books: Books,
+  subscribed: Month,
+  now: Moment,
+  chapter: ChapterId,
+  word: Int,
+  month: Month,
+) -> Bool {
+  view.book == chapter.book
+    and books.row(chapter.book) is some(book)
+    and views.counts(view, book, subscribed, now)
+    and views.shows(view, book, chapter.number, word)
+    and months.containing(view.shown_at) <= month
 }
 
 // As in a view, the words are numbered through the whole book.

@@ -106,8 +106,15 @@ pub State is saved_state.Stored {
 
     tx.guard_rule("reach adds up to what was read", audit.reach_follows_passages(before, after))
 
-    // The rules above only compare a change's start with its end. These are about all the rows.
+    // These are about every row, so they're proved, and never run.
     if not tx.skips_proof {
+      // A word that has been read is never forgotten or moved to a later month, to be new again.
+      proved require every reader: Text, chapter: ChapterId, word: Int, month: Month {
+        if before.reading.has_read(reader, chapter, word, month) {
+          reading.has_read(reader, chapter, word, month)
+        }
+      }
+
       proved require if before.pays_as_read() { after.pays_as_read() }
       proved require if before.ledger.posts_as_shared() { ledger.posts_as_shared() }
     }

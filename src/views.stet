@@ -113,6 +113,15 @@ spec fn Piece.has(self, number: Int, word: Int) -> Bool {
   @chapter.number == number and @passage.from <= word < @passage.to
 }
 
+// Whether one of the pieces has this word, as read in this month or an earlier one.
+pub spec fn any_reads(pieces: [Piece], chapter: ChapterId, word: Int, month: Month) -> Bool {
+  any piece in pieces {
+    piece.chapter.book == chapter.book
+      and piece.has(chapter.number, word)
+      and piece.passage.month <= month
+  }
+}
+
 spec fn Piece.is_in(self, id: Int, book: Book) -> Bool {
   @chapter.book == id
     and @chapter.number <= book.chapters.size
