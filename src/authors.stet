@@ -1,4 +1,5 @@
 // The routes for authors. Each shows only the caller's own books, and never who read them.
+// privacy.stet proves that of the functions that the handlers call, so put any new logic there.
 import error
 import json { Json }
 import time { YearMonth }
@@ -16,21 +17,23 @@ pub fn add_routes(edit router: http.Router<Text>) {
   router.read("GET /author/months/:month", show_earnings)
 }
 
-data ListedBook { id: BookId, title: Text }
-data BookList is Json { books: List<ListedBook> }
+pub data ListedBook { id: BookId, title: Text }
+pub data BookList is Json { books: List<ListedBook> }
 
 fn list_books(caller: SignedIn<Text>, request: Request) -> BookList {
-  database.read(request, state => {
-    own = state.books.all_with_key(it => it.author, caller.id)
-    BookList { books: own.map(row => ListedBook { id: row.key(), title: row.value().title }) }
-  })
+  database.read(request, state => books_by(state, caller.id))
+}
+
+pub fn books_by(state: State, author: Str) -> BookList {
+  own = state.books.all_with_key(it => it.author, author)
+  BookList { books: own.map(row => ListedBook { id: row.key(), title: row.value().title }) }
 }
 
 fn show_earnings(caller: SignedIn<Text>, request: Request, month: YearMonth) -> AuthorStatement {
   database.read(request, state => statements.for_author(state, caller.id, months.number(month)))
 }
 
-data ChapterReach {
+pub data ChapterReach {
   chapter: Int,
   title: Text,
   words: Int,
@@ -39,17 +42,17 @@ data ChapterReach {
   words_read: Int,
 }
 
-data BookReach is Json { chapters: List<ChapterReach> }
+pub data BookReach is Json { chapters: List<ChapterReach> }
 
 fn show_reach(caller: SignedIn<Text>, request: Request, id: BookId) -> BookReach {
-  database.read(request, state => error.found(reach_for(state, caller.id, id)))
+  database.read(request, state => reach_for(state, caller.id, id))
 }
 
-fn reach_for(state: State, author: Str, id: BookId) -> BookReach? {
-  claim (result is not none) == (state.books.row(id) is some(own) and own.author == author)
+pub fn reach_for(state: State, author: Str, id: BookId) -> BookReach {
+  claim succeeds == (state.books.row(id) is some(own) and own.author == author)
 
-  book = try state.books.get(id)
-  if book.author != author { return none }
+  book = error.found(state.books.get(id))
+  if book.author != author { fail error.not_found() }
   var chapters = List<ChapterReach>()
   for index, chapter in book.chapters {
     reach = state.reading.reach.get((id, index + 1)) else Reach {}

@@ -13,6 +13,7 @@ import ./accounts
 import ./authors
 import ./catalog
 import ./finance
+import ./privacy
 import ./reports
 import ./state { admin_role, database, finance_role }
 

@@ -196,3 +196,34 @@ test "statements agree with a model that keeps each word" (steps: List<Step>) {
   check_reach(real, model)
   check_order_is_ignored(real, model)
 }
+
+// The state after these steps, if Ada's and Obi's are taken by members with these ids.
+fn played_by(ids: [Str], steps: [Step]) -> State {
+  var real = new_state(), closed = 0
+  for id in ids { real.ledger.set_fee(id, january, 1_000) }
+  for step in steps {
+    match step {
+      :pay(reader, month, fee) => real.ledger.set_fee(ids[Int(reader)], january + month, fee)
+      :upload(reader, report) => {
+        views = report.map(it => it.view())
+        _ = reports.apply_report(edit real, ids[Int(reader)], views, mid_month(5))
+      }
+      :close => if closed < 4 {
+        real.ledger.close(january + closed, mid_month(5))
+        closed += 1
+      }
+    }
+  }
+
+  real
+}
+
+// These are the tables that privacy.stet lets an author's replies depend on.
+test "entries and reach are the same whoever the readers are" (steps: List<Step>) {
+  one = played_by(["ada", "obi"], steps)
+  for ids in [["obi", "ada"], ["ann", "bo"], ["zainab", "uche"]] {
+    other = played_by(ids, steps)
+    expect one.ledger.entries.all().to_list() == other.ledger.entries.all().to_list()
+    expect one.reading.reach.all().to_list() == other.reading.reach.all().to_list()
+  }
+}
