@@ -1,9 +1,10 @@
 // Compares the statements with a model that remembers each word separately, and shares no
 // arithmetic with the program.
 import time
+import server/saved_state
 import ./book { Book, Chapter }
 import ./reports
-import ./state { State }
+import ./state { State, finance_role }
 import ./statements { Statement }
 import ./views { View }
 
@@ -170,9 +171,21 @@ fn check_order_is_ignored(real: State, model: Model) {
   expect lifetime_earnings(other) == lifetime_earnings(real)
 }
 
+// A rule that's too strict would refuse honest readers and staff.
+fn check_rules_accept(before: State, after: State, step: Step) {
+  var tx = match step {
+    :upload(reader, _) => saved_state.fake_tx(reader.name, mid_month(5), 0)
+    :pay(_, _, _) | :close => saved_state.fake_tx("fin", mid_month(5), finance_role)
+  }
+
+  saved_state.run_rules(before, after, edit tx)
+  expect tx.broken_rule.map(broken => "{broken.text()}") == none
+}
+
 test "statements agree with a model that keeps each word" (steps: List<Step>) {
   var real = new_state(), model = Model {}
   for step in [Step.pay(:ada, 0, 1_000), Step.pay(:obi, 1, 7)] + steps {
+    before = copy real
     match step {
       :pay(reader, month, fee) => {
         real.ledger.set_fee(reader.name, january + month, fee)
@@ -188,6 +201,7 @@ test "statements agree with a model that keeps each word" (steps: List<Step>) {
       }
     }
 
+    check_rules_accept(before, real, step)
     check_each_word_earns_once(real, model)
     check_shares_are_fair(real, model)
     check_statements(real, model)
