@@ -14,6 +14,10 @@ SPEC.md is silent on these. Each has the answer that the program gives today.
    for that month, and isn't new when it's reread in a paid one.
 5. **What happens to the fee of someone who read nothing new?** It's the unallocated remainder. It
    isn't carried forward, and only late reading for that month can still claim it.
+6. **Should small audiences be hidden from authors?** They aren't. No reply to an author names a
+   reader, but reach and earnings are exact and move as each report arrives. So an author who knows
+   when someone reads, or that their fee is unusual, could guess that it was them. An author on the
+   finance staff can simply look.
 
 ## Rules that must always hold
 1. A word earns money at most once per reader, however often it is reread.

@@ -62,28 +62,50 @@ nothing, so the phone should keep each until it gets a 200.
 ## What's proved, and what isn't
 
 Proved, taking the store's own code on trust:
-- **Once per word.** Merging a range leaves each word of a chapter with just the earliest month in
-  which it was read, and a chapter's count for a month is exactly the words that have that month.
-  Carrying those counts into the fee's division is only tested.
+- **The words that were shown.** A report that's accepted adds to its reader's passages the very
+  words of its views that count, in their book, chapter and Lagos month, and no others. Reading the
+  JSON, the receipt, and that a report within the quotas is accepted, are only tested.
+- **Quick flips.** No view counts that was shown for under a second, or under 100 ms a word. Any
+  other does, if it's inside a known book, isn't in the future and isn't from before the reader's
+  first fee. The times are the phone's word.
+- **Once per word.** Whatever any route does, each fee stays divided by exactly as many words of
+  each chapter as its reader first read in that month. No route forgets a word that was read, or
+  moves it to a later month.
+- **The right chapter.** Whatever any route does, a chapter's entries for a month, over all
+  statements, equal its shares of that month's fees, in kobo and in words. Adding those entries up
+  into the figures that authors and finance are sent is only tested.
 - **To the kobo.** In every change that any route makes, authors' earnings and the unallocated
-  remainder together move by exactly as much as the fees do.
+  remainder together move by exactly as much as the fees do. That the fee which is saved is the one
+  that finance sent is only tested.
 - **Fair shares.** Any run of neighboring chapters in a division gets its exact part of the fee to
   within a kobo. That an author's chapters are neighbors is only tested.
-- **Quick flips.** No view counts that was shown for under a second, or under 100 ms a word, and a
-  view that counts yields as many words as it showed. That they land in the right chapter and month
-  is only tested.
 - **Closed months.** No route changes the stored amounts of a closed statement, or reopens it.
 - **Your own data.** No route changes another reader's passages. An author's statement names only
   that author's books, and reach is only worked out for a book's author. That the routes pass in the
   caller as the author is only tested.
+- **Who read.** What the three `/author` routes work out, including a refusal, depends only on the
+  books, the chapters' entries and reach, and which months are closed. That the routes send just
+  that, that entries and reach come out the same whoever does the reading, and that no other route
+  tells an author, are only tested. Nothing covers how long a reply takes, or what an author can
+  guess from the amounts (NOTES.md, question 6).
 
-Checked on every change, which is refused if it breaks one: each month of each statement balances;
-only finance staff add books, set fees and close months; only a month that has ended is closed; and
-a book never changes.
+"Once per word" and "The right chapter" are proved of an empty store, and to stay true through each
+change. Nothing reads the saved rows again to check them, so they don't cover a damaged or edited
+store.
 
-Only tested: that earnings don't depend on the order or timing of reports, and the numbers in
-statements and reach (all against a model that keeps each word separately); who may call each route;
-devices and staff acting at once; crashes and disk faults; and the largest requests.
+Checked on every change, which is refused if it breaks one:
+- A fee's words move with its reader's passages, and a chapter's entries with its shares. These two
+  are proved as well.
+- Each month of each statement balances, and a month's total of fees moves with its readers' fees.
+- An amount goes on its own month's statement, or else on one no later than the first that's open.
+- A chapter's reach moves with its readers' passages.
+- Only finance staff add books, set fees and close months, only a month that has ended is closed,
+  and a book never changes.
+
+Only tested: that earnings don't depend on the order or timing of reports, the numbers in
+statements, and that the checks above accept honest changes (all against a model that keeps each
+word separately); who may call each route; devices and staff acting at once; crashes and disk
+faults; and the largest requests.
 
 ## Size
 
