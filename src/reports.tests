@@ -133,3 +133,22 @@ test "a report whose views cross too many chapters is refused whole" with scenar
     expect report(ada, most).status() == 200
   })
 }
+
+test "a report that's sent again is judged afresh, even under the same idempotency key"
+    with scenarios {
+  with_server(() => {
+    (staff, ada) = (admin(), sign_up("ada"))
+    phone = Person { ..ada, client: ada.client.with_header("idempotency-key", "report-1") }
+    set_fee(staff, ada, "2027-01", 1_000)
+    early = [viewed(1, 0, 100, "2027-01")]
+    expect report(phone, early).text_at("dropped.0.reason") == "unknown_book"
+
+    _ = add_book(staff, 1, sign_up("ann"), [100, 100])
+    expect report(phone, early).int_at("counted") == 1
+    expect shares(staff, ada, "2027-01") == "1.1=1000"
+
+    // The phone's queue has grown since its last try.
+    expect report(phone, early + [viewed(1, 100, 200, "2027-01")]).int_at("counted") == 2
+    expect shares(staff, ada, "2027-01") == "1.1=500 1.2=500"
+  })
+}
