@@ -35,7 +35,8 @@ admin settings add the first admin. In another shell:
 ## Routes
 
 Bodies are JSON, money is in whole kobo, and a month is written as `2027-01`. Every route but the
-first row's needs `Authorization: Bearer TOKEN`. A write may carry an `Idempotency-Key`.
+first row's needs `Authorization: Bearer TOKEN`. A write may carry an `Idempotency-Key`. A report's
+is ignored, since it's safe to repeat without one.
 
 | Who | Route | What it does |
 |-|-|-|

@@ -3,6 +3,7 @@ import error
 import json { Json }
 import time { YearMonth }
 import server/http { Request, Response, SignedIn }
+import server/rules
 import server/verbs { Verbs }
 import ./book { BookId, Books, ChapterId }
 import ./months { Month }
@@ -26,9 +27,10 @@ data Report is Json { views: Views }
 pub data DroppedView { view: Int, reason: Dropped }
 pub data Receipt is Json { counted: Int, dropped: List<DroppedView> }
 
-// Merging a view again changes nothing, so a phone can resend a report as often as it likes.
+// Merging a view again changes nothing, so a phone can resend a report as often as it likes. An
+// idempotency key would only store a receipt, and repeat it after its dropped views could count.
 fn upload(caller: SignedIn<Text>, request: Request, report: Report) -> Response {
-  database.write(request, caller, (state, tx) => {
+  database.write(request, rules.caller(caller).ignore_idempotency_key(), (state, tx) => {
     http.json_of(200, apply_report(edit state, tx.user_id, report.views, tx.now))
   })
 }
