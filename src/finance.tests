@@ -46,6 +46,18 @@ test "months are closed once, in order, after they've ended" with scenarios {
   })
 }
 
+test "a fee that was put in the wrong year and taken back doesn't hold up a close" with scenarios {
+  with_server(() => {
+    (staff, ada) = (admin(), sign_up("ada"))
+    blank = staff.get("/months/2017-01")
+    for kobo in [1_000, 0] { set_fee(staff, ada, "2017-01", kobo) }
+    set_fee(staff, ada, "2027-01", 1_000)
+
+    expect staff.get("/months/2017-01").body == blank.body
+    expect close(staff, "2027-01").status() == 204
+  })
+}
+
 // Returns an author's royalties and adjustments.
 fn earnings_of(author: Person, statement: Reply) -> (Int, Int) {
   for i in 0..statement.int_at("authors.size") {
