@@ -86,8 +86,26 @@ pub spec fn Ledger.posts_as_shared(self) -> Bool {
   }
 }
 
+// No open statement before this month's has an amount on it.
+spec fn Ledger.is_blank_before(self, month: Int) -> Bool {
+  every key: EntryKey {
+    if @first_open <= key.0 < month { @entries.row(key) is none }
+  }
+    and every key: (Month, Month) {
+      if @first_open <= key.0 < month { (@totals.row(key) else Totals {}) == Totals {} }
+    }
+}
+
 // Any earlier months that have nothing on their statements are closed along with this one.
 pub fn Ledger.close(edit self, month: Month, now: Moment) {
+  // An open month can be closed once it has ended, unless that would make another's amounts final.
+  claim succeeds
+    == (old @first_open <= month < months.containing(now) and (old self).is_blank_before(month))
+  claim identical(self, Ledger {
+    ..old self,
+    first_open: if succeeds { month + 1 } else { old @first_open },
+  })
+
   if @is_closed(month) {
     fail error.conflict("that month is closed", code: "already_closed")
   }
