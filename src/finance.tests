@@ -58,6 +58,20 @@ test "a fee that was put in the wrong year and taken back doesn't hold up a clos
   })
 }
 
+test "a month in which money only moved between authors has to be closed by itself" with scenarios {
+  with_server(() => {
+    (staff, ada) = (admin(), sign_up("ada"))
+    _ = (add_book(staff, 1, sign_up("ann"), [100]), add_book(staff, 2, sign_up("bo"), [100]))
+    set_fee(staff, ada, "2026-12", 1_000)
+    _ = report(ada, [viewed(1, 0, 100, "2026-12")])
+    expect close(staff, "2026-12").status() == 204
+
+    _ = report(ada, [viewed(2, 0, 100, "2026-12")])
+    expect close(staff, "2027-02").body
+      == `{"error":"earlier_month_open","message":"month 1 of 2027 has to be closed first"}`
+  })
+}
+
 // Returns an author's royalties and adjustments.
 fn earnings_of(author: Person, statement: Reply) -> (Int, Int) {
   for i in 0..statement.int_at("authors.size") {

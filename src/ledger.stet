@@ -114,11 +114,31 @@ pub fn Ledger.close(edit self, month: Month, now: Moment) {
     fail error.conflict("that month hasn't ended in Lagos", code: "not_ended")
   }
 
-  if @totals.all().from(@first_open).before(month).count() > 0 {
-    fail error.conflict("an earlier month has to be closed first", code: "earlier_month_open")
+  if @unclosed_before(month) is some(earlier) {
+    name = months.name(earlier)
+    fail error.conflict(
+      "month {name.month} of {name.year} has to be closed first",
+      code: "earlier_month_open",
+    )
   }
 
   @first_open = month + 1
+}
+
+// The first open month before this one whose statement has an amount on it.
+fn Ledger.unclosed_before(self, month: Month) -> Month? {
+  claim (result is none) == @is_blank_before(month)
+
+  for statement in @first_open..month {
+    if @entries.count_under(statement) > 0 { return statement }
+
+    // An entry is removed when it goes back to zero, but a row of totals isn't.
+    for key in @totals.all().under(statement).keys() {
+      if @totals.get(key) != Totals {} { return statement }
+    }
+  }
+
+  none
 }
 
 // The first month for which this reader has a fee, even one of 0.
