@@ -18,6 +18,10 @@ SPEC.md is silent on these. Each has the answer that the program gives today.
    reader, but reach and earnings are exact and move as each report arrives. So an author who knows
    when someone reads, or that their fee is unusual, could guess that it was them. An author on the
    finance staff can simply look.
+7. **Who keeps a view that arrives too soon?** The phone. A view of a book that finance hasn't added
+   yet, from before the reader's first recorded fee, or from the future, is dropped with a 200. If
+   the phone doesn't resend it, its author isn't paid for it. Some never will count, so the app needs
+   a limit on how long it tries. The service could store such views instead, under a quota.
 
 ## Rules that must always hold
 1. A word earns money at most once per reader, however often it is reread.
@@ -25,7 +29,7 @@ SPEC.md is silent on these. Each has the answer that the program gives today.
 3. A range shown for less than the minimum reading time earns nothing.
 4. A closed month's statement never changes. Late reading appears as an adjustment in an open one.
 5. What an author earns in the end doesn't depend on when, in what order or how often the phones
-   upload their reports.
+   upload their reports, if they resend what README.md says to and the reader is within the quotas.
 6. An author sees only their own earnings and reach, and never who read.
 7. Only finance staff add books, record fees and close months, and only a reader reports their own
    reading.

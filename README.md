@@ -55,17 +55,26 @@ is ignored, since it's safe to repeat without one.
 | Finance | `POST /months/:month/close` | Makes the month's statements final |
 | Admin | `PUT /members/:id/role` | Sets `role` to `finance` or `member`. An admin can also do all that finance can |
 
-A view's words are numbered from 0 through the whole book, and `to` is one past the last. A view is
-dropped as `too_quick`, `unknown_book`, `bad_range`, `in_future` or `before_subscription`, and the
-rest of its report still counts. A report is always safe to send again. One that's refused saves
-nothing, so the phone should keep each until it gets a 200.
+A view's words are numbered from 0 through the whole book, and `to` is one past the last. A report
+is always safe to send again. If a view is dropped, the rest of its report still counts, but the
+service doesn't remember that view. A report that's refused saves nothing.
+
+| If a phone gets | It should |
+|-|-|
+| 200, and a view counted or was dropped as `too_quick` or `bad_range` | Forget that view |
+| 200, and a view was dropped as `unknown_book`, `before_subscription` or `in_future` | Keep that view, and send it again another day. It may count once finance adds the book or an earlier fee, or its time has come |
+| 400, 409, 413 or 422 | Split the report, so that one view doesn't hold up the rest |
+| 401 | Log in, and send the report again |
+| Anything else, or no answer | Send the report again later |
 
 ## What's proved, and what isn't
 
 Proved, taking the store's own code on trust:
 - **The words that were shown.** A report that's accepted adds to its reader's passages the very
   words of its views that count, in their book, chapter and Lagos month, and no others. Reading the
-  JSON, the receipt, and that a report within the quotas is accepted, are only tested.
+  JSON, and that an ordinary report is accepted, are only tested.
+- **The receipt.** It lists every view that didn't count, with a reason that's true of that view.
+  Its `counted` is only tested.
 - **Quick flips.** No view counts that was shown for under a second, or under 100 ms a word. Any
   other does, if it's inside a known book, isn't in the future and isn't from before the reader's
   first fee. The times are the phone's word.
@@ -103,10 +112,10 @@ Checked on every change, which is refused if it breaks one:
 - Only finance staff add books, set fees and close months, only a month that has ended is closed,
   and a book never changes.
 
-Only tested: that earnings don't depend on the order or timing of reports, the numbers in
-statements, and that the checks above accept honest changes (all against a model that keeps each
-word separately); who may call each route; devices and staff acting at once; crashes and disk
-faults; and the largest requests.
+Only tested: that earnings don't depend on the order or timing of reports if phones resend as
+above, the numbers in statements, and that the checks above accept honest changes (all against a
+model that keeps each word separately); who may call each route; devices and staff acting at once;
+crashes and disk faults; and the largest requests.
 
 ## Size
 

@@ -211,6 +211,44 @@ test "statements agree with a model that keeps each word" (steps: List<Step>) {
   check_order_is_ignored(real, model)
 }
 
+// Returns the views that README.md tells a phone to send again.
+fn upload_and_keep(edit real: State, reader: Reader, views: [View], now: Moment) -> List<View> {
+  reports.apply_report(edit real, reader.name, views, now).dropped.filter_map(it => {
+    if it.reason is :bad_range | :too_quick { none } else { views[it.view] }
+  })
+}
+
+test "a view that arrives before its book, its fee or its time earns the same once it's resent" (
+  steps: List<Step>,
+) {
+  var early = new_state(), late = new_state()
+  var all = Map<Reader, List<View>>(), kept = Map<Reader, List<View>>(), closed = 0
+  early.books.remove(3)
+  for step in Reader.all.map(reader => Step.pay(reader, 2, 1_000)) + steps {
+    match step {
+      :pay(reader, month, fee) => {
+        early.ledger.set_fee(reader.name, january + month, fee)
+        late.ledger.set_fee(reader.name, january + month, fee)
+      }
+      :upload(reader, report) => {
+        views = report.map(it => it.view())
+        all.get_or_insert(reader, []).extend(views)
+        kept.get_or_insert(reader, [])
+          .extend(upload_and_keep(edit early, reader, views, mid_month(2) + 1h))
+      }
+      :close => if closed < 2 {
+        early.ledger.close(january + closed, mid_month(2))
+        closed += 1
+      }
+    }
+  }
+
+  early.books = copy late.books
+  for reader, views in kept { _ = upload_and_keep(edit early, reader, views, mid_month(5)) }
+  for reader, views in all { _ = upload_and_keep(edit late, reader, views, mid_month(5)) }
+  expect lifetime_earnings(early) == lifetime_earnings(late)
+}
+
 // The state after these steps, if Ada's and Obi's are taken by members with these ids.
 fn played_by(ids: [Str], steps: [Step]) -> State {
   var real = new_state(), closed = 0

@@ -5,7 +5,7 @@ import time { YearMonth }
 import server/http { Request, Response, SignedIn }
 import server/rules
 import server/verbs { Verbs }
-import ./book { BookId, Books, ChapterId }
+import ./book { Book, BookId, Books, ChapterId }
 import ./months { Month }
 import ./reading { History }
 import ./state { State, database }
@@ -48,6 +48,12 @@ pub fn apply_report(edit state: State, reader: Str, shown: [View], now: Moment) 
       }
   }
 
+  // The receipt says which views didn't count, and why.
+  claim if succeeds {
+    (old state).ledger.first_month(reader) is some(first)
+      and explains(result.dropped, shown, state.books, first, now)
+  }
+
   subscribed = state.ledger.first_month(reader)
     else fail error.forbidden("no fee has been recorded for you yet", code: "not_subscribed")
 
@@ -86,8 +92,11 @@ fn judge_all(
     }
   }
 
+  claim if succeeds { explains(result.1, shown, books, subscribed, now) }
+
   var pieces = List<Piece>(), dropped = List<DroppedView>()
   for index, view in shown {
+    invariant explains(dropped, shown[..index], books, subscribed, now)
     invariant every chapter: ChapterId, word: Int, month: Month {
       views.any_reads(pieces, chapter, word, month)
         == any done in shown[..index] { reads(done, books, subscribed, now, chapter, word, month) }
@@ -127,6 +136,32 @@ spec fn reads(
     and views.counts(view, book, subscribed, now)
     and views.shows(view, book, chapter.number, word)
     and months.containing(view.shown_at) <= month
+}
+
+// Each view either counts or is listed as dropped, and each reason is true of its view.
+spec fn explains(
+  dropped: [DroppedView],
+  shown: [View],
+  books: Books,
+  subscribed: Month,
+  now: Moment,
+) -> Bool {
+  every at, view in shown {
+    (book_of(view, books) is some(book) and views.counts(view, book, subscribed, now))
+      or any listed in dropped { listed.view == at }
+  }
+    and every listed in dropped {
+      0 <= listed.view < shown.size
+        and if book_of(shown[listed.view], books) is some(book) {
+          views.is_reason(listed.reason, shown[listed.view], book, subscribed, now)
+        } else {
+          listed.reason is :unknown_book
+        }
+    }
+}
+
+spec fn book_of(view: View, books: Books) -> Book? {
+  if BookId.of(view.book) is some(id) { books.row(id) } else { none }
 }
 
 // As in a view, the words are numbered through the whole book.

@@ -9,6 +9,7 @@ import ./passages { Passage }
 // doesn't hold up the rest of a phone's queue.
 pub data View is Json { book: Int, from: Int, to: Int, shown_at: Moment, shown_ms: Int }
 
+// `bad_range` and `too_quick` are final. With any other, the view may count if it's sent again.
 pub type Dropped = unknown_book | bad_range | too_quick | in_future | before_subscription
 
 const min_ms_per_word = 100
@@ -35,6 +36,7 @@ pub fn judge(view: View, book: Book, subscribed: Month, now: Moment) -> Verdict 
 
   // Otherwise it counts, if the range and the time are possible.
   claim (result is :counted(_)) == counts(view, book, subscribed, now)
+  claim if result is :dropped(reason) { is_reason(reason, view, book, subscribed, now) }
 
   // What counts is the very words that were shown, each once, in the month when the view began.
   claim if result is :counted(pieces) {
@@ -100,6 +102,24 @@ pub spec fn counts(view: View, book: Book, subscribed: Month, now: Moment) -> Bo
     and view.shown_ms >= max(1_000, 100 * (view.to - view.from))
     and view.shown_at + Duration.from_ms(view.shown_ms) <= now + 10m
     and months.containing(view.shown_at) >= subscribed
+}
+
+// Whether this is true of a view of a known book. A phone forgets a view whose reason is final, so
+// those don't depend on `subscribed` or `now`.
+pub spec fn is_reason(
+  reason: Dropped,
+  view: View,
+  book: Book,
+  subscribed: Month,
+  now: Moment,
+) -> Bool {
+  match reason {
+    :unknown_book => false
+    :bad_range => not (0 <= view.from < view.to <= book.chapters.sum(chapter => chapter.words))
+    :too_quick => view.shown_ms < max(1_000, 100 * (view.to - view.from))
+    :in_future => view.shown_at + Duration.from_ms(view.shown_ms) > now + 10m
+    :before_subscription => months.containing(view.shown_at) < subscribed
+  }
 }
 
 // Whether the view showed this word of this chapter.
