@@ -85,11 +85,14 @@ Proved, taking the store's own code on trust:
   statements, equal its shares of that month's fees, in kobo and in words. Adding those entries up
   into the figures that authors and finance are sent is only tested.
 - **To the kobo.** In every change that any route makes, authors' earnings and the unallocated
-  remainder together move by exactly as much as the fees do. That the fee which is saved is the one
-  that finance sent is only tested.
+  remainder together move by exactly as much as the fees do. Recording a fee saves that amount and
+  changes no other fee, and a report changes none. That the route passes on the reader, month and
+  amount that finance sent is only tested.
 - **Fair shares.** Any run of neighboring chapters in a division gets its exact part of the fee to
   within a kobo. That an author's chapters are neighbors is only tested.
-- **Closed months.** No route changes the stored amounts of a closed statement, or reopens it.
+- **Closed months.** No route changes the stored amounts of a closed statement, or reopens it. A
+  close succeeds just when its month is open and has ended, and no earlier open statement has an
+  amount on it. It closes no later month.
 - **Your own data.** No route changes another reader's passages. An author's statement names only
   that author's books, and reach is only worked out for a book's author. That the routes pass in the
   caller as the author is only tested.

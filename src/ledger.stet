@@ -48,6 +48,11 @@ pub spec fn Ledger.has_closed_statements_of(self, earlier: Ledger) -> Bool {
     }
 }
 
+// A reader's fee for a month, or 0 if none is recorded.
+pub spec fn Ledger.fee(self, reader: Text, month: Month) -> Int {
+  if @splits.row((reader, month)) is some(divided) { divided.fee } else { 0 }
+}
+
 // The words of this chapter that a reader's fee for this month is divided by.
 pub spec fn Ledger.paid_words(self, reader: Text, month: Month, chapter: ChapterId) -> Int {
   if @splits.row((reader, month)) is some(divided) {
@@ -159,6 +164,10 @@ pub fn Ledger.set_fee(edit self, reader: Str, month: Month, fee: Fee) {
     @paid_words(who, when, chapter) == (old self).paid_words(who, when, chapter)
   }
 
+  claim every who: Text, when: Month {
+    @fee(who, when) == if who == reader and when == month { fee } else { (old self).fee(who, when) }
+  }
+
   shares = @splits.get((reader, month))?.shares else []
   read = shares.map(share => NewWords { chapter: share.chapter, words: share.words })
   @replace_split(reader, month, split.divide(fee, read))
@@ -182,6 +191,8 @@ pub fn Ledger.set_new_words(
         == max(count else (old self).paid_words(who, when, chapter), 0)
     }
   }
+
+  claim every who: Text, when: Month { @fee(who, when) == (old self).fee(who, when) }
 
   earlier = @splits.get((reader, month)) else split.divide(0, [])
   words = recounted_words(earlier.shares, counts)

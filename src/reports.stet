@@ -54,12 +54,23 @@ pub fn apply_report(edit state: State, reader: Str, shown: [View], now: Moment) 
       and explains(result.dropped, shown, state.books, first, now)
   }
 
+  // The rule that only finance staff set fees would let their own reports change one.
+  claim if succeeds {
+    every who: Text, when: Month {
+      state.ledger.fee(who, when) == (old state).ledger.fee(who, when)
+    }
+  }
+
   subscribed = state.ledger.first_month(reader)
     else fail error.forbidden("no fee has been recorded for you yet", code: "not_subscribed")
 
   (pieces, dropped) = judge_all(shown, state.books, subscribed, now)
   recounts = state.reading.record(reader, pieces, state.books)
   for month, counts in recounts {
+    invariant every who: Text, when: Month {
+      state.ledger.fee(who, when) == (old state).ledger.fee(who, when)
+    }
+
     invariant state.ledger.has_closed_statements_of(old state.ledger)
     invariant if (old state).ledger.posts_as_shared() { state.ledger.posts_as_shared() }
     invariant every who: Text, when: Month, chapter: ChapterId {
