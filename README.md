@@ -82,8 +82,10 @@ Proved, taking the store's own code on trust:
   each chapter as its reader first read in that month. No route forgets a word that was read, or
   moves it to a later month.
 - **The right chapter.** Whatever any route does, a chapter's entries for a month, over all
-  statements, equal its shares of that month's fees, in kobo and in words. Adding those entries up
-  into the figures that authors and finance are sent is only tested.
+  statements, equal its shares of that month's fees, in kobo and in words. An author's statement
+  has a line for every entry of their books on it, each line matches an entry, and the total is the
+  lines' sum. That no line comes twice, which are royalties and which adjustments, and the figures
+  that finance is sent, are only tested.
 - **To the kobo.** In every change that any route makes, authors' earnings and the unallocated
   remainder together move by exactly as much as the fees do. Recording a fee saves that amount and
   changes no other fee, and a report changes none. That the route passes on the reader, month and

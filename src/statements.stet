@@ -1,7 +1,8 @@
 // A month's statement, as it's sent to clients.
 import json { Json }
 import time { YearMonth }
-import ./book { BookId }
+import ./book { BookId, ChapterNumber }
+import ./ledger { EntryKey }
 import ./months { Month }
 import ./state { State }
 
@@ -63,7 +64,7 @@ pub type LineKind = royalty | adjustment
 // What one chapter earned from one month's fees. An adjustment's numbers are changes.
 pub data Line {
   book: BookId,
-  chapter: Int,
+  chapter: ChapterNumber,
   month: YearMonth,
   kind: LineKind,
   words: Int,
@@ -82,11 +83,44 @@ pub fn for_author(state: State, author: Str, statement: Month) -> AuthorStatemen
     state.books.row(line.book) is some(own) and own.author == author
   }
 
+  // The lines are the entries of the author's books on this statement, and none is left out.
+  claim every line in result.lines { line.is_posted(state, statement) }
+  claim every key: EntryKey {
+    if is_on(statement, key, state)
+        and state.books.row(key.1) is some(own)
+        and own.author == author {
+      has_line(result.lines, key)
+    }
+  }
+
   claim result.earnings.total_kobo == result.lines.sum(line => line.kobo)
 
   var earnings = Earnings {}, lines = List<Line>()
-  for book_id in state.books.all_with_key(it => it.author, author).keys() {
+  own_books = state.books.all_with_key(it => it.author, author).keys()
+  for at, book_id in own_books {
+    invariant earnings.total_kobo == lines.sum(line => line.kobo)
+    invariant every line in lines {
+      line.is_posted(state, statement) and own_books.has(line.book)
+    }
+
+    invariant every key: EntryKey {
+      if is_on(statement, key, state) and own_books[..at].has(key.1) { has_line(lines, key) }
+    }
+
     for row in state.ledger.entries.all().under((statement, book_id)) {
+      invariant earnings.total_kobo == lines.sum(line => line.kobo)
+      invariant every line in lines {
+        line.is_posted(state, statement) and own_books.has(line.book)
+      }
+
+      invariant every key: EntryKey {
+        if is_on(statement, key, state)
+            and (own_books[..at].has(key.1)
+              or (key.1 == book_id and not _rest.rows_left().has(key))) {
+          has_line(lines, key)
+        }
+      }
+
       ((_, _, month, chapter), entry) = (row.key(), row.value())
       earnings.add(statement, month, entry.kobo)
       lines.push(Line {
@@ -102,4 +136,20 @@ pub fn for_author(state: State, author: Str, statement: Month) -> AuthorStatemen
 
   closed = state.ledger.is_closed(statement)
   AuthorStatement { month: months.name(statement), closed, earnings, lines }
+}
+
+spec fn Line.is_posted(self, state: State, statement: Month) -> Bool {
+  state.ledger.entries.row((statement, @book, months.number(@month), @chapter)) is some(entry)
+    and entry.words == @words
+    and entry.kobo == @kobo
+}
+
+spec fn is_on(statement: Month, key: EntryKey, state: State) -> Bool {
+  key.0 == statement and state.ledger.entries.row(key) is not none
+}
+
+spec fn has_line(lines: [Line], key: EntryKey) -> Bool {
+  any line in lines {
+    line.book == key.1 and months.number(line.month) == key.2 and line.chapter == key.3
+  }
 }
