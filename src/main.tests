@@ -17,9 +17,14 @@ fn set_up_customer(name: Str) -> Customer {
   set_fee(staff, owner, "2027-01", 150_000)
   expect report(owner, [viewed(book_id, 50, 150, "2027-01")]).int_at("counted") == 1
 
-  // A month only closes once, so each customer has their own.
+  // A month only closes once, so each customer has their own. January is left for the search to
+  // close.
   turn = access_test.names.find(name) else panic("it's one of those names")
-  expect close(staff, "2027-0{turn + 1}").status() == 204
+  closed = "2026-1{turn + 1}"
+  expect close(staff, closed).status() == 204
+  set_fee(staff, owner, closed, 90_000)
+  expect report(owner, [viewed(book_id, 0, 60, closed)]).int_at("counted") == 1
+  expect owner.client.get("/author/months/2027-01").int_at("lines.0.book") == book_id
   Customer {
     people: [owner.client],
     leavers: [(spare, spare.new_request("POST", "/logout", ""))],
