@@ -91,7 +91,8 @@ Proved, taking the store's own code on trust:
   changes no other fee, and a report changes none. That the route passes on the reader, month and
   amount that finance sent is only tested.
 - **Fair shares.** Any run of neighboring chapters in a division gets its exact part of the fee to
-  within a kobo. That an author's chapters are neighbors is only tested.
+  within a kobo. The order in which a report's chapters are put keeps each author's together. That
+  every division uses that order is only tested.
 - **Closed months.** No route changes the stored amounts of a closed statement, or reopens it. A
   close succeeds just when its month is open and has ended, and no earlier open statement has an
   amount on it. It closes no later month.

@@ -238,8 +238,18 @@ fn in_order_of_author(words: Map<ChapterId, Int>, books: Books) -> List<NewWords
     split.words_read(result, chapter) == (words.get(chapter) else 0)
   }
 
+  claim every i in 1..result.size {
+    books.row(result[i - 1].chapter.book) is some(one)
+      and books.row(result[i].chapter.book) is some(next)
+      and one.author <= next.author
+  }
+
   var authors = Map<BookId, Text>()
   for chapter, _ in words {
+    invariant every id, author in authors {
+      books.row(id) is some(known) and known.author == author
+    }
+
     _ = authors.get_or_insert_by(chapter.book, () => book.author_of(books, chapter.book))
   }
 
