@@ -127,4 +127,5 @@ crashes and disk faults; and the largest requests.
 
 All data is held in memory and journaled to disk. A reader who reads 50 chapters in a month adds
 about 6 KB, so 20,000 of them add about 1.5 GB a year. Closing a month takes the same time however
-many readers there are. Backups are up to the operator.
+many readers there are. An author's statement isn't sent in pages, and one of much over 1.5 million
+lines gets 507. Backups are up to the operator.
