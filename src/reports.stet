@@ -107,7 +107,6 @@ fn judge_all(
 
   var pieces = List<Piece>(), dropped = List<DroppedView>()
   for index, view in shown {
-    invariant explains(dropped, shown[..index], books, subscribed, now)
     invariant every chapter: ChapterId, word: Int, month: Month {
       views.any_reads(pieces, chapter, word, month)
         == any done in shown[..index] { reads(done, books, subscribed, now, chapter, word, month) }

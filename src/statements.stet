@@ -99,16 +99,11 @@ pub fn for_author(state: State, author: Str, statement: Month) -> AuthorStatemen
   own_books = state.books.all_with_key(it => it.author, author).keys()
   for at, book_id in own_books {
     invariant earnings.total_kobo == lines.sum(line => line.kobo)
-    invariant every line in lines {
-      line.is_posted(state, statement) and own_books.has(line.book)
-    }
-
     invariant every key: EntryKey {
       if is_on(statement, key, state) and own_books[..at].has(key.1) { has_line(lines, key) }
     }
 
     for row in state.ledger.entries.all().under((statement, book_id)) {
-      invariant earnings.total_kobo == lines.sum(line => line.kobo)
       invariant every line in lines {
         line.is_posted(state, statement) and own_books.has(line.book)
       }
