@@ -91,11 +91,12 @@ Proved, taking the store's own code on trust:
   changes no other fee, and a report changes none. That the route passes on the reader, month and
   amount that finance sent is only tested.
 - **Fair shares.** Any run of neighboring chapters in a division gets its exact part of the fee to
-  within a kobo. The order in which a report's chapters are put keeps each author's together. That
-  every division uses that order is only tested.
+  within a kobo. The sort that comes first makes each author's chapters neighbors. That every
+  division keeps that order is only tested.
 - **Closed months.** No route changes the stored amounts of a closed statement, or reopens it. A
   close succeeds just when its month is open and has ended, and no earlier open statement has an
-  amount on it. It closes no later month.
+  amount on it. It closes no later month. That the route passes on the month that was asked for is
+  only tested.
 - **Your own data.** No route changes another reader's passages. An author's statement names only
   that author's books, and reach is only worked out for a book's author. That the routes pass in the
   caller as the author is only tested.
