@@ -5,7 +5,7 @@ read. Phones upload the word ranges that were on screen, however late and from a
 devices. The service merges them and drops pages that were flipped too quickly. Finance staff close
 each month, and reading that arrives afterward appears as an adjustment in the first open one.
 
-NOTES.md has the open questions, and the decisions that were made where SPEC.md is silent.
+NOTES.md has the rules that must always hold, and the owner's decisions where SPEC.md is silent.
 
 ## Running it
 
@@ -67,6 +67,10 @@ service doesn't remember that view. A report that's refused saves nothing.
 | 401 | Log in, and send the report again |
 | Anything else, or no answer | Send the report again later |
 
+A phone's clock is believed, since nothing tells a slow clock from a late report. So reading that's
+dated in an earlier month, even one with no fee, takes back what those words earned later. Only a
+date before the reader's first fee is too early to count.
+
 ## What's proved, and what isn't
 
 Proved, taking the store's own code on trust:
@@ -104,7 +108,7 @@ Proved, taking the store's own code on trust:
   books, the chapters' entries and reach, and which months are closed. That the routes send just
   that, that entries and reach come out the same whoever does the reading, and that no other route
   tells an author, are only tested. Nothing covers how long a reply takes, or what an author can
-  guess from the amounts (NOTES.md, question 6).
+  guess from the amounts (NOTES.md, on small audiences).
 
 "Once per word" and "The right chapter" are proved of an empty store, and to stay true through each
 change. Nothing reads the saved rows again to check them, so they don't cover a damaged or edited
