@@ -1,4 +1,4 @@
-import server/scenarios { Reply, move_clock, day }
+import server/scenarios { Reply, TestClient, move_clock, day }
 import ./scenes { Person, add_book, admin, close, report, set_fee, sign_up, viewed, with_server }
 
 test "a fee is unallocated until something is read, and can be corrected" with scenarios {
@@ -10,6 +10,26 @@ test "a fee is unallocated until something is read, and can be corrected" with s
       fee = staff.get("/readers/{ada.id}/fees/2027-01")
       expect fee.int_at("distributable_kobo") == kobo and fee.int_at("unallocated_kobo") == kobo
     }
+  })
+}
+
+fn set_november_fee(staff: TestClient, reader: Person, kobo: Int, key: Str) {
+  set_fee(staff.with_header("idempotency-key", key), reader, "2026-11", kobo)
+}
+
+// Returns a reader's fee for November, and the month's total.
+fn november_fees(staff: TestClient, reader: Person) -> (Int, Int) {
+  fee = staff.get("/readers/{reader.id}/fees/2026-11").int_at("distributable_kobo")
+  (fee, staff.get("/months/2026-11").int_at("this_month.distributable_kobo"))
+}
+
+test "a fee that's repeated under its key doesn't undo a correction" with scenarios {
+  with_server(() => {
+    (staff, ada) = (admin(), sign_up("ada"))
+    set_november_fee(staff, ada, 100_000, "fee-1")
+    set_november_fee(staff, ada, 60_000, "fee-2")
+    set_november_fee(staff, ada, 100_000, "fee-1")
+    expect november_fees(staff, ada) == (60_000, 60_000)
   })
 }
 
