@@ -50,7 +50,8 @@ None.
   correction to 0.
 - A fee can't be removed. So one that was put in too early a month, or on the wrong member, still
   makes them a subscriber from then on, and nothing ends a subscription.
-- A staff write that's repeated under its `Idempotency-Key` changes nothing, however late it comes.
+- A staff write that's repeated under its `Idempotency-Key` changes nothing. Keys are kept for 31
+  years, which is the longest that the store allows.
 - Months close in order, once they've ended. Earlier months with nothing on their statements close
   along with a later one. Otherwise the refusal names the month to close first.
 - A book has one author, and can't be changed or removed. A new edition is a new book, whose words

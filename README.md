@@ -35,8 +35,10 @@ admin settings add the first admin. In another shell:
 ## Routes
 
 Bodies are JSON, money is in whole kobo, and a month is written as `2027-01`. Every route but the
-first row's needs `Authorization: Bearer TOKEN`. A write may carry an `Idempotency-Key`. A report's
-is ignored, since it's safe to repeat without one.
+first row's needs `Authorization: Bearer TOKEN`. A write may carry an `Idempotency-Key`. A staff
+write that the same member repeats under its key changes nothing. Those keys are kept for 31 years,
+so give each write a new one: a different request under a used key gets 409. A report's key is
+ignored, since it's safe to repeat without one.
 
 | Who | Route | What it does |
 |-|-|-|

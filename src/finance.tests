@@ -1,4 +1,4 @@
-import server/scenarios { Reply, TestClient, move_clock, day }
+import server/scenarios { Reply, TestClient, day, kill, move_clock, start, wait }
 import ./scenes { Person, add_book, admin, close, report, set_fee, sign_up, viewed, with_server }
 
 test "a fee is unallocated until something is read, and can be corrected" with scenarios {
@@ -30,6 +30,22 @@ test "a fee that's repeated under its key doesn't undo a correction" with scenar
     set_november_fee(staff, ada, 60_000, "fee-2")
     set_november_fee(staff, ada, 100_000, "fee-1")
     expect november_fees(staff, ada) == (60_000, 60_000)
+  })
+}
+
+test "a repeat doesn't undo a correction days or years later, after a restart" with scenarios {
+  delay = day * each(2, 365 * 31)  // The store keeps no key for over 31.7 years.
+  with_server(() => {
+    (staff, ada) = (admin(), sign_up("ada"))
+    set_november_fee(staff, ada, 100_000, "fee-1")
+    set_november_fee(staff, ada, 60_000, "fee-2")
+
+    move_clock(delay)
+    kill()
+    start([])
+    wait(10m)  // so that the store's upkeep removes whatever has expired
+    set_november_fee(admin(), ada, 100_000, "fee-1")
+    expect november_fees(admin(), ada) == (60_000, 60_000)
   })
 }
 

@@ -40,9 +40,16 @@ pub fn main() {
     logged_params: ["id", "month"],
   }
 
+  // Once its key had expired, a repeated fee would undo a later correction. The limit on a caller's
+  // keys counts all that are kept, so it would stop finance for good after a few months of fees.
+  store_options = saved_state.Options {
+    idempotency_key_ttl: forever,
+    max_idempotency_keys_per_caller: system.no_limit,
+  }
+
   // Check the settings first, since opening the data may upgrade it, and that can't be undone.
   http_config.validate(host)
-  with saved_state.Store = database.open() {
+  with saved_state.Store = database.open(store_options) {
     members.add_admin_from_env("ADMIN_NAME", "ADMIN_PASSWORD", database, role: admin_role)
     cores.each(config.core_count(port), _ => {
       http.serve(
