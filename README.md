@@ -44,6 +44,7 @@ ignored, since it's safe to repeat without one.
 |-|-|-|
 | Anyone | `POST /join`, `POST /login`, `GET /healthz` | The first two take `name` and `password`, and return the member's `id` and `token` |
 | Members | `POST /logout` | Ends the session |
+| Members | `POST /password` | Takes `old_password` and `new_password`, ends all of your sessions, and answers as a login does. A wrong old password gets 403 `bad_password` |
 | Members | `GET /books/:id` | A book's title and chapters |
 | Readers | `POST /reports` | Takes `views`, and returns how many were `counted` and which were `dropped` |
 | Readers | `GET /reading/:id` | Your merged passages in a book, and the month in which each was first read |

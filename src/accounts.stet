@@ -1,7 +1,9 @@
-// Signing up, logging in and out, and appointing staff. Accounts aren't deleted, since closed
-// statements refer to them.
+// Signing up, logging in and out, replacing passwords and appointing staff. Accounts aren't
+// deleted, since closed statements refer to them.
 import error
 import json { Json }
+import unicode
+import server/account { Password }
 import server/http { Anyone, NoLimit, Request, Response, SignedIn, Staff }
 import server/members
 import server/verbs { Verbs }
@@ -15,6 +17,7 @@ pub fn add_routes(edit router: http.Router<Text>) {
   router.with(members.slow, group => {
     group.write("POST /join", join)
     group.write("POST /login", log_in)
+    group.write("POST /password", change_password)
   })
 }
 
@@ -29,6 +32,29 @@ fn log_in(_: Anyone<NoLimit>, request: Request) -> Response {
 
 fn log_out(caller: SignedIn<Text>, request: Request) -> Response {
   members.log_out(request, caller, database)
+}
+
+// server/members holds a new password to all of joining's rules but this one.
+fn refuse_name_as_password(name: Str, password: Str) {
+  if unicode.name_key(password) == unicode.name_key(name) {
+    fail error.bad_request("the password can't be the member's name", code: "bad_password")
+  }
+}
+
+// It's read as text, since a `Password` can't be compared with a name.
+fn new_password_in(request: Request, field: Literal) -> Text {
+  account.text_in(request, field) catch error.Error { status: 400, .. } {
+    fail error.bad_request("the new password is missing, or isn't text", code: "bad_password")
+  }
+}
+
+fn change_password(caller: SignedIn<Text>, request: Request) -> Response {
+  current = account.password_in(request, "old_password")
+  new = new_password_in(request, "new_password")
+  members.new_password(request, caller, current, Password(new), database, (_, member) => {
+    refuse_name_as_password(member.name, new)
+    member.to_response()
+  })
 }
 
 table Role | level: Int {

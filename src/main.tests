@@ -4,13 +4,14 @@ import server/access_test { Customer }
 import server/request_search
 import server/scenarios { Reply, TestClient }
 import ./scenes {
-  Person, add_book, admin, close, log_in, report, set_fee, sign_up, viewed, with_server,
+  Person, add_book, admin, close, log_in, report, set_fee, sign_up, sign_up_and_renew, viewed,
+  with_server,
 }
 
 // A customer is one member, who both writes and reads. The next two tests find each route by
 // themselves. If one of them can't make a request work, send that route one here.
 fn set_up_customer(name: Str) -> Customer {
-  (staff, owner, spare) = (admin(), sign_up(name), log_in(name).client)
+  (staff, owner, spare) = (admin(), sign_up_and_renew(name), log_in(name).client)
   book_id = 9_780_000_000_000 + name.bytes.sum(byte => Int(byte))
   expect add_book(staff, book_id, owner, [100, 200]).status() == 201
   expect owner.client.get("/books/{book_id}").status() == 200

@@ -2,7 +2,9 @@
 // cover the rest: that those tables fill up alike whoever reads, and that no other route tells.
 import server/scenarios { Reply, TestClient, anonymous }
 import server/two_worlds
-import ./scenes { Person, add_book, admin, close, report, set_fee, sign_up, viewed, with_server }
+import ./scenes {
+  Person, add_book, admin, close, report, set_fee, sign_up, sign_up_and_renew, viewed, with_server,
+}
 
 // `keen` finishes a chapter, rereads it, and reports late. `casual` reads part of the same book.
 fn read_and_close(staff: TestClient, keen: Person, casual: Person) -> Reply {
@@ -18,7 +20,7 @@ test "authors can't tell which readers did the reading" with scenarios {
   // In the second world, two readers swap their reading, or another takes one's place.
   (keen, casual) = each((1, 0), (2, 1))
   two_worlds.run(with_server, worlds => {
-    (staff, ann, bo) = (admin(), sign_up("ann"), sign_up("bo"))
+    (staff, ann, bo) = (admin(), sign_up_and_renew("ann"), sign_up_and_renew("bo"))
     readers = [sign_up("ada"), sign_up("obi"), sign_up("uche")]
     _ = (add_book(staff, 1, ann, [100, 200]), add_book(staff, 2, bo, [100]))
     for payer in readers[..] + [ann] {

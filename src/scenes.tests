@@ -22,6 +22,19 @@ pub fn sign_up(name: Str) -> Person { enter("/join", name) }
 pub fn log_in(name: Str) -> Person { enter("/login", name) }
 pub fn admin() -> TestClient { log_in("boss").client }
 
+pub fn post_password(client: TestClient, current: Str, new: Str) -> Reply {
+  body = json.object().put("old_password", current).put("new_password", new)
+  client.post("/password", body.finish())
+}
+
+// Signs up, and changes the password to itself. That shows `POST /password` to the tests that find
+// routes by themselves, which can't guess an old password.
+pub fn sign_up_and_renew(name: Str) -> Person {
+  (person, password) = (sign_up(name), "{name} password")
+  renewed = post_password(person.client, password, password)
+  Person { id: person.id, client: as_user(name).with_login(renewed) }
+}
+
 pub fn add_book(staff: TestClient, id: Int, author: Person, chapter_words: [Int]) -> Reply {
   chapters = chapter_words.map(words => Chapter { title: "A chapter", words })
   body = json.object().put("author", author.id).put("title", "Book {id}").put("chapters", chapters)
