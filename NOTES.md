@@ -65,8 +65,8 @@ None.
 - Accounts can't be deleted.
 - A member changes their own password by giving the old one, and an admin resets that of anyone with
   a lower role. Either ends all of the member's sessions, and changes nothing else of theirs.
-- A new password has to be one that joining would accept. A refusal changes no password and ends no
-  session.
+- A new password has to be one that joining would accept, and can't have a NUL character. It may be
+  the same as the old one. A refusal changes no password and ends no session.
 - Every role from 2 up is an admin. Only the startup settings add one, and only under a new name.
 - A session ends 30 days after its login, and a member keeps only the 20 that they used last.
 - A book has at most 2,000 chapters of 1,000,000 words, and a fee is at most ₦10,000,000.

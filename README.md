@@ -57,6 +57,11 @@ ignored, since it's safe to repeat without one.
 | Finance | `GET /months/:month` | The month's balance, its adjustments to closed months, and each author's total |
 | Finance | `POST /months/:month/close` | Makes the month's statements final |
 | Admin | `PUT /members/:id/role` | Sets `role` to `finance` or `member`. An admin can also do all that finance can |
+| Admin | `PUT /members/:id/password` | Sets the `password` of a member with a lower role, and ends all of their sessions. Repeated under its key, it gets 409 `already_done` |
+
+**An admin who resets a password can sign in as that member,** and see and do all that they can. So
+have the member change it afterward. A new password that joining would refuse, such as a short or
+common one or the member's name, gets 400 `bad_password`.
 
 A view's words are numbered from 0 through the whole book, and `to` is one past the last. A report
 is always safe to send again. If a view is dropped, the rest of its report still counts, but the

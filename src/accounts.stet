@@ -18,6 +18,7 @@ pub fn add_routes(edit router: http.Router<Text>) {
     group.write("POST /join", join)
     group.write("POST /login", log_in)
     group.write("POST /password", change_password)
+    group.write("PUT /members/:id/password", reset_password)
   })
 }
 
@@ -54,6 +55,20 @@ fn change_password(caller: SignedIn<Text>, request: Request) -> Response {
   members.new_password(request, caller, current, Password(new), database, (_, member) => {
     refuse_name_as_password(member.name, new)
     member.to_response()
+  })
+}
+
+fn reset_password(caller: Staff<Text>, request: Request, id: Str) -> Response {
+  if caller.role < admin_role { fail error.forbidden("only an admin resets a password") }
+  new = new_password_in(request, "password")
+  hash = members.hash_password(new, database)
+  database.write(request, caller, (_, tx) => {
+    member = error.found(tx.members.get(id))
+    members.set_password(edit tx, id, hash, members.as_staff(caller), database)
+
+    // This comes last, so that someone who's outranked can't use it to guess the name.
+    refuse_name_as_password(member.name, new)
+    http.empty(204)
   })
 }
 

@@ -27,6 +27,10 @@ pub fn post_password(client: TestClient, current: Str, new: Str) -> Reply {
   client.post("/password", body.finish())
 }
 
+pub fn put_password(staff: TestClient, id: Str, password: Str) -> Reply {
+  staff.put("/members/{id}/password", json.object().put("password", password).finish())
+}
+
 // Signs up, and changes the password to itself. That shows `POST /password` to the tests that find
 // routes by themselves, which can't guess an old password.
 pub fn sign_up_and_renew(name: Str) -> Person {
