@@ -12,8 +12,10 @@ NOTES.md has the rules that must always hold, and the owner's decisions where SP
     stet build
     ADMIN_NAME=boss ADMIN_PASSWORD='a long password' tmp/main
 
-It listens on `HOST` and `PORT` (127.0.0.1:8080), and saves to the folder `DATA` (data/). The two
-admin settings add the first admin. In another shell:
+It listens on `HOST` and `PORT` (127.0.0.1:8080), and saves to the folder `DATA` (data/).
+`ADMIN_NAME` and `ADMIN_PASSWORD` add an admin, whose role is `ADMIN_ROLE` (2). Unless that's a whole
+number from 2 to 1,000, the service doesn't start. These settings only ever add a new name, and
+change neither the role nor the password of an existing member. In another shell:
 
     api() { curl -s -X "$2" "127.0.0.1:8080$3" -H "Authorization: Bearer $1" ${4:+--json "$4"}; echo; }
     enter() { curl -s "127.0.0.1:8080/$1" -d "name=$2" -d 'password=a long password'; }
@@ -56,7 +58,7 @@ ignored, since it's safe to repeat without one.
 | Finance | `GET /readers/:id/fees/:month` | How that fee is divided now |
 | Finance | `GET /months/:month` | The month's balance, its adjustments to closed months, and each author's total |
 | Finance | `POST /months/:month/close` | Makes the month's statements final |
-| Admin | `PUT /members/:id/role` | Sets `role` to `finance` or `member`. An admin can also do all that finance can |
+| Admin | `PUT /members/:id/role` | Sets `role` to `finance` or `member`, for anyone with a lower role, even another admin. An admin can also do all that finance can |
 | Admin | `PUT /members/:id/password` | Sets the `password` of a member with a lower role, and ends all of their sessions. Repeated under its key, it gets 409 `already_done` |
 
 **An admin who resets a password can sign in as that member,** and see and do all that they can. So

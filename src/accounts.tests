@@ -1,8 +1,9 @@
 import json
 import tasks
-import server/scenarios { Reply, TestClient, anonymous, as_user, power_loss, start }
+import server/scenarios { Reply, TestClient, anonymous, as_user, kill, power_loss, start }
 import ./scenes {
-  add_book, admin, post_password, put_password, report, set_fee, sign_up, viewed, with_server,
+  Person, add_book, admin, close, post_password, put_password, report, set_fee, sign_up, viewed,
+  with_server,
 }
 
 test "only an admin appoints and dismisses finance staff" with scenarios {
@@ -195,5 +196,93 @@ test "someone who isn't staff stores no idempotency key" with scenarios {
     leaving = as_user("ada").with_login(changed).with_header("idempotency-key", "4")
     expect leaving.post("/logout", "").status() == 204
     expect scenarios.stored_rows("kit_keys_used").is_empty()
+  })
+}
+
+fn restart_with_admin(name: Str, role: Int?) -> Person {
+  var settings: List<Text> = ["ADMIN_NAME={name}", "ADMIN_PASSWORD={name} password"]
+  if role is some(number) { settings.push("ADMIN_ROLE={number}") }
+  start(settings)
+  scenes.log_in(name)
+}
+
+fn expect_outranked(staff: Person, member: Person) {
+  expect refusal(put_role(staff.client, member.id, "member")) == "403 outranked"
+  expect refusal(put_password(staff.client, member.id, "a better password")) == "403 outranked"
+}
+
+test "a higher admin dismisses a lower, whom the settings don't bring back" with scenarios {
+  with_server(() => {
+    boss = scenes.log_in("boss")
+    chief = restart_with_admin("chief", 3)
+    expect_outranked(boss, chief)
+
+    expect put_role(chief.client, boss.id, "member").status() == 204
+    fee = boss.client.put("/readers/{boss.id}/fees/2026-11", `{"distributable_kobo":1}`)
+    expect fee.status() == 403 and close(boss.client, "2026-11").status() == 403
+    expect put_password(chief.client, boss.id, "a better password").status() == 204
+
+    start(["ADMIN_NAME=boss", "ADMIN_PASSWORD=boss password", "ADMIN_ROLE=4"])
+    expect login_status("boss", "boss password") == 401
+    expect try_password("/login", "boss", "a better password").int_at("role") == 0
+  })
+}
+
+test "two admins who were added without a role can't touch each other" with scenarios {
+  with_server(() => {
+    (boss, peer) = (scenes.log_in("boss"), restart_with_admin("peer", none))
+    expect try_password("/login", "peer", "peer password").int_at("role") == 2
+    expect_outranked(boss, peer)
+    expect_outranked(peer, boss)
+  })
+}
+
+test "the settings change neither the role nor the password of someone who joined" with scenarios {
+  with_server(() => {
+    _ = sign_up("ada")
+    start(["ADMIN_NAME={each("ada", "ADA")}", "ADMIN_PASSWORD=a better password", "ADMIN_ROLE=3"])
+    expect login_status("ada", "a better password") == 401
+    expect try_password("/login", "ada", "ada password").int_at("role") == 0
+  })
+}
+
+test "a bad ADMIN_ROLE stops the service before it touches the data" with scenarios {
+  with_server(() => {
+    kill()
+    saved = scenarios.stored_rows()
+    for role in ["1", "1001", "high", "0", "-2", "2.5", ""] {
+      ended =
+        scenarios.run_command("ADMIN_NAME=chief ADMIN_PASSWORD=chief-password ADMIN_ROLE={role}")
+      expect ended.exit_code == 2 and ended.stderr.contains("ADMIN_ROLE")
+    }
+
+    expect scenarios.stored_rows() == saved
+  })
+}
+
+fn member_with_role(name: Str, role: Int) -> Person {
+  if role >= 2 { return restart_with_admin(name, role) }
+  person = sign_up(name)
+  if role == 1 {
+    expect put_role(admin(), person.id, "finance").status() == 204
+  }
+
+  person
+}
+
+test "just an admin of a higher role changes another's role or password" with scenarios {
+  (ada_role, obi_role) = (each(0, 1, 2, 3, 1_000), each(0, 1, 2, 3, 1_000))
+  with_server(() => {
+    (ada, obi) = (member_with_role("ada", ada_role), member_with_role("obi", obi_role))
+    is_allowed = ada_role >= 2 and ada_role > obi_role
+    (status, password) = if is_allowed { (204, "a better password") } else { (403, "obi password") }
+
+    expect put_password(ada.client, obi.id, "a better password").status() == status
+    expect token_status(obi.client) == if is_allowed { 401 } else { 200 }
+    expect try_password("/login", "obi", password).int_at("role") == obi_role
+
+    expect put_role(ada.client, obi.id, "finance").status() == status
+    role = try_password("/login", "obi", password).int_at("role")
+    expect role == if is_allowed { 1 } else { obi_role }
   })
 }

@@ -30,10 +30,20 @@ fn sign_in(request: http.SignInRequest) -> auth.SignIn<Text> {
   members.identify_caller(request, database.members())
 }
 
+fn read_admin_role() -> Int {
+  // `settings` takes an empty value as unset, which would use up the name on too low a role.
+  if Env.get("ADMIN_ROLE") is some(value) and value.is_empty() {
+    fail settings.invalid("ADMIN_ROLE", "can't be empty")
+  }
+
+  settings.int("ADMIN_ROLE", min: admin_role, max: 1_000) else admin_role
+}
+
 pub fn main() {
   system.private_file_modes()  // so that this machine's other users can't read what it saves
   host = settings.host("HOST") else "127.0.0.1"
   port = settings.port("PORT") else 8080
+  new_admin_role = read_admin_role()
   http_config = http.Config {
     max_body: 65_536,
     staff_role: finance_role,
@@ -50,7 +60,7 @@ pub fn main() {
   // Check the settings first, since opening the data may upgrade it, and that can't be undone.
   http_config.validate(host)
   with saved_state.Store = database.open(store_options) {
-    members.add_admin_from_env("ADMIN_NAME", "ADMIN_PASSWORD", database, role: admin_role)
+    members.add_admin_from_env("ADMIN_NAME", "ADMIN_PASSWORD", database, role: new_admin_role)
     cores.each(config.core_count(port), _ => {
       http.serve(
         host,

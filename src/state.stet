@@ -8,7 +8,8 @@ import ./ledger { Ledger, earned_in, unallocated_in }
 import ./months { Month }
 import ./reading { Reading }
 
-// Everyone who signs up has role 0, and is a reader, an author or both.
+// Everyone who signs up has role 0, and is a reader, an author or both. Every role from
+// `admin_role` up is an admin.
 pub const finance_role = 1
 pub const admin_role = 2
 
