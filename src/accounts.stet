@@ -59,6 +59,8 @@ fn change_password(caller: SignedIn<Text>, request: Request) -> Response {
 }
 
 fn reset_password(caller: Staff<Text>, request: Request, id: Str) -> Response {
+  claim if caller.role < admin_role { members.set_password never called }
+
   if caller.role < admin_role { fail error.forbidden("only an admin resets a password") }
   new = new_password_in(request, "password")
   hash = members.hash_password(new, database)
@@ -80,6 +82,8 @@ table Role | level: Int {
 data NewRole is Json { role: Role }
 
 fn set_role(caller: Staff<Text>, request: Request, id: Str, new: NewRole) -> Response {
+  claim if caller.role < admin_role { members.set_role never called }
+
   if caller.role < admin_role { fail error.forbidden("only an admin appoints finance staff") }
   database.write(request, caller, (_, tx) => {
     members.set_role(edit tx, id, new.role.level, members.as_staff(caller), database)

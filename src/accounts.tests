@@ -228,6 +228,21 @@ test "a higher admin dismisses a lower, whom the settings don't bring back" with
   })
 }
 
+test "a reset that's under way when its admin is dismissed doesn't land afterward" with scenarios {
+  with_server(() => {
+    (boss, ann, chief) = (scenes.log_in("boss"), sign_up("ann"), restart_with_admin("chief", 3))
+    sender = boss.client.with_slow_body(each(0s, 5s))
+    _ = simulate(only: [], () => tasks.map_index(2, i => {
+      if i == 0 { return put_password(sender, ann.id, "the boss's choice") }
+      expect put_role(chief.client, boss.id, "finance").status() == 204
+      put_password(chief.client, ann.id, "a better password")
+    }))
+
+    expect login_status("ann", "the boss's choice") == 401
+    expect login_status("ann", "a better password") == 200
+  })
+}
+
 test "two admins who were added without a role can't touch each other" with scenarios {
   with_server(() => {
     (boss, peer) = (scenes.log_in("boss"), restart_with_admin("peer", none))
