@@ -81,6 +81,23 @@ A phone's clock is believed, since nothing tells a slow clock from a late report
 dated in an earlier month, even one with no fee, takes back what those words earned later. Only a
 date before the reader's first fee is too early to count.
 
+## Shutting out an admin
+
+Note each admin's `id` and `role` from their first login, since no route lists members. Keep roles
+low, because nobody can outrank 1,000.
+
+1. Restart with an `ADMIN_NAME` that nobody has, a new `ADMIN_PASSWORD`, and an `ADMIN_ROLE` above
+   theirs, such as 3.
+2. Log in under that name, and check the reply's `role`. If the name was already taken, nobody was
+   added and the log has a warning, so start again with another.
+3. Send `PUT /members/:id/role` with `{"role": "member"}`. That applies from their next request,
+   even on a token that they hold. If you don't have their id, it's the `caller` in the log's
+   `audit: attempt` line for any write of theirs.
+4. Send `PUT /members/:id/password` with a password that they don't know. That ends their sessions.
+5. Go through those lines of the log. Take back any finance role that they gave, reset any password
+   that they set, even if it has been changed since, and correct their fees. A month that they
+   closed stays closed, and a book that they added stays.
+
 ## What's proved, and what isn't
 
 Proved, taking the store's own code on trust:
@@ -119,6 +136,9 @@ Proved, taking the store's own code on trust:
   that, that entries and reach come out the same whoever does the reading, and that no other route
   tells an author, are only tested. Nothing covers how long a reply takes, or what an author can
   guess from the amounts (NOTES.md, on small audiences).
+- **Admins only.** The routes that set a member's role or reset their password set neither for a
+  caller who isn't an admin. That the admin's role has to be the higher is the server library's
+  check, and is only tested here.
 
 "Once per word" and "The right chapter" are proved of an empty store, and to stay true through each
 change. Nothing reads the saved rows again to check them, so they don't cover a damaged or edited
@@ -135,8 +155,9 @@ Checked on every change, which is refused if it breaks one:
 
 Only tested: that earnings don't depend on the order or timing of reports if phones resend as
 above, the numbers in statements, and that the checks above accept honest changes (all against a
-model that keeps each word separately); who may call each route; devices and staff acting at once;
-crashes and disk faults; and the largest requests.
+model that keeps each word separately); who may call each route; that a replaced password and its
+tokens stay out; that a repeated fee doesn't undo a correction; the admin settings; devices and
+staff acting at once; crashes and disk faults; and the largest requests.
 
 ## Size
 
@@ -144,3 +165,6 @@ All data is held in memory and journaled to disk. A reader who reads 50 chapters
 about 6 KB, so 20,000 of them add about 1.5 GB a year. Closing a month takes the same time however
 many readers there are. An author's statement isn't sent in pages, and one of much over 1.5 million
 lines gets 507. Backups are up to the operator.
+
+Each staff write that has an `Idempotency-Key` adds about 350 bytes, or 85 MB a year for those
+readers' fees. A key that was saved by a version without `ADMIN_ROLE` still expires after a day.
