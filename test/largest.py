@@ -83,16 +83,28 @@ def main(staff, ann, ada, obi):
     assert call(ann, "GET", "/author/months/2010-02")["earnings"]["adjustments_kobo"] == fee
 
 
+def replace_passwords(admin, member):
+    """Gives the member the longest passwords, and returns the login for the last."""
+    call(admin, "PUT", f"/members/{member['id']}/password", {"password": "p" * 4096}, 204)
+    member = call(None, "POST", "/login", {"name": member["name"], "password": "p" * 4096})
+    call(member, "POST", "/password", {"old_password": "p" * 4096, "new_password": "q" * 4096})
+    return {"name": member["name"], "password": "q" * 4096}
+
+
 server = start()
 try:
     boss = call(None, "POST", "/login", {"name": "boss", "password": "a long password"})
     main(boss, join("ann"), join("ada"), join("obi"))
     statements = [call(boss, "GET", f"/months/2010-0{month}") for month in (1, 2)]
+    uche = join("uche")
+    new_login = replace_passwords(boss, uche)
 
     server.kill()
     server.wait()
     server = start()
     assert statements == [call(boss, "GET", f"/months/2010-0{month}") for month in (1, 2)]
+    call(uche, "GET", "/author/books", status=401)
+    assert call(None, "POST", "/login", new_login)["id"] == uche["id"]
 
     server.terminate()
     assert server.wait(30) == 0, "the server didn't stop cleanly"
