@@ -17,6 +17,13 @@ None.
    restart.
 9. Only an admin of a higher role can change another member's password or role.
 10. A fee that's repeated under its key never undoes a later correction.
+11. No kobo is paid twice: a run pays only what's owed at that moment, however requests repeat or
+    overlap.
+12. Each author's closed earnings equal their advances, paid and pending payments and balance, to
+    the kobo.
+13. A run's amounts never change, and paying changes no statement.
+14. Only finance staff make runs, set a payment's status, and record or cancel advances. Nobody, not
+    even an admin, sets their own payment's status, or records or cancels their own advance.
 
 ## Other rules
 - The service takes no cut. Finance records, for each reader and month, the amount that is meant for
@@ -25,7 +32,7 @@ None.
   several quick flips don't add up to a reading.
 - A word belongs to the month in which it was first read, whenever the report arrives, and that
   month's fee is divided again. So an adjustment, and even an author's total for a month, can be
-  negative. Finance has to net that off.
+  negative. That comes off their balance once the month is closed.
 - Reading in an unpaid month uses a word up. It earns nothing unless a fee is recorded for that
   month, and isn't new when it's reread in a paid one.
 - The fee of someone who read nothing new is the unallocated remainder. It isn't carried forward,
@@ -54,6 +61,17 @@ None.
   years, which is the longest that the store allows.
 - Months close in order, once they've ended. Earlier months with nothing on their statements close
   along with a later one. Otherwise the refusal names the month to close first.
+- A balance is an author's total over all closed statements, less their uncancelled advances, less
+  the gross of their payments that haven't failed. A negative one is recovered only from that
+  author's later earnings.
+- A run pays the whole balance of each author who has at least its minimum, even the member of staff
+  who makes it. Tax is rounded down. A run with nobody due is saved, and uses up its number.
+- A paid payment can still fail, and failure is final. Its gross returns to the balance, and stays
+  in its run's totals.
+- An advance can go to any member, and is an amount before tax. Cancelling it is final, and doesn't
+  free its number.
+- A payment or an advance that doesn't exist gets 404, even if it would be the caller's own.
+  Otherwise `own_payment` comes before any 409, and applies to a repeat too.
 - A book has one author, and can't be changed or removed. A new edition is a new book, whose words
   are new to every reader.
 - An author who subscribes earns from reading their own book, out of their own fee.
