@@ -117,6 +117,30 @@ pub fn reach_follows_passages(before: State, after: State) -> Bool {
   unexplained.all((_, sum) => sum == (0, 0, 0))
 }
 
+// For each author and statement, the credit has moved by the entries of their books on it if it's
+// newly credited, and otherwise not at all.
+pub fn credits_follow_statements(before: State, after: State) -> Bool {
+  (first, end) = (before.credits.first_uncredited, after.credits.first_uncredited)
+  var posted = Map<(Month, BookId), Int>()
+  for row in after.ledger.entries.all().from(first).before(end) {
+    key = row.key()
+    posted.get_or_insert((key.0, key.1), 0) += row.value().kobo
+  }
+
+  var unexplained = Map<(Text, Month), Int>()
+  for (statement, id), kobo in posted {
+    author = after.books.read(id, book => copy book.author) else return false
+    unexplained.get_or_insert((author, statement), 0) += kobo
+  }
+
+  _ = after.credits.totals.all_changes(before.credits.totals, (key, was, now) => {
+    unexplained.get_or_insert(key, 0) -= (now else 0) - (was else 0)
+    true
+  })
+
+  unexplained.all((_, kobo) => kobo == 0)
+}
+
 // Calls `add` with a row as it was and -1, and with the row as it is now and 1.
 fn each_version<T>(was: T?, now: T?, add: fn(T, Int)) {
   if was is some(row) { add(row, -1) }

@@ -57,7 +57,7 @@ fn show_month(_: Staff<Text>, request: Request, month: YearMonth) -> Statement {
 
 fn close_month(caller: Staff<Text>, request: Request, month: YearMonth) -> Response {
   database.write(request, caller, (state, tx) => {
-    state.ledger.close(months.number(month), tx.now)
+    state.close_month(months.number(month), tx.now)
     http.empty(204)
   })
 }

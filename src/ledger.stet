@@ -3,7 +3,7 @@
 // Whenever a fee is divided again, the old shares are taken off a statement and the new ones are
 // put on it, in the same change. So a statement is always up to date and always balances.
 // That's the fee's own statement while it's open, and afterward the first one that's still open.
-// Closing a month therefore only has to move `first_open`, however many readers there are.
+// Closing a month therefore only moves `first_open` here, however many readers there are.
 import error
 import server/store
 import ./book { BookId, Books, ChapterId, ChapterNumber }

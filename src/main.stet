@@ -8,6 +8,7 @@ import server/auth
 import server/config
 import server/http
 import server/members
+import server/rules
 import server/saved_state
 import ./accounts
 import ./authors
@@ -39,6 +40,15 @@ fn read_admin_role() -> Int {
   settings.int("ADMIN_ROLE", min: admin_role, max: 1_000) else admin_role
 }
 
+// Months that were closed by a version without payouts have no credits. `State.rules` refuses any
+// other change until they do.
+fn credit_old_statements() {
+  database.change(rules.no_caller(), (state, tx) => {
+    tx.allow_when_full()
+    state.credits.catch_up(state.ledger, state.books)
+  })
+}
+
 pub fn main() {
   system.private_file_modes()  // so that this machine's other users can't read what it saves
   host = settings.host("HOST") else "127.0.0.1"
@@ -60,6 +70,7 @@ pub fn main() {
   // Check the settings first, since opening the data may upgrade it, and that can't be undone.
   http_config.validate(host)
   with saved_state.Store = database.open(store_options) {
+    credit_old_statements()
     members.add_admin_from_env("ADMIN_NAME", "ADMIN_PASSWORD", database, role: new_admin_role)
     cores.each(config.core_count(port), _ => {
       http.serve(

@@ -3,6 +3,7 @@
 import time
 import server/saved_state
 import ./book { Book, Chapter }
+import ./months { Month }
 import ./reports
 import ./state { State, finance_role }
 import ./statements { Statement }
@@ -145,6 +146,18 @@ fn check_statements(real: State, model: Model) {
   expect all_fees == model.fees.values().sum()
 }
 
+fn check_credits(real: State, model: Model) {
+  var expected = Map<(Text, Month), Int>()
+  for month, statement in model.closed {
+    for line in statement.authors {
+      kobo = line.earnings.total_kobo
+      if kobo != 0 { expected[(line.id, january + month)] = kobo }
+    }
+  }
+
+  expect real.credits.totals.all().to_map() == expected
+}
+
 fn check_reach(real: State, model: Model) {
   for book_id in 1..=3 {
     for chapter in 0..3 {
@@ -196,7 +209,7 @@ test "statements agree with a model that keeps each word" (steps: List<Step>) {
         for shown in report { model.upload(reader, shown) }
       }
       :close => if model.closed.size < 4 {
-        real.ledger.close(january + model.closed.size, mid_month(5))
+        real.close_month(january + model.closed.size, mid_month(5))
         model.closed.push(statements.for_finance(real, january + model.closed.size))
       }
     }
@@ -205,6 +218,7 @@ test "statements agree with a model that keeps each word" (steps: List<Step>) {
     check_each_word_earns_once(real, model)
     check_shares_are_fair(real, model)
     check_statements(real, model)
+    check_credits(real, model)
   }
 
   check_reach(real, model)
@@ -237,7 +251,7 @@ test "a view that arrives before its book, its fee or its time earns the same on
           .extend(upload_and_keep(edit early, reader, views, mid_month(2) + 1h))
       }
       :close => if closed < 2 {
-        early.ledger.close(january + closed, mid_month(2))
+        early.close_month(january + closed, mid_month(2))
         closed += 1
       }
     }
@@ -261,7 +275,7 @@ fn played_by(ids: [Str], steps: [Step]) -> State {
         _ = reports.apply_report(edit real, ids[Int(reader)], views, mid_month(5))
       }
       :close => if closed < 4 {
-        real.ledger.close(january + closed, mid_month(5))
+        real.close_month(january + closed, mid_month(5))
         closed += 1
       }
     }
@@ -271,11 +285,12 @@ fn played_by(ids: [Str], steps: [Step]) -> State {
 }
 
 // These are the tables that privacy.stet lets an author's replies depend on.
-test "entries and reach are the same whoever the readers are" (steps: List<Step>) {
+test "entries, credits and reach are the same whoever the readers are" (steps: List<Step>) {
   one = played_by(["ada", "obi"], steps)
   for ids in [["obi", "ada"], ["ann", "bo"], ["zainab", "uche"]] {
     other = played_by(ids, steps)
     expect one.ledger.entries.all().to_list() == other.ledger.entries.all().to_list()
+    expect one.credits.totals.all().to_list() == other.credits.totals.all().to_list()
     expect one.reading.reach.all().to_list() == other.reading.reach.all().to_list()
   }
 }

@@ -4,6 +4,7 @@ import server/saved_state { Tx }
 import server/store
 import ./audit
 import ./book { Books, ChapterId }
+import ./credits { Credits }
 import ./ledger { Ledger, earned_in, unallocated_in }
 import ./months { Month }
 import ./reading { Reading }
@@ -17,9 +18,15 @@ pub type State {
   pub books: Books = store.Table(),
   pub reading: Reading = Reading(),
   pub ledger: Ledger = Ledger(),
+  pub credits: Credits = Credits(),
 }
 
 pub State is store.Tables
+
+pub fn State.close_month(edit self, month: Month, now: Moment) {
+  @ledger.close(month, now)
+  @credits.catch_up(@ledger, @books)
+}
 
 // Each fee is divided by just the words that its reader first read in that month.
 pub spec fn State.pays_as_read(self) -> Bool {
@@ -40,7 +47,7 @@ pub State is saved_state.Stored {
   // This runs after every change, whichever route made it. If a rule is broken, nothing is saved.
   fn rules(before: State, after: State, edit tx: Tx) {
     // A new table won't compile until it's listed here.
-    State { books, reading, ledger } = after
+    State { books, reading, ledger, credits } = after
     is_finance = tx.role >= finance_role
 
     finance_adds_books = books.all_changes(before.books, (_, _, _) => is_finance)
@@ -106,6 +113,10 @@ pub State is saved_state.Stored {
     )
 
     tx.guard_rule("reach adds up to what was read", audit.reach_follows_passages(before, after))
+
+    is_credited = credits.first_uncredited == ledger.first_open
+      and audit.credits_follow_statements(before, after)
+    tx.guard_rule("authors are credited with just what their closed statements say", is_credited)
 
     // These are about every row, so they're proved, and never run.
     if not tx.skips_proof {

@@ -1,6 +1,7 @@
 // These tests break each rule in `State.rules` on purpose. The routes never do, so nothing else
 // would notice if a rule were weakened or removed.
 import ./book { Book, Chapter, ChapterId }
+import ./credits { forge_credit, forge_first_uncredited }
 import ./ledger { Entry, Totals, forge_entry, forge_first_open, forge_move, forge_totals }
 import ./months { Month }
 import ./reading { Recounts, Reach, forge_forgetting, forge_reach }
@@ -13,17 +14,30 @@ fn novel(author: Str) -> Book {
 // The month of `Moment.epoch()`.
 const this_month = 1970 * 12
 
+fn forge_close(edit state: State, first_open: Month) {
+  forge_first_open(edit state.ledger, first_open)
+  state.credits.catch_up(state.ledger, state.books)
+}
+
 // Returns the name of the rule that refuses this edit, or "" if none does. "fin" is on the finance
 // staff, and months 0 to 2 are closed. Obi's 500 kobo for this month went to Ann's first ten words.
 fn broken_rule(user_id: Str, make_edit: fn(edit State)) -> Text {
+  rule_broken_from(usual_state(), user_id, Moment.epoch(), make_edit)
+}
+
+fn usual_state() -> State {
   var before = State {}
   before.books.insert(1, novel("ann"))
   before.books.insert(9, novel("bo"))
-  forge_first_open(edit before.ledger, 3)
+  forge_close(edit before, 3)
   before.ledger.set_fee("obi", this_month, 500)
   read_ten_words(edit before, "obi")
+  before
+}
+
+fn rule_broken_from(before: State, user_id: Str, now: Moment, make_edit: fn(edit State)) -> Text {
   role = if user_id == "fin" { finance_role } else { 0 }
-  var after = copy before, tx = saved_state.fake_tx(user_id, Moment.epoch(), role)
+  var after = copy before, tx = saved_state.fake_tx(user_id, now, role)
   make_edit(edit after)
   saved_state.run_rules(before, after, edit tx)
   if tx.broken_rule is some(broken) { "{broken.text()}" } else { "" }
@@ -98,9 +112,9 @@ test "a closed statement never changes" {
 
 test "only finance staff close a month, once it has ended" {
   rule = "only finance staff close a month, once it has ended"
-  expect broken_rule("fin", state => forge_first_open(edit state.ledger, this_month)) == ""
-  expect broken_rule("ann", state => forge_first_open(edit state.ledger, this_month)) == rule
-  expect broken_rule("fin", state => forge_first_open(edit state.ledger, this_month + 1)) == rule
+  expect broken_rule("fin", state => forge_close(edit state, this_month)) == ""
+  expect broken_rule("ann", state => forge_close(edit state, this_month)) == rule
+  expect broken_rule("fin", state => forge_close(edit state, this_month + 1)) == rule
 }
 
 const paid_as_read = "a fee is divided by the words that were first read in its month"
@@ -187,4 +201,26 @@ test "reach adds up to what was read" {
 
   expect broken_rule("obi", state => forge_reach(edit state.reading, 1, number, reach))
     == "reach adds up to what was read"
+}
+
+const next_month = Moment.epoch() + 31 * 24h
+
+test "authors are credited with just what their closed statements say" {
+  rule = "authors are credited with just what their closed statements say"
+  expect rule_broken_from(usual_state(), "fin", next_month, state => {
+    forge_close(edit state, this_month + 1)
+  }) == ""
+
+  expect broken_rule("fin", state => forge_first_open(edit state.ledger, 4)) == rule
+  expect broken_rule("fin", state => forge_first_uncredited(edit state.credits, 2)) == rule
+  expect broken_rule("fin", state => forge_credit(edit state.credits, "ann", 2, 1)) == rule
+
+  // Ann's 500 kobo go to someone else, to another month, or only partly to her.
+  (author, month, kobo) =
+    each(("bo", this_month, 500), ("ann", this_month - 1, 500), ("ann", this_month, 499))
+  expect rule_broken_from(usual_state(), "fin", next_month, state => {
+    forge_first_open(edit state.ledger, this_month + 1)
+    forge_first_uncredited(edit state.credits, this_month + 1)
+    forge_credit(edit state.credits, author, month, kobo)
+  }) == rule
 }

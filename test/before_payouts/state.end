@@ -1,0 +1,2 @@
+
+3956676599 7949 15 2 4359
