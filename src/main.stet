@@ -14,6 +14,7 @@ import ./accounts
 import ./authors
 import ./catalog
 import ./finance
+import ./paying
 import ./privacy
 import ./reports
 import ./state { admin_role, database, finance_role }
@@ -23,6 +24,7 @@ fn add_routes(edit router: http.Router<Text>) {
   authors.add_routes(edit router)
   catalog.add_routes(edit router)
   finance.add_routes(edit router)
+  paying.add_routes(edit router)
   reports.add_routes(edit router)
   router.health("/healthz", () => true)
 }
@@ -57,7 +59,7 @@ pub fn main() {
   http_config = http.Config {
     max_body: 65_536,
     staff_role: finance_role,
-    logged_params: ["id", "month"],
+    logged_params: ["id", "month", "number"],
   }
 
   // Once its key had expired, a repeated fee would undo a later correction. The limit on a caller's

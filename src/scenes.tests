@@ -77,3 +77,7 @@ pub fn report(reader: Person, views: [View]) -> Reply {
 }
 
 pub fn close(staff: TestClient, month: Str) -> Reply { staff.post("/months/{month}/close", "") }
+
+pub fn put_advance(staff: TestClient, number: Int, author: Str, kobo: Int) -> Reply {
+  staff.put("/advances/{number}", json.object().put("author", author).put("kobo", kobo).finish())
+}

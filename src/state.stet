@@ -7,6 +7,7 @@ import ./book { Books, ChapterId }
 import ./credits { Credits }
 import ./ledger { Ledger, earned_in, unallocated_in }
 import ./months { Month }
+import ./payouts { Advance, Payouts }
 import ./reading { Reading }
 
 // Everyone who signs up has role 0, and is a reader, an author or both. Every role from
@@ -19,6 +20,7 @@ pub type State {
   pub reading: Reading = Reading(),
   pub ledger: Ledger = Ledger(),
   pub credits: Credits = Credits(),
+  pub payouts: Payouts = Payouts(),
 }
 
 pub State is store.Tables
@@ -47,7 +49,7 @@ pub State is saved_state.Stored {
   // This runs after every change, whichever route made it. If a rule is broken, nothing is saved.
   fn rules(before: State, after: State, edit tx: Tx) {
     // A new table won't compile until it's listed here.
-    State { books, reading, ledger, credits } = after
+    State { books, reading, ledger, credits, payouts } = after
     is_finance = tx.role >= finance_role
 
     finance_adds_books = books.all_changes(before.books, (_, _, _) => is_finance)
@@ -117,6 +119,21 @@ pub State is saved_state.Stored {
     is_credited = credits.first_uncredited == ledger.first_open
       and audit.credits_follow_statements(before, after)
     tx.guard_rule("authors are credited with just what their closed statements say", is_credited)
+
+    finance_pays = payouts.advances.all_changes(before.payouts.advances, (_, _, _) => is_finance)
+    tx.guard_rule("only finance staff pay authors", finance_pays)
+
+    pays_others = payouts.advances.all_changes(before.payouts.advances, (_, _, now) => {
+      now?.author != tx.user_id
+    })
+
+    tx.guard_rule("nobody records what they themselves were paid", pays_others)
+
+    advances_are_fixed = payouts.advances.all_changes(before.payouts.advances, (_, was, now) => {
+      was is not some(advance) or now == Advance { ..advance, is_cancelled: true }
+    })
+
+    tx.guard_rule("an advance only changes by being cancelled", advances_are_fixed)
 
     // These are about every row, so they're proved, and never run.
     if not tx.skips_proof {

@@ -4,6 +4,7 @@ import ./book { Book, Chapter, ChapterId }
 import ./credits { forge_credit, forge_first_uncredited }
 import ./ledger { Entry, Totals, forge_entry, forge_first_open, forge_move, forge_totals }
 import ./months { Month }
+import ./payouts { Advance, forge_advance }
 import ./reading { Recounts, Reach, forge_forgetting, forge_reach }
 import ./views { View }
 
@@ -223,4 +224,40 @@ test "authors are credited with just what their closed statements say" {
     forge_first_uncredited(edit state.credits, this_month + 1)
     forge_credit(edit state.credits, author, month, kobo)
   }) == rule
+}
+
+const anns_advance = Advance { author: "ann", kobo: 100 }
+
+// Ann's 500 kobo are closed. She has had advance 1, and advance 2 was cancelled. "fin" has had 3.
+fn broken_payout_rule(user_id: Str, make_edit: fn(edit Payouts)) -> Text {
+  var before = usual_state()
+  forge_close(edit before, this_month + 1)
+  forge_advance(edit before.payouts, 1, anns_advance)
+  forge_advance(edit before.payouts, 2, Advance { ..anns_advance, is_cancelled: true })
+  forge_advance(edit before.payouts, 3, Advance { author: "fin", kobo: 100 })
+  rule_broken_from(before, user_id, next_month, state => make_edit(edit state.payouts))
+}
+
+test "only finance staff pay authors" {
+  (user_id, broken) = each(("fin", ""), ("bo", "only finance staff pay authors"))
+  expect broken_payout_rule(user_id, it => forge_advance(edit it, 4, anns_advance)) == broken
+  expect broken_payout_rule(user_id, it => it.cancel_advance(user_id, 1)) == broken
+}
+
+test "nobody records what they themselves were paid" {
+  rule = "nobody records what they themselves were paid"
+  expect broken_payout_rule("fin", it => _ = it.add_advance("other", 4, "fin", 1)) == rule
+  expect broken_payout_rule("fin", it => it.cancel_advance("other", 3)) == rule
+}
+
+test "an advance only changes by being cancelled" {
+  (number, advance) = each(
+    (1, none),
+    (1, some(Advance { ..anns_advance, kobo: 99, is_cancelled: true })),
+    (1, some(Advance { ..anns_advance, author: "bo" })),
+    (2, some(anns_advance)),
+  )
+
+  expect broken_payout_rule("fin", it => forge_advance(edit it, number, advance))
+    == "an advance only changes by being cancelled"
 }

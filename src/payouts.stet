@@ -1,0 +1,73 @@
+// The money that has gone to authors. No balance is stored, so none can drift from these rows and
+// the credits.
+import error
+import server/store
+import ./credits { Credits }
+
+// Finance chooses these.
+pub type Number = Int where 1 <= it <= 999_999_999
+
+// Money that was paid outside a run, before any tax.
+pub type AdvanceKobo = Int where 1 <= it <= 100_000_000_000
+pub data Advance { author: Text, kobo: AdvanceKobo, is_cancelled: Bool = false }
+
+// What it takes from its author's balance.
+pub fn Advance.deducted(self) -> Int {
+  if @is_cancelled { 0 } else { @kobo }
+}
+
+pub data AdvanceIndexes { author: store.Index<Text> }
+
+pub AdvanceIndexes is store.Indexes<Number, Advance> {
+  fn add_keys(edit self, _number: Number, advance: Advance) { @author.add(advance.author) }
+}
+
+pub type Payouts {
+  pub readonly advances: store.Table<Number, Advance, store.InMemory, AdvanceIndexes> =
+    store.Table(),
+}
+
+pub Payouts is store.Tables
+
+pub fn Payouts.new() -> Payouts { Payouts {} }
+
+// Anyone who's left out has a balance of 0.
+pub fn Payouts.balances(self, credits: Credits) -> Map<Text, Int> {
+  var balances = Map<Text, Int>()
+  for (key, kobo) in credits.totals.all().to_list() { balances.get_or_insert(key.0, 0) += kobo }
+  for (_, advance) in @advances.all().to_list() {
+    balances.get_or_insert(advance.author, 0) -= advance.deducted()
+  }
+
+  balances
+}
+
+fn refuse_own_payment(staff: Str, author: Str) {
+  if staff == author {
+    fail error.forbidden("someone else has to record what you're paid", code: "own_payment")
+  }
+}
+
+// Returns false if that advance is already recorded.
+pub fn Payouts.add_advance(
+  edit self,
+  staff: Str,
+  number: Number,
+  author: Str,
+  kobo: AdvanceKobo,
+) -> Bool {
+  refuse_own_payment(staff, author)
+  if @advances.get(number) is some(earlier) {
+    if earlier.author == author and earlier.kobo == kobo { return false }
+    fail error.conflict("another advance has that number", code: "advance_exists")
+  }
+
+  @advances.insert(number, Advance { author, kobo })
+  true
+}
+
+pub fn Payouts.cancel_advance(edit self, staff: Str, number: Number) {
+  advance = error.found(@advances.get(number))
+  refuse_own_payment(staff, advance.author)
+  @advances.put(number, Advance { ..advance, is_cancelled: true })
+}
