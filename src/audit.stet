@@ -1,6 +1,7 @@
 // The rules in `State.rules` that tie one table to another. Each adds up what a change did to both
 // tables, and expects the two to cancel out, so it only reads the rows that changed. They don't
-// call the code that makes those changes, or a slip there would be in the rule too.
+// call the code that makes those changes, or a slip there would be in the rule too. The one on
+// payments also reads the other rows of each author who's paid.
 import ./book { BookId, ChapterNumber }
 import ./months { Month }
 import ./passages { Passages }
@@ -139,6 +140,21 @@ pub fn credits_follow_statements(before: State, after: State) -> Bool {
   })
 
   unexplained.all((_, kobo) => kobo == 0)
+}
+
+// Each author who has a new payment is left with a balance of exactly 0.
+pub fn payments_clear_balances(before: State, after: State) -> Bool {
+  after.payouts.payments.all_changes(before.payouts.payments, ((_, author), was, _) => {
+    was is not none or owed_to(author, after) == 0
+  })
+}
+
+fn owed_to(author: Str, state: State) -> Int {
+  advances = state.payouts.advances.all_with_key(it => it.author, author).values()
+  payments = state.payouts.payments.all_with_key(it => it.author, author).values()
+  state.credits.totals.all().under(author).values().sum()
+    - advances.sum(advance => if advance.is_cancelled { 0 } else { Int(advance.kobo) })
+    - payments.sum(payment => if payment.status is :failed { 0 } else { payment.gross })
 }
 
 // Calls `add` with a row as it was and -1, and with the row as it is now and 1.

@@ -4,8 +4,8 @@ import server/access_test { Customer }
 import server/request_search
 import server/scenarios { Reply, TestClient, kill, start, stored_rows }
 import ./scenes {
-  Person, add_book, admin, close, log_in, put_advance, report, set_fee, sign_up, sign_up_and_renew,
-  viewed, with_old_data, with_server,
+  Person, add_book, admin, close, log_in, put_advance, put_run, report, set_fee, sign_up,
+  sign_up_and_renew, viewed, with_old_data, with_server,
 }
 
 // A customer is one member, who both writes and reads. The next two tests find each route by
@@ -27,12 +27,15 @@ fn set_up_customer(name: Str) -> Customer {
   expect report(owner, [viewed(book_id, 0, 60, closed)]).int_at("counted") == 1
   expect owner.client.get("/author/months/2027-01").int_at("lines.0.book") == book_id
   expect put_advance(staff, turn + 1, owner.id, 700).status() == 201
+  expect put_run(staff, turn + 1, 1, 500).status() == 201
+  expect staff.get("/payouts/{turn + 1}").status() == 200
   Customer {
     people: [owner.client],
     leavers: [(spare, spare.new_request("POST", "/logout", ""))],
     staff: [staff],
     staff_only: [
-      "PUT /books/:id", "/members/*", "/readers/*", "/months/*", "/advances/*", "/balances",
+      "PUT /books/:id", "/members/*", "/readers/*", "/months/*", "/payouts/*", "/advances/*",
+      "/balances",
     ],
   }
 }

@@ -1,20 +1,91 @@
 // The routes by which finance staff keep track of paying authors. The bank moves the money.
 import error
 import json { Json }
+import time { YearMonth }
 import server/http { Request, Response, Staff }
 import server/members { Members }
 import server/verbs { Verbs }
-import ./payouts { AdvanceKobo, Number }
-import ./state { database }
+import ./months
+import ./payouts {
+  AdvanceKobo, BasisPoints, Minimum, Number, Payment, PaymentKey, Run, Status, Terms,
+}
+import ./state { State, database }
 
 pub fn add_routes(edit router: http.Router<Text>) {
+  router.write("PUT /payouts/:number", make_run)
+  router.read("GET /payouts/:number", show_run)
   router.write("PUT /advances/:number", record_advance)
   router.write("POST /advances/:number/cancel", cancel_advance)
   router.read("GET /balances", list_balances)
 }
 
+// Outside a change, read the members after the state, in case someone has only just joined.
 fn name_of(people: Members, id: Str) -> Text {
   people.get(id)?.name else panic("accounts are never deleted")
+}
+
+data NewRun is Json { minimum_kobo: Minimum, tax_basis_points: BasisPoints }
+
+data PaymentLine {
+  author: Text,
+  name: Text,
+  gross_kobo: Int,
+  tax_kobo: Int,
+  net_kobo: Int,
+  status: Status,
+}
+
+data RunReply is Json {
+  number: Int,
+  minimum_kobo: Int,
+  tax_basis_points: Int,
+  through: YearMonth,
+  gross_kobo: Int,
+  tax_kobo: Int,
+  net_kobo: Int,
+  payments: List<PaymentLine>,
+}
+
+data FoundRun { number: Number, run: Run, payments: List<(PaymentKey, Payment)> }
+
+fn find_run(state: State, number: Number) -> FoundRun {
+  run = error.found(state.payouts.runs.get(number))
+  FoundRun { number, run, payments: state.payouts.payments.all().under(number).to_list() }
+}
+
+fn FoundRun.reply(self, people: Members) -> RunReply {
+  payments = @payments.map((((_, author), payment)) => PaymentLine {
+    author,
+    name: name_of(people, author),
+    gross_kobo: payment.gross,
+    tax_kobo: payment.tax,
+    net_kobo: payment.net(),
+    status: payment.status,
+  })
+
+  RunReply {
+    number: @number,
+    minimum_kobo: @run.terms.minimum,
+    tax_basis_points: @run.terms.tax_rate,
+    through: months.name(@run.through),
+    gross_kobo: payments.sum(line => line.gross_kobo),
+    tax_kobo: payments.sum(line => line.tax_kobo),
+    net_kobo: payments.sum(line => line.net_kobo),
+    payments,
+  }
+}
+
+fn make_run(caller: Staff<Text>, request: Request, number: Number, new: NewRun) -> Response {
+  database.write(request, caller, (state, tx) => {
+    terms = Terms { minimum: new.minimum_kobo, tax_rate: new.tax_basis_points }
+    is_new = state.payouts.make_run(number, terms, state.credits)
+    http.json_of(if is_new { 201 } else { 200 }, find_run(state, number).reply(tx.members))
+  })
+}
+
+fn show_run(_: Staff<Text>, request: Request, number: Number) -> RunReply {
+  found = database.read(request, state => find_run(state, number))
+  found.reply(database.members())
 }
 
 data NewAdvance is Json { author: Text, kobo: AdvanceKobo }
@@ -53,8 +124,6 @@ data BalanceList is Json { owed_kobo: Int, recoverable_kobo: Int, authors: List<
 
 fn list_balances(_: Staff<Text>, request: Request) -> BalanceList {
   balances = database.read(request, state => state.payouts.balances(state.credits))
-
-  // These are read second, so that they include anyone who has only just joined.
   people = database.members()
   authors = balances
     .filter_map((author, kobo) => {

@@ -1,8 +1,9 @@
 import json
+import tasks
 import server/scenarios { Reply, TestClient }
 import ./scenes {
-  Person, add_book, admin, close, log_in, put_advance, report, set_fee, sign_up, viewed,
-  with_server,
+  Person, add_book, admin, close, log_in, put_advance, put_run, report, set_fee, sign_up, viewed,
+  with_old_data, with_server,
 }
 
 data Shop { boss: TestClient, ann: Person, bo: Person, ada: Person }
@@ -35,6 +36,27 @@ fn balances(staff: TestClient) -> List<(Text, Int)> {
 fn owed_and_recoverable(staff: TestClient) -> (Int, Int) {
   list = staff.get("/balances")
   (list.int_at("owed_kobo"), list.int_at("recoverable_kobo"))
+}
+
+type Amounts = (Int, Int, Int)  // gross, tax and net
+
+// `at` is empty, or a path that ends in a dot.
+fn amounts(reply: Reply, at: Str) -> Amounts {
+  (reply.int_at("{at}gross_kobo"), reply.int_at("{at}tax_kobo"), reply.int_at("{at}net_kobo"))
+}
+
+// Returns a run's payments, by name.
+fn payments(run: Reply) -> List<(Text, Amounts)> {
+  lines = List.filled_by(run.int_at("payments.size"), i => "payments.{i}.")
+  expect lines.map(at => run.text_at("{at}author")).is_sorted()
+  lines.map(at => (run.text_at("{at}name"), amounts(run, at))).sorted()
+}
+
+// Makes a new run, and returns its payments.
+fn pay(staff: TestClient, number: Int, minimum: Int, tax_rate: Int) -> List<(Text, Amounts)> {
+  run = put_run(staff, number, minimum, tax_rate)
+  expect run.status() == 201 and staff.get("/payouts/{number}").body == run.body
+  payments(run)
 }
 
 test "a balance is closed earnings less the advances that aren't cancelled" with scenarios {
@@ -98,5 +120,73 @@ test "nobody records or cancels their own advance, not even an admin" with scena
     expect refusal(put_advance(own.client, 1, own.id, 5)) == (403, "own_payment")
     expect refusal(own.client.post("/advances/1/cancel", "")) == (403, "own_payment")
     expect owed_and_recoverable(shop.boss) == (0, 5)
+  })
+}
+
+test "a run pays those who have the minimum, once, and carries the rest forward" with scenarios {
+  with_server(() => {
+    shop = open_shop()
+    Shop { boss, ann, ada, .. } = shop
+    expect refusal(put_run(boss, 1, 1, 0)) == (409, "nothing_closed")
+    shop.close("2026-10")
+    expect pay(boss, 1, 30_000, 333) == [("ann", (75_000, 2_497, 72_503))]
+    expect boss.get("/payouts/1").body
+      == `{"number":1,"minimum_kobo":30000,"tax_basis_points":333,"through":"2026-10",`
+        + `"gross_kobo":75000,"tax_kobo":2497,"net_kobo":72503,"payments":[{"author":"`
+        + ann.id
+        + `","name":"ann","gross_kobo":75000,"tax_kobo":2497,"net_kobo":72503,"status":"pending"}]}`
+    expect balances(boss) == [("bo", 25_000)]
+
+    set_fee(boss, ada, "2026-11", 5_000)
+    _ = report(ada, [viewed(2, 250, 500, "2026-11")])
+    expect pay(boss, 2, 30_000, 500).is_empty()
+    shop.close("2026-11")
+    again = put_run(boss, 2, 30_000, 500)
+    expect again.status() == 200 and payments(again).is_empty()
+    expect again.text_at("through") == "2026-10"
+    expect pay(boss, 3, 30_000, 500) == [("bo", (30_000, 1_500, 28_500))]
+    expect refusal(put_run(boss, 3, 1, 500)) == (409, "payout_exists")
+    expect refusal(put_run(boss, 3, 30_000, 501)) == (409, "payout_exists")
+  })
+}
+
+test "a run's number and settings have to be in range" with scenarios {
+  with_server(() => {
+    shop = open_shop()
+    shop.close("2026-10")
+    for (minimum, tax_rate) in [(0, 0), (1_000_000_001, 0), (1, -1), (1, 10_001)] {
+      expect put_run(shop.boss, 1, minimum, tax_rate).status() == 400
+    }
+
+    expect shop.boss.put("/payouts/1", `{"minimum_kobo":1}`).status() == 400
+    for number in [0, 1_000_000_000] { expect put_run(shop.boss, number, 1, 0).status() == 404 }
+    expect shop.boss.get("/payouts/1").status() == 404
+    expect pay(shop.boss, 999_999_999, 1_000_000_000, 0).is_empty()
+    expect pay(shop.boss, 1, 25_001, 10_000) == [("ann", (75_000, 75_000, 0))]
+  })
+}
+
+test "of two runs at the same moment, one pays everything and the other nothing" with scenarios {
+  with_server(() => {
+    shop = open_shop()
+    shop.close("2026-10")
+    shop.appoint(shop.ada)
+    staff = [shop.boss, shop.ada.client]
+    runs = simulate(only: [], () => tasks.map_index(2, i => put_run(staff[i], i + 1, 1, 0)))
+    expect runs.all(run => run.status() == 201)
+    expect runs.map(run => payments(run)).sorted()
+      == [[], [("ann", (75_000, 0, 75_000)), ("bo", (25_000, 0, 25_000))]]
+  })
+}
+
+test "months that were closed before payouts existed count, less what was paid by hand"
+    with scenarios {
+  with_old_data(() => {
+    clerk = log_in("clerk").client
+    expect balances(clerk) == [("ann", 75_000), ("bo", 25_000)]
+    list = clerk.get("/balances")
+    ann = if list.text_at("authors.0.name") == "ann" { 0 } else { 1 }
+    expect put_advance(clerk, 1, list.text_at("authors.{ann}.author"), 75_000).status() == 201
+    expect pay(clerk, 1, 1, 0) == [("bo", (25_000, 0, 25_000))]
   })
 }

@@ -81,3 +81,8 @@ pub fn close(staff: TestClient, month: Str) -> Reply { staff.post("/months/{mont
 pub fn put_advance(staff: TestClient, number: Int, author: Str, kobo: Int) -> Reply {
   staff.put("/advances/{number}", json.object().put("author", author).put("kobo", kobo).finish())
 }
+
+pub fn put_run(staff: TestClient, number: Int, minimum: Int, tax_rate: Int) -> Reply {
+  body = json.object().put("minimum_kobo", minimum).put("tax_basis_points", tax_rate)
+  staff.put("/payouts/{number}", body.finish())
+}

@@ -121,6 +121,8 @@ pub State is saved_state.Stored {
     tx.guard_rule("authors are credited with just what their closed statements say", is_credited)
 
     finance_pays = payouts.advances.all_changes(before.payouts.advances, (_, _, _) => is_finance)
+      and payouts.runs.all_changes(before.payouts.runs, (_, _, _) => is_finance)
+      and payouts.payments.all_changes(before.payouts.payments, (_, _, _) => is_finance)
     tx.guard_rule("only finance staff pay authors", finance_pays)
 
     pays_others = payouts.advances.all_changes(before.payouts.advances, (_, _, now) => {
@@ -134,6 +136,18 @@ pub State is saved_state.Stored {
     })
 
     tx.guard_rule("an advance only changes by being cancelled", advances_are_fixed)
+
+    runs_are_fixed = payouts.runs.all_old_rows(before.payouts.runs, _ => false)
+      and payouts.payments.all_changes(before.payouts.payments, ((number, _), was, now) => {
+        if was is some(payment) {
+          now?.gross == payment.gross and now?.tax == payment.tax
+        } else {
+          payouts.runs.has(number) and not before.payouts.runs.has(number)
+        }
+      })
+
+    tx.guard_rule("a run's amounts never change", runs_are_fixed)
+    tx.guard_rule("a run pays just what's owed", audit.payments_clear_balances(before, after))
 
     // These are about every row, so they're proved, and never run.
     if not tx.skips_proof {

@@ -4,7 +4,7 @@ import ./book { Book, Chapter, ChapterId }
 import ./credits { forge_credit, forge_first_uncredited }
 import ./ledger { Entry, Totals, forge_entry, forge_first_open, forge_move, forge_totals }
 import ./months { Month }
-import ./payouts { Advance, forge_advance }
+import ./payouts { Advance, Payment, Run, Terms, forge_advance, forge_payment, forge_run }
 import ./reading { Recounts, Reach, forge_forgetting, forge_reach }
 import ./views { View }
 
@@ -228,13 +228,21 @@ test "authors are credited with just what their closed statements say" {
 
 const anns_advance = Advance { author: "ann", kobo: 100 }
 
-// Ann's 500 kobo are closed. She has had advance 1, and advance 2 was cancelled. "fin" has had 3.
+const a_run = Run { terms: Terms { minimum: 1, tax_rate: 0 }, through: this_month }
+const anns_payment = Payment { gross: 50, tax: 0, status: :paid }
+
+// Ann's 500 kobo are closed, and she's owed 350. She has had advance 1 and a payment in run 1. Her
+// advance 2 was cancelled, and her payment in run 2 failed. "fin" has advance 3 and is in run 1.
 fn broken_payout_rule(user_id: Str, make_edit: fn(edit Payouts)) -> Text {
   var before = usual_state()
   forge_close(edit before, this_month + 1)
   forge_advance(edit before.payouts, 1, anns_advance)
   forge_advance(edit before.payouts, 2, Advance { ..anns_advance, is_cancelled: true })
   forge_advance(edit before.payouts, 3, Advance { author: "fin", kobo: 100 })
+  for number in 1..=2 { forge_run(edit before.payouts, number, a_run) }
+  forge_payment(edit before.payouts, (1, "ann"), anns_payment)
+  forge_payment(edit before.payouts, (2, "ann"), Payment { ..anns_payment, status: :failed })
+  forge_payment(edit before.payouts, (1, "fin"), Payment { gross: 50, tax: 0 })
   rule_broken_from(before, user_id, next_month, state => make_edit(edit state.payouts))
 }
 
@@ -242,6 +250,7 @@ test "only finance staff pay authors" {
   (user_id, broken) = each(("fin", ""), ("bo", "only finance staff pay authors"))
   expect broken_payout_rule(user_id, it => forge_advance(edit it, 4, anns_advance)) == broken
   expect broken_payout_rule(user_id, it => it.cancel_advance(user_id, 1)) == broken
+  expect broken_payout_rule(user_id, it => forge_run(edit it, 3, a_run)) == broken
 }
 
 test "nobody records what they themselves were paid" {
@@ -260,4 +269,40 @@ test "an advance only changes by being cancelled" {
 
   expect broken_payout_rule("fin", it => forge_advance(edit it, number, advance))
     == "an advance only changes by being cancelled"
+}
+
+test "a run's amounts never change" {
+  rule = "a run's amounts never change"
+  for run in [none, some(Run { ..a_run, through: 0 })] {
+    expect broken_payout_rule("fin", it => forge_run(edit it, 1, run)) == rule
+  }
+
+  (key, payment) = each(
+    ((1, "ann"), none),
+    ((1, "ann"), some(Payment { ..anns_payment, gross: 51 })),
+    ((1, "ann"), some(Payment { ..anns_payment, tax: 1 })),
+    ((1, "bo"), some(Payment { gross: 1, tax: 0 })),
+    ((3, "ann"), some(Payment { gross: 350, tax: 0 })),
+  )
+
+  expect broken_payout_rule("fin", it => forge_payment(edit it, key, payment)) == rule
+}
+
+// Each payment is a run's number, an author and a gross.
+fn rule_broken_by_paying(payments: [(Int, Str, Int)]) -> Text {
+  broken_payout_rule("fin", it => {
+    for (number, author, gross) in payments {
+      forge_run(edit it, number, a_run)
+      forge_payment(edit it, (number, author), Payment { gross, tax: 0 })
+    }
+  })
+}
+
+test "a run pays just what's owed" {
+  rule = "a run pays just what's owed"
+  expect rule_broken_by_paying([(3, "ann", 350)]) == ""
+  expect rule_broken_by_paying([(3, "ann", 351)]) == rule
+  expect rule_broken_by_paying([(3, "ann", 349)]) == rule
+  expect rule_broken_by_paying([(3, "bo", 350)]) == rule
+  expect rule_broken_by_paying([(3, "ann", 350), (4, "ann", 350)]) == rule
 }
