@@ -4,8 +4,8 @@ import server/access_test { Customer }
 import server/request_search
 import server/scenarios { Reply, TestClient, kill, start, stored_rows }
 import ./scenes {
-  Person, add_book, admin, close, log_in, put_advance, put_run, report, set_fee, sign_up,
-  sign_up_and_renew, viewed, with_old_data, with_server,
+  Person, add_book, admin, close, log_in, put_advance, put_run, put_status, report, set_fee,
+  sign_up, sign_up_and_renew, viewed, with_old_data, with_server,
 }
 
 // A customer is one member, who both writes and reads. The next two tests find each route by
@@ -22,6 +22,8 @@ fn set_up_customer(name: Str) -> Customer {
   // close.
   turn = access_test.names.find(name) else panic("it's one of those names")
   closed = "2026-1{turn + 1}"
+  set_fee(staff, owner, closed, 40_000)  // so that the run below has something to pay
+  expect report(owner, [viewed(book_id, 0, 30, closed)]).int_at("counted") == 1
   expect close(staff, closed).status() == 204
   set_fee(staff, owner, closed, 90_000)
   expect report(owner, [viewed(book_id, 0, 60, closed)]).int_at("counted") == 1
@@ -29,6 +31,7 @@ fn set_up_customer(name: Str) -> Customer {
   expect put_advance(staff, turn + 1, owner.id, 700).status() == 201
   expect put_run(staff, turn + 1, 1, 500).status() == 201
   expect staff.get("/payouts/{turn + 1}").status() == 200
+  expect put_status(staff, turn + 1, owner, "paid").status() == 204
   Customer {
     people: [owner.client],
     leavers: [(spare, spare.new_request("POST", "/logout", ""))],

@@ -7,13 +7,14 @@ import server/members { Members }
 import server/verbs { Verbs }
 import ./months
 import ./payouts {
-  AdvanceKobo, BasisPoints, Minimum, Number, Payment, PaymentKey, Run, Status, Terms,
+  AdvanceKobo, BankAnswer, BasisPoints, Minimum, Number, Payment, PaymentKey, Run, Status, Terms,
 }
 import ./state { State, database }
 
 pub fn add_routes(edit router: http.Router<Text>) {
   router.write("PUT /payouts/:number", make_run)
   router.read("GET /payouts/:number", show_run)
+  router.write("PUT /payouts/:number/authors/:id", set_status)
   router.write("PUT /advances/:number", record_advance)
   router.write("POST /advances/:number/cancel", cancel_advance)
   router.read("GET /balances", list_balances)
@@ -86,6 +87,21 @@ fn make_run(caller: Staff<Text>, request: Request, number: Number, new: NewRun) 
 fn show_run(_: Staff<Text>, request: Request, number: Number) -> RunReply {
   found = database.read(request, state => find_run(state, number))
   found.reply(database.members())
+}
+
+data NewStatus is Json { status: BankAnswer }
+
+fn set_status(
+  caller: Staff<Text>,
+  request: Request,
+  number: Number,
+  id: Str,
+  new: NewStatus,
+) -> Response {
+  database.write(request, caller, (state, tx) => {
+    state.payouts.settle(tx.user_id, number, id, new.status)
+    http.empty(204)
+  })
 }
 
 data NewAdvance is Json { author: Text, kobo: AdvanceKobo }

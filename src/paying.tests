@@ -1,9 +1,9 @@
 import json
 import tasks
-import server/scenarios { Reply, TestClient }
+import server/scenarios { Reply, TestClient, kill, start }
 import ./scenes {
-  Person, add_book, admin, close, log_in, put_advance, put_run, report, set_fee, sign_up, viewed,
-  with_old_data, with_server,
+  Person, add_book, admin, close, log_in, put_advance, put_run, put_status, report, set_fee,
+  sign_up, viewed, with_old_data, with_server,
 }
 
 data Shop { boss: TestClient, ann: Person, bo: Person, ada: Person }
@@ -188,5 +188,72 @@ test "months that were closed before payouts existed count, less what was paid b
     ann = if list.text_at("authors.0.name") == "ann" { 0 } else { 1 }
     expect put_advance(clerk, 1, list.text_at("authors.{ann}.author"), 75_000).status() == 201
     expect pay(clerk, 1, 1, 0) == [("bo", (25_000, 0, 25_000))]
+  })
+}
+
+test "a payment that fails, even after it was paid, goes back to the balance once" with scenarios {
+  with_server(() => {
+    shop = open_shop()
+    Shop { boss, ann, .. } = shop
+    shop.close("2026-10")
+    expect amounts(put_run(boss, 1, 1, 500), "") == (100_000, 5_000, 95_000)
+    for status in ["paid", "paid", "failed"] {
+      expect balances(boss).is_empty()
+      expect put_status(boss, 1, ann, status).status() == 204
+    }
+
+    expect balances(boss) == [("ann", 75_000)]
+    expect refusal(put_status(boss, 1, ann, "paid")) == (409, "already_failed")
+
+    // Repeating the run shows the failure, and doesn't pay it again.
+    again = put_run(boss, 1, 1, 500)
+    expect again.status() == 200 and again.contains(`"net_kobo":71250,"status":"failed"`)
+    expect pay(boss, 2, 1, 1_000) == [("ann", (75_000, 7_500, 67_500))]
+    expect put_status(boss, 1, ann, "failed").status() == 204
+    expect balances(boss).is_empty()
+
+    kill()
+    start([])
+    expect amounts(boss.get("/payouts/1"), "") == (100_000, 5_000, 95_000)
+  })
+}
+
+test "staff may make a run that pays themselves, but not set their own status" with scenarios {
+  with_server(() => {
+    shop = open_shop()
+    Shop { boss, ann, bo, ada } = shop
+    shop.close("2026-10")
+    shop.appoint(ann)
+    expect pay(ann.client, 1, 1, 0).size == 2
+    expect put_status(ann.client, 1, bo, "paid").status() == 204
+    run = boss.get("/payouts/1")
+    for status in ["failed", "paid"] {
+      expect refusal(put_status(ann.client, 1, ann, status)) == (403, "own_payment")
+    }
+
+    expect refusal(put_advance(ann.client, 1, ann.id, 1)) == (403, "own_payment")
+    expect bo.client.get("/payouts/1").status() == 403
+    expect put_run(bo.client, 1, 1, 0).status() == 403
+    expect bo.client.get("/balances").status() == 403
+
+    expect boss.get("/payouts/9").status() == 404
+    expect put_status(boss, 9, ann, "paid").status() == 404
+    expect put_status(boss, 1, ada, "paid").status() == 404
+    expect put_status(boss, 1, log_in("boss"), "paid").status() == 404
+    expect boss.post("/advances/9/cancel", "").status() == 404
+    expect put_status(boss, 1, bo, "pending").status() == 400
+    expect boss.get("/payouts/1").body == run.body and balances(boss).is_empty()
+  })
+}
+
+test "an admin who is an author can't set their own status either" with scenarios {
+  with_server(() => {
+    shop = open_shop()
+    boss = log_in("boss")
+    _ = add_book(shop.boss, 3, boss, [1_000])
+    _ = report(shop.ada, [viewed(3, 0, 1_000, "2026-10")])
+    shop.close("2026-10")
+    expect pay(shop.boss, 1, 50_000, 0) == [("boss", (50_000, 0, 50_000))]
+    expect refusal(put_status(shop.boss, 1, boss, "failed")) == (403, "own_payment")
   })
 }

@@ -101,6 +101,22 @@ fn refuse_own_payment(staff: Str, author: Str) {
   }
 }
 
+pub table BankAnswer | status: Status {
+  paid               | :paid
+  failed             | :failed
+}
+
+// Failure is final, since a later run may already have paid the same money.
+pub fn Payouts.settle(edit self, staff: Str, number: Number, author: Str, answer: BankAnswer) {
+  payment = error.found(@payments.get((number, author)))
+  refuse_own_payment(staff, author)
+  if payment.status is :failed and answer is :paid {
+    fail error.conflict("that payment has failed", code: "already_failed")
+  }
+
+  @payments.put((number, author), Payment { ..payment, status: answer.status })
+}
+
 // Returns false if that advance is already recorded.
 pub fn Payouts.add_advance(
   edit self,

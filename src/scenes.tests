@@ -86,3 +86,7 @@ pub fn put_run(staff: TestClient, number: Int, minimum: Int, tax_rate: Int) -> R
   body = json.object().put("minimum_kobo", minimum).put("tax_basis_points", tax_rate)
   staff.put("/payouts/{number}", body.finish())
 }
+
+pub fn put_status(staff: TestClient, number: Int, author: Person, status: Str) -> Reply {
+  staff.put("/payouts/{number}/authors/{author.id}", json.object().put("status", status).finish())
+}

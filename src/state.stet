@@ -128,6 +128,9 @@ pub State is saved_state.Stored {
     pays_others = payouts.advances.all_changes(before.payouts.advances, (_, _, now) => {
       now?.author != tx.user_id
     })
+      and payouts.payments.all_changes(before.payouts.payments, ((_, author), was, now) => {
+        author != tx.user_id or (was is none and now?.status == :pending)
+      })
 
     tx.guard_rule("nobody records what they themselves were paid", pays_others)
 
@@ -147,6 +150,17 @@ pub State is saved_state.Stored {
       })
 
     tx.guard_rule("a run's amounts never change", runs_are_fixed)
+
+    status_moves_on = payouts.payments.all_changes(before.payouts.payments, (_, was, now) => {
+      match was?.status {
+        none => now?.status == :pending
+        some(:pending) => true
+        some(:paid) => now?.status != :pending
+        some(:failed) => now?.status == :failed
+      }
+    })
+
+    tx.guard_rule("a payment starts as pending, and its status never goes back", status_moves_on)
     tx.guard_rule("a run pays just what's owed", audit.payments_clear_balances(before, after))
 
     // These are about every row, so they're proved, and never run.

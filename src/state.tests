@@ -4,7 +4,7 @@ import ./book { Book, Chapter, ChapterId }
 import ./credits { forge_credit, forge_first_uncredited }
 import ./ledger { Entry, Totals, forge_entry, forge_first_open, forge_move, forge_totals }
 import ./months { Month }
-import ./payouts { Advance, Payment, Run, Terms, forge_advance, forge_payment, forge_run }
+import ./payouts { Advance, Payment, Run, Status, Terms, forge_advance, forge_payment, forge_run }
 import ./reading { Recounts, Reach, forge_forgetting, forge_reach }
 import ./views { View }
 
@@ -251,12 +251,14 @@ test "only finance staff pay authors" {
   expect broken_payout_rule(user_id, it => forge_advance(edit it, 4, anns_advance)) == broken
   expect broken_payout_rule(user_id, it => it.cancel_advance(user_id, 1)) == broken
   expect broken_payout_rule(user_id, it => forge_run(edit it, 3, a_run)) == broken
+  expect broken_payout_rule(user_id, it => it.settle(user_id, 1, "ann", :failed)) == broken
 }
 
 test "nobody records what they themselves were paid" {
   rule = "nobody records what they themselves were paid"
   expect broken_payout_rule("fin", it => _ = it.add_advance("other", 4, "fin", 1)) == rule
   expect broken_payout_rule("fin", it => it.cancel_advance("other", 3)) == rule
+  expect broken_payout_rule("fin", it => it.settle("other", 1, "fin", each(:paid, :failed))) == rule
 }
 
 test "an advance only changes by being cancelled" {
@@ -286,6 +288,14 @@ test "a run's amounts never change" {
   )
 
   expect broken_payout_rule("fin", it => forge_payment(edit it, key, payment)) == rule
+}
+
+test "a payment starts as pending, and its status never goes back" {
+  (number, status) = each((1, Status.pending), (2, :pending), (2, :paid), (3, :paid), (3, :failed))
+  expect broken_payout_rule("fin", it => {
+    forge_run(edit it, number, a_run)
+    forge_payment(edit it, (number, "ann"), Payment { ..anns_payment, status })
+  }) == "a payment starts as pending, and its status never goes back"
 }
 
 // Each payment is a run's number, an author and a gross.
