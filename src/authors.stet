@@ -1,10 +1,11 @@
-// The routes for authors. Each shows only the caller's own books, and never who read them.
+// The routes for authors. Each shows only the caller's own books and money, and never who read.
 // privacy.stet proves that of the functions that the handlers call, so put any new logic there.
 import error
 import json { Json }
 import time { YearMonth }
 import server/http { Request, SignedIn }
 import server/verbs { Verbs }
+import ./author_account { Account }
 import ./book { BookId }
 import ./months
 import ./reading { Reach }
@@ -15,6 +16,7 @@ pub fn add_routes(edit router: http.Router<Text>) {
   router.read("GET /author/books", list_books)
   router.read("GET /author/books/:id/reach", show_reach)
   router.read("GET /author/months/:month", show_earnings)
+  router.read("GET /author/account", show_account)
 }
 
 pub data ListedBook { id: BookId, title: Text }
@@ -31,6 +33,10 @@ pub fn books_by(state: State, author: Str) -> BookList {
 
 fn show_earnings(caller: SignedIn<Text>, request: Request, month: YearMonth) -> AuthorStatement {
   database.read(request, state => statements.for_author(state, caller.id, months.number(month)))
+}
+
+fn show_account(caller: SignedIn<Text>, request: Request) -> Account {
+  database.read(request, state => author_account.for_author(state, caller.id))
 }
 
 pub data ChapterReach {

@@ -23,9 +23,13 @@ fn set_up_customer(name: Str) -> Customer {
   turn = access_test.names.find(name) else panic("it's one of those names")
   closed = "2026-1{turn + 1}"
   set_fee(staff, owner, closed, 40_000)  // so that the run below has something to pay
-  expect report(owner, [viewed(book_id, 0, 30, closed)]).int_at("counted") == 1
+  expect report(owner, [viewed(book_id, 150, 200, closed)]).int_at("counted") == 1
   expect close(staff, closed).status() == 204
-  set_fee(staff, owner, closed, 90_000)
+
+  // The next customer closes the month that these land on, which would rightly move this one's
+  // account if they changed its total. So the late fee is unallocated, and the late reading only
+  // moves money between the owner's chapters.
+  set_fee(staff, owner, "2026-10", 90_000)
   expect report(owner, [viewed(book_id, 0, 60, closed)]).int_at("counted") == 1
   expect owner.client.get("/author/months/2027-01").int_at("lines.0.book") == book_id
   expect put_advance(staff, turn + 1, owner.id, 700).status() == 201
@@ -38,7 +42,7 @@ fn set_up_customer(name: Str) -> Customer {
     staff: [staff],
     staff_only: [
       "PUT /books/:id", "/members/*", "/readers/*", "/months/*", "/payouts/*", "/advances/*",
-      "/balances",
+      "/balances", "/authors/*",
     ],
   }
 }

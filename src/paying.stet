@@ -5,6 +5,7 @@ import time { YearMonth }
 import server/http { Request, Response, Staff }
 import server/members { Members }
 import server/verbs { Verbs }
+import ./author_account { Account }
 import ./months
 import ./payouts {
   AdvanceKobo, BankAnswer, BasisPoints, Minimum, Number, Payment, PaymentKey, Run, Status, Terms,
@@ -18,6 +19,7 @@ pub fn add_routes(edit router: http.Router<Text>) {
   router.write("PUT /advances/:number", record_advance)
   router.write("POST /advances/:number/cancel", cancel_advance)
   router.read("GET /balances", list_balances)
+  router.read("GET /authors/:id/account", show_account)
 }
 
 // Outside a change, read the members after the state, in case someone has only just joined.
@@ -105,7 +107,6 @@ fn set_status(
 }
 
 data NewAdvance is Json { author: Text, kobo: AdvanceKobo }
-data AdvanceReply is Json { number: Int, author: Text, kobo: Int, cancelled: Bool }
 
 fn record_advance(
   caller: Staff<Text>,
@@ -117,14 +118,7 @@ fn record_advance(
     _ = error.check_field("author", tx.members.get(new.author), "must be a member's id")
     is_new = state.payouts.add_advance(tx.user_id, number, new.author, new.kobo)
     saved = state.payouts.advances.get(number) else panic("it's recorded")
-    reply = AdvanceReply {
-      number,
-      author: saved.author,
-      kobo: saved.kobo,
-      cancelled: saved.is_cancelled,
-    }
-
-    http.json_of(if is_new { 201 } else { 200 }, reply)
+    http.json_of(if is_new { 201 } else { 200 }, author_account.advance_line(number, saved))
   })
 }
 
@@ -156,4 +150,9 @@ fn list_balances(_: Staff<Text>, request: Request) -> BalanceList {
     recoverable_kobo: authors.sum(line => max(-line.balance_kobo, 0)),
     authors,
   }
+}
+
+fn show_account(_: Staff<Text>, request: Request, id: Str) -> Account {
+  _ = error.found(database.members().get(id))
+  database.read(request, state => author_account.for_author(state, id))
 }

@@ -38,6 +38,13 @@ fn owed_and_recoverable(staff: TestClient) -> (Int, Int) {
   (list.int_at("owed_kobo"), list.int_at("recoverable_kobo"))
 }
 
+// Returns what's earned, advanced, paid and pending, and the balance. Finance sees the same.
+fn Shop.account(self, author: Person) -> List<Int> {
+  own = author.client.get("/author/account")
+  expect @boss.get("/authors/{author.id}/account").body == own.body
+  ["earned", "advanced", "paid", "pending", "balance"].map(name => own.int_at("{name}_kobo"))
+}
+
 type Amounts = (Int, Int, Int)  // gross, tax and net
 
 // `at` is empty, or a path that ends in a dot.
@@ -127,6 +134,7 @@ test "a run pays those who have the minimum, once, and carries the rest forward"
   with_server(() => {
     shop = open_shop()
     Shop { boss, ann, ada, .. } = shop
+    expect shop.account(ann) == [0, 0, 0, 0, 0]
     expect refusal(put_run(boss, 1, 1, 0)) == (409, "nothing_closed")
     shop.close("2026-10")
     expect pay(boss, 1, 30_000, 333) == [("ann", (75_000, 2_497, 72_503))]
@@ -135,6 +143,7 @@ test "a run pays those who have the minimum, once, and carries the rest forward"
         + `"gross_kobo":75000,"tax_kobo":2497,"net_kobo":72503,"payments":[{"author":"`
         + ann.id
         + `","name":"ann","gross_kobo":75000,"tax_kobo":2497,"net_kobo":72503,"status":"pending"}]}`
+    expect shop.account(ann) == [75_000, 0, 0, 75_000, 0]
     expect balances(boss) == [("bo", 25_000)]
 
     set_fee(boss, ada, "2026-11", 5_000)
@@ -214,6 +223,12 @@ test "a payment that fails, even after it was paid, goes back to the balance onc
 
     kill()
     start([])
+    expect shop.account(ann) == [75_000, 0, 0, 75_000, 0]
+    expect ann.client.get("/author/account").json_at("payments")
+      == `[{"number":1,"through":"2026-10","gross_kobo":75000,"tax_kobo":3750,"net_kobo":71250,`
+        + `"status":"failed"},`
+        + `{"number":2,"through":"2026-10","gross_kobo":75000,"tax_kobo":7500,"net_kobo":67500,`
+        + `"status":"pending"}]`
     expect amounts(boss.get("/payouts/1"), "") == (100_000, 5_000, 95_000)
   })
 }
@@ -235,12 +250,22 @@ test "staff may make a run that pays themselves, but not set their own status" w
     expect bo.client.get("/payouts/1").status() == 403
     expect put_run(bo.client, 1, 1, 0).status() == 403
     expect bo.client.get("/balances").status() == 403
+    expect bo.client.get("/authors/{ann.id}/account").status() == 403
+    expect bo.client.get("/author/account").body
+      == `{"earned_kobo":25000,"advanced_kobo":0,"paid_kobo":25000,"pending_kobo":0,`
+        + `"balance_kobo":0,"months":[{"month":"2026-10","total_kobo":25000}],"advances":[],`
+        + `"payments":[{"number":1,"through":"2026-10","gross_kobo":25000,"tax_kobo":0,`
+        + `"net_kobo":25000,"status":"paid"}]}`
+    expect ada.client.get("/author/account").body
+      == `{"earned_kobo":0,"advanced_kobo":0,"paid_kobo":0,"pending_kobo":0,"balance_kobo":0,`
+        + `"months":[],"advances":[],"payments":[]}`
 
     expect boss.get("/payouts/9").status() == 404
     expect put_status(boss, 9, ann, "paid").status() == 404
     expect put_status(boss, 1, ada, "paid").status() == 404
     expect put_status(boss, 1, log_in("boss"), "paid").status() == 404
     expect boss.post("/advances/9/cancel", "").status() == 404
+    expect boss.get("/authors/nobody/account").status() == 404
     expect put_status(boss, 1, bo, "pending").status() == 400
     expect boss.get("/payouts/1").body == run.body and balances(boss).is_empty()
   })
@@ -255,5 +280,76 @@ test "an admin who is an author can't set their own status either" with scenario
     shop.close("2026-10")
     expect pay(shop.boss, 1, 50_000, 0) == [("boss", (50_000, 0, 50_000))]
     expect refusal(put_status(shop.boss, 1, boss, "failed")) == (403, "own_payment")
+  })
+}
+
+test "an adjustment counts once it's closed, and is recovered from later earnings" with scenarios {
+  with_server(() => {
+    shop = open_shop()
+    Shop { boss, ann, bo, ada } = shop
+    shop.close("2026-10")
+    expect pay(boss, 1, 1, 0) == [("ann", (75_000, 0, 75_000)), ("bo", (25_000, 0, 25_000))]
+    for author in [ann, bo] { expect put_status(boss, 1, author, "paid").status() == 204 }
+    finished = [
+      (boss, "/payouts/1"),
+      (boss, "/months/2026-10"),
+      (ann.client, "/author/months/2026-10"),
+      (bo.client, "/author/months/2026-10"),
+    ]
+    as_they_were = finished.map(((client, path)) => client.get(path).body)
+
+    _ = report(ada, [viewed(2, 250, 750, "2026-10")])
+    expect balances(boss).is_empty()
+    shop.close("2026-11")
+    expect balances(boss) == [("ann", -25_000), ("bo", 25_000)]
+    expect owed_and_recoverable(boss) == (25_000, 25_000)
+    expect pay(boss, 2, 1, 0) == [("bo", (25_000, 0, 25_000))]
+
+    set_fee(boss, ada, "2026-12", 40_000)
+    _ = report(ada, [viewed(1, 750, 1_000, "2026-12")])
+    shop.close("2026-12")
+    expect pay(boss, 3, 1, 0) == [("ann", (15_000, 0, 15_000))]
+    expect ann.client.get("/author/account").json_at("months")
+      == `[{"month":"2026-10","total_kobo":75000},{"month":"2026-11","total_kobo":-25000},`
+        + `{"month":"2026-12","total_kobo":40000}]`
+    expect shop.account(ann) == [90_000, 0, 75_000, 15_000, 0]
+    expect finished.map(((client, path)) => client.get(path).body) == as_they_were
+  })
+}
+
+test "advances come off a run, and a cancelled one stays cancelled and listed" with scenarios {
+  with_server(() => {
+    shop = open_shop()
+    Shop { boss, ann, bo, .. } = shop
+    for status in [201, 200] {
+      expect put_advance(boss, 1, ann.id, 60_000).status() == status
+    }
+
+    expect refusal(put_advance(boss, 1, ann.id, 61_000)) == (409, "advance_exists")
+    expect put_advance(boss, 2, bo.id, 40_000).status() == 201
+    expect owed_and_recoverable(boss) == (0, 100_000)
+    shop.close("2026-10")
+    expect pay(boss, 1, 1, 500) == [("ann", (15_000, 750, 14_250))]
+    expect shop.account(bo) == [25_000, 40_000, 0, 0, -15_000]
+
+    expect boss.post("/advances/2/cancel", "").status() == 204
+    again = put_advance(boss, 2, bo.id, 40_000)
+    expect again.status() == 200 and again.json_at("cancelled") == "true"
+    expect shop.account(bo) == [25_000, 0, 0, 0, 25_000]
+    expect bo.client.get("/author/account").json_at("advances") == "[{again.body}]"
+  })
+}
+
+test "a month in which an author's total is 0 isn't on their account" with scenarios {
+  with_server(() => {
+    shop = open_shop()
+    shop.close("2026-10")
+
+    // In November, Ann earns just what a late report takes back from her October.
+    set_fee(shop.boss, shop.ada, "2026-11", 25_000)
+    _ = report(shop.ada, [viewed(2, 250, 750, "2026-10"), viewed(1, 750, 800, "2026-11")])
+    shop.close("2026-11")
+    expect shop.ann.client.get("/author/months/2026-11").int_at("lines.size") == 2
+    expect shop.ann.client.get("/author/account").int_at("months.size") == 1
   })
 }

@@ -3,7 +3,8 @@
 import server/scenarios { Reply, TestClient, anonymous }
 import server/two_worlds
 import ./scenes {
-  Person, add_book, admin, close, report, set_fee, sign_up, sign_up_and_renew, viewed, with_server,
+  Person, add_book, admin, close, put_run, report, set_fee, sign_up, sign_up_and_renew, viewed,
+  with_server,
 }
 
 // `keen` finishes a chapter, rereads it, and reports late. `casual` reads part of the same book.
@@ -11,6 +12,7 @@ fn read_and_close(staff: TestClient, keen: Person, casual: Person) -> Reply {
   _ = report(keen, [viewed(1, 0, 130, "2027-02"), viewed(2, 0, 7, "2027-01")])
   _ = report(casual, [viewed(1, 90, 120, "2027-01")])
   expect close(staff, "2027-01").status() == 204
+  expect put_run(staff, 1, 1, 500).status() == 201
   report(keen, [viewed(1, 0, 110, "2027-01")])
 }
 

@@ -1,0 +1,80 @@
+// An author's account, as it's sent to them and to finance.
+import json { Json }
+import time { YearMonth }
+import ./months
+import ./payouts { Advance, Status }
+import ./state { State }
+
+pub data MonthLine { month: YearMonth, total_kobo: Int }
+pub data AdvanceLine is Json { number: Int, author: Text, kobo: Int, cancelled: Bool }
+
+pub fn advance_line(number: Int, advance: Advance) -> AdvanceLine {
+  AdvanceLine {
+    number,
+    author: advance.author,
+    kobo: advance.kobo,
+    cancelled: advance.is_cancelled,
+  }
+}
+
+pub data PaymentLine {
+  number: Int,
+  through: YearMonth,
+  gross_kobo: Int,
+  tax_kobo: Int,
+  net_kobo: Int,
+  status: Status,
+}
+
+pub data Account is Json {
+  earned_kobo: Int,
+  advanced_kobo: Int,
+  paid_kobo: Int,
+  pending_kobo: Int,
+  balance_kobo: Int,
+  months: List<MonthLine>,
+  advances: List<AdvanceLine>,
+  payments: List<PaymentLine>,
+}
+
+pub fn for_author(state: State, author: Str) -> Account {
+  credited = state.credits.totals.all()
+    .under(author)
+    .to_list()
+    .map(((key, kobo)) => { MonthLine { month: months.name(key.1), total_kobo: kobo } })
+
+  advances = state.payouts.advances
+    .all_with_key(it => it.author, author)
+    .to_list()
+    .map(((number, advance)) => advance_line(number, advance))
+
+  payments = state.payouts.payments
+    .all_with_key(it => it.author, author)
+    .to_list()
+    .map(((key, payment)) => {
+      run = state.payouts.runs.get(key.0) else panic("runs are never removed")
+      PaymentLine {
+        number: key.0,
+        through: months.name(run.through),
+        gross_kobo: payment.gross,
+        tax_kobo: payment.tax,
+        net_kobo: payment.net(),
+        status: payment.status,
+      }
+    })
+
+  earned = credited.sum(line => line.total_kobo)
+  advanced = advances.sum(line => if line.cancelled { 0 } else { line.kobo })
+  paid = payments.sum(line => if line.status is :paid { line.gross_kobo } else { 0 })
+  pending = payments.sum(line => if line.status is :pending { line.gross_kobo } else { 0 })
+  Account {
+    earned_kobo: earned,
+    advanced_kobo: advanced,
+    paid_kobo: paid,
+    pending_kobo: pending,
+    balance_kobo: earned - advanced - paid - pending,
+    months: credited,
+    advances,
+    payments,
+  }
+}
