@@ -353,3 +353,69 @@ test "a month in which an author's total is 0 isn't on their account" with scena
     expect shop.ann.client.get("/author/account").int_at("months.size") == 1
   })
 }
+
+test "runs overlap with a failure, an advance, a close and a repeat" with scenarios {
+  set_time_limit(120s)
+  with_server(() => {
+    shop = open_shop()
+    Shop { boss, ann, bo, ada } = shop
+    shop.close("2026-10")
+    _ = pay(boss, 1, 30_000, 0)
+    set_fee(boss, ada, "2026-11", 8_000)
+    _ = report(ada, [viewed(1, 750, 800, "2026-11")])
+    statuses = simulate(only: [], () => tasks.map_index(6, i => match i {
+      0 | 1 => put_run(boss, 2, 1, 0).status()
+      2 => put_run(boss, 3, 1, 0).status()
+      3 => put_status(boss, 1, ann, "failed").status()
+      4 => put_advance(boss, 1, ann.id, 3_000).status()
+      else => close(boss, "2026-11").status()
+    }))
+
+    expect statuses.sorted() == [200, 201, 201, 201, 204, 204]
+    _ = pay(boss, 4, 1, 0)
+    expect shop.account(bo) == [25_000, 0, 0, 25_000, 0]
+
+    // Ann is only overpaid if the advance was recorded after a run had paid her all she earned.
+    account = shop.account(ann)
+    expect account == [83_000, 3_000, 0, 80_000, 0] or account == [83_000, 3_000, 0, 83_000, -3_000]
+  })
+}
+
+// Each run has a different fault: a crash, a power loss, a full disk or a failed sync.
+test "whatever fails, an acknowledged payout is kept and a retry doesn't pay twice" with scenarios {
+  set_time_limit(120s)
+  with_server(() => {
+    shop = open_shop()
+    Shop { boss, ann, bo, .. } = shop
+    expect put_advance(boss, 1, bo.id, 5_000).status() == 201
+    replies = simulate(() => [
+      close(boss, "2026-10"),
+      put_run(boss, 1, 1, 0),
+      put_status(boss, 1, ann, "failed"),
+    ])
+
+    // Only what wasn't acknowledged is sent again.
+    if replies[0].end is not :status(204) { _ = close(boss, "2026-10") }
+    if replies[1].end is not :status(201) { _ = put_run(boss, 1, 1, 0) }
+    if replies[2].end is not :status(204) { _ = put_status(boss, 1, ann, "failed") }
+    expect payments(boss.get("/payouts/1"))
+      == [("ann", (75_000, 0, 75_000)), ("bo", (20_000, 0, 20_000))]
+    expect pay(boss, 2, 1, 0) == [("ann", (75_000, 0, 75_000))]
+    expect shop.account(ann) == [75_000, 0, 0, 75_000, 0]
+    expect shop.account(bo) == [25_000, 5_000, 0, 20_000, 0]
+  })
+}
+
+test "a run that's repeated under its key gets its first answer, and pays nothing" with scenarios {
+  with_server(() => {
+    shop = open_shop()
+    shop.close("2026-10")
+    keyed = shop.boss.with_header("idempotency-key", "run-1")
+    first = put_run(keyed, 1, 1, 0)
+    expect put_status(shop.boss, 1, shop.ann, "failed").status() == 204
+    again = put_run(keyed, 1, 1, 0)
+    expect again.status() == 201 and again.body == first.body
+    expect put_run(keyed, 2, 1, 0).status() == 409
+    expect balances(shop.boss) == [("ann", 75_000)]
+  })
+}
