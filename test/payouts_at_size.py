@@ -1,0 +1,119 @@
+#!/usr/bin/env python3
+"""Times each payout route for 1,000 authors and 36 closed months of 30,000 chapters each."""
+import http.client
+import json
+import os
+import subprocess
+import time
+from concurrent.futures import ThreadPoolExecutor
+
+AUTHORS, CHAPTERS, MONTHS, READERS = 1000, 30, 36, 10  # CHAPTERS is for each author
+FEE = 1_000_000_000
+MONTHLY = FEE * READERS // AUTHORS  # what each author earns
+slowest = {}
+
+
+def start():
+    settings = dict(os.environ, ADMIN_NAME="boss", ADMIN_PASSWORD="a long password")
+    server = subprocess.Popen(
+        [os.environ["PROGRAM"]], env=settings, stdout=subprocess.PIPE, stderr=subprocess.DEVNULL
+    )
+    assert server.stdout.readline(), "the server didn't start"
+    return server
+
+
+def call(who, method, path, body=None, status=200, key=None, address=None):
+    connection = http.client.HTTPConnection(
+        "127.0.0.1", int(os.environ["PORT"]), timeout=60, source_address=address
+    )
+    headers = {"content-type": "application/json"}
+    if who:
+        headers["authorization"] = "Bearer " + who["token"]
+    if key:
+        headers["idempotency-key"] = key
+    connection.request(method, path, None if body is None else json.dumps(body), headers)
+    response = connection.getresponse()
+    text = response.read()
+    connection.close()
+    assert response.status == status, (method, path, response.status, text[:300])
+    return json.loads(text) if text else None
+
+
+def timed(name, *request, **options):
+    began = time.monotonic()
+    reply = call(*request, **options)
+    slowest[name] = max(slowest.get(name, 0), time.monotonic() - began)
+    return reply
+
+
+def join(i):
+    # Each comes from another loopback address, since joining is limited for each.
+    login = {"name": f"author{i}", "password": "a long password"}
+    return call(None, "POST", "/join", login, address=(f"127.1.{i // 250}.{1 + i % 250}", 0))
+
+
+def read_everything(boss, readers, month):
+    """Has these readers share out the catalog, so that every chapter is on the statement."""
+    for i, reader in enumerate(readers):
+        call(boss, "PUT", f"/readers/{reader['id']}/fees/{month}", {"distributable_kobo": FEE}, 204)
+        views = [
+            {"book": book + 1, "from": 0, "to": 10 * CHAPTERS, "shown_ms": 1000 * CHAPTERS,
+             "shown_at": f"{month}-15T12:00:00+01:00"}
+            for book in range(i, AUTHORS, READERS)
+        ]
+        assert call(reader, "POST", "/reports", {"views": views})["counted"] == len(views)
+
+
+def pay_everyone(boss, number):
+    terms = {"minimum_kobo": 1, "tax_basis_points": 500}
+    run = timed("run", boss, "PUT", f"/payouts/{number}", terms, 201, key=f"run-{number}")
+    assert len(run["payments"]) == AUTHORS and run["gross_kobo"] == AUTHORS * MONTHLY
+    assert [it["author"] for it in run["payments"]] == sorted(it["author"] for it in run["payments"])
+    assert run == call(boss, "PUT", f"/payouts/{number}", terms, 201, key=f"run-{number}")
+    assert run == timed("repeated run", boss, "PUT", f"/payouts/{number}", terms)
+    assert run == timed("showing a run", boss, "GET", f"/payouts/{number}")
+
+
+def check_account(boss, author):
+    account = timed("own account", author, "GET", "/author/account")
+    assert account == timed("account", boss, "GET", f"/authors/{author['id']}/account")
+    assert len(account["months"]) == len(account["payments"]) == MONTHS
+    assert account["earned_kobo"] == MONTHS * MONTHLY and account["balance_kobo"] == MONTHLY
+
+
+server = start()
+try:
+    boss = call(None, "POST", "/login", {"name": "boss", "password": "a long password"})
+    with ThreadPoolExecutor(2) as pool:
+        authors = list(pool.map(join, range(AUTHORS)))
+    chapters = [{"title": "t", "words": 10}] * CHAPTERS
+    for i, author in enumerate(authors):
+        book = {"author": author["id"], "title": "t", "chapters": chapters}
+        call(boss, "PUT", f"/books/{i + 1}", book, 201)
+
+    for i in range(MONTHS):
+        month = f"{2020 + i // 12}-{1 + i % 12:02}"
+        read_everything(boss, authors[i * READERS:][:READERS], month)
+        timed("close", boss, "POST", f"/months/{month}/close", status=204)
+        assert timed("balances", boss, "GET", "/balances")["owed_kobo"] == AUTHORS * MONTHLY
+        pay_everyone(boss, i + 1)
+
+    ann = authors[-1]
+    timed("status", boss, "PUT", f"/payouts/1/authors/{ann['id']}", {"status": "failed"}, 204)
+    advance = {"author": ann["id"], "kobo": 100_000_000_000}
+    timed("advance", boss, "PUT", "/advances/999999999", advance, 201)
+    timed("cancel", boss, "POST", "/advances/999999999/cancel", status=204)
+    check_account(boss, ann)
+
+    server.kill()
+    server.wait()
+    server = start()
+    check_account(boss, ann)
+    assert timed("balances", boss, "GET", "/balances")["owed_kobo"] == MONTHLY
+
+    print(", ".join(f"{name} {seconds * 1000:.0f} ms" for name, seconds in slowest.items()))
+    assert max(slowest.values()) < 1
+    server.terminate()
+    assert server.wait(30) == 0, "the server didn't stop cleanly"
+finally:
+    server.kill()
