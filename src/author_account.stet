@@ -2,7 +2,7 @@
 import json { Json }
 import time { YearMonth }
 import ./months
-import ./payouts { Advance, Status }
+import ./payouts { Advance, Number, Status }
 import ./state { State }
 
 pub data MonthLine { month: YearMonth, total_kobo: Int }
@@ -38,6 +38,23 @@ pub data Account is Json {
 }
 
 pub fn for_author(state: State, author: Str) -> Account {
+  // Each line is the author's own, and says what's stored.
+  claim every line in result.months {
+    state.credits.totals.row((author, months.number(line.month))) == line.total_kobo
+  }
+
+  claim every line in result.advances { line.author == author }
+  claim every line in result.payments {
+    Number.of(line.number) is some(number)
+      and state.payouts.payments.row((number, author)) is some(payment)
+      and (line.gross_kobo, line.tax_kobo, line.status)
+        == (payment.gross, payment.tax, payment.status)
+      and line.tax_kobo + line.net_kobo == line.gross_kobo
+  }
+
+  claim result.earned_kobo
+    == result.advanced_kobo + result.paid_kobo + result.pending_kobo + result.balance_kobo
+
   credited = state.credits.totals.all()
     .under(author)
     .to_list()

@@ -58,15 +58,62 @@ pub Payouts is store.Tables
 
 pub fn Payouts.new() -> Payouts { Payouts {} }
 
+// Closed earnings, less the advances that aren't cancelled and the payments that haven't failed.
+pub spec fn Payouts.balance(self, credits: Credits, author: Text) -> Int {
+  earned_by(author, credits.totals.entries())
+    - advanced_to(author, @advances.entries())
+    - paid_to(author, @payments.entries())
+}
+
+spec fn earned_by(author: Text, rows: [((Text, Month), Int)]) -> Int {
+  rows.sum(((key, kobo)) => if key.0 == author { kobo } else { 0 })
+}
+
+spec fn advanced_to(author: Text, rows: [(Number, Advance)]) -> Int {
+  rows.sum(((_, advance)) => {
+    if advance.author == author and not advance.is_cancelled { advance.kobo } else { 0 }
+  })
+}
+
+spec fn paid_to(author: Text, rows: [(PaymentKey, Payment)]) -> Int {
+  rows.sum(((key, payment)) => {
+    if key.1 == author and payment.status is not :failed { payment.gross } else { 0 }
+  })
+}
+
 // Anyone who's left out has a balance of 0.
 pub fn Payouts.balances(self, credits: Credits) -> Map<Text, Int> {
+  claim every author: Text { (result.get(author) else 0) == @balance(credits, author) }
+
   var balances = Map<Text, Int>()
-  for (key, kobo) in credits.totals.all().to_list() { balances.get_or_insert(key.0, 0) += kobo }
-  for (_, advance) in @advances.all().to_list() {
+  totals = credits.totals.all().to_list()
+  for at, (key, kobo) in totals {
+    invariant every author: Text {
+      (balances.get(author) else 0) == earned_by(author, totals[..at])
+    }
+
+    balances.get_or_insert(key.0, 0) += kobo
+  }
+
+  advances = @advances.all().to_list()
+  for at, (_, advance) in advances {
+    invariant every author: Text {
+      (balances.get(author) else 0)
+        == earned_by(author, totals) - advanced_to(author, advances[..at])
+    }
+
     balances.get_or_insert(advance.author, 0) -= advance.deducted()
   }
 
-  for (key, payment) in @payments.all().to_list() {
+  payments = @payments.all().to_list()
+  for at, (key, payment) in payments {
+    invariant every author: Text {
+      (balances.get(author) else 0)
+        == earned_by(author, totals)
+          - advanced_to(author, advances)
+          - paid_to(author, payments[..at])
+    }
+
     balances.get_or_insert(key.1, 0) -= payment.deducted()
   }
 
@@ -75,8 +122,49 @@ pub fn Payouts.balances(self, credits: Credits) -> Map<Text, Int> {
 
 fn tax_on(gross: Int, rate: BasisPoints) -> Int { Int(i128(gross) * rate / 10_000) }
 
+spec fn is_payment_of(row: Payment?, owed: Int, terms: Terms) -> Bool {
+  row is some(payment)
+    and payment.gross == owed
+    and payment.tax == owed * terms.tax_rate / 10_000
+    and payment.status is :pending
+}
+
 // Returns false if that run has already been made.
 pub fn Payouts.make_run(edit self, number: Number, terms: Terms, credits: Credits) -> Bool {
+  spec earlier_run = (old @runs).row(number)
+  claim succeeds
+    == if earlier_run is some(run) { run.terms == terms } else { credits.first_uncredited > 0 }
+  claim if succeeds { result == (earlier_run is none) }
+  claim if fails or earlier_run is not none { identical(self, old self) }
+
+  claim if succeeds and result {
+    @runs.row(number) is some(run)
+      and run.terms == terms
+      and run.through == credits.first_uncredited - 1
+  }
+
+  claim @runs.differs_only_at(old @runs, number) and identical(@advances, old @advances)
+
+  // Just those who are owed the minimum are paid, and they're paid all that they're owed.
+  claim if succeeds and result {
+    every key: PaymentKey {
+      spec owed = (old self).balance(credits, key.1)
+      if key.0 == number and owed >= terms.minimum {
+        (old @payments).row(key) is none and is_payment_of(@payments.row(key), owed, terms)
+      } else {
+        @payments.row(key) == (old @payments).row(key)
+      }
+    }
+  }
+
+  // So nobody is left overpaid, and nobody loses what's carried forward.
+  claim if succeeds and result {
+    every author: Text {
+      spec owed = (old self).balance(credits, author)
+      @balance(credits, author) == if owed >= terms.minimum { 0 } else { owed }
+    }
+  }
+
   if @runs.get(number) is some(earlier) {
     if earlier.terms == terms { return false }
     fail error.conflict("that run was made with other settings", code: "payout_exists")
@@ -87,6 +175,21 @@ pub fn Payouts.make_run(edit self, number: Number, terms: Terms, credits: Credit
 
   balances = @balances(credits)
   for author, gross in balances {
+    invariant every key: PaymentKey {
+      spec owed = balances.get(key.1) else 0
+      if key.0 == number and owed >= terms.minimum and not _rest.has(key.1) {
+        (old @payments).row(key) is none and is_payment_of(@payments.row(key), owed, terms)
+      } else {
+        @payments.row(key) == (old @payments).row(key)
+      }
+    }
+
+    invariant every who: Text {
+      spec owed = balances.get(who) else 0
+      paid_to(who, @payments.entries()) - paid_to(who, (old @payments).entries())
+        == if owed >= terms.minimum and not _rest.has(who) { owed } else { 0 }
+    }
+
     if gross < terms.minimum { continue }
     @payments.insert((number, author), Payment { gross, tax: tax_on(gross, terms.tax_rate) })
   }

@@ -7,7 +7,7 @@ import ./book { Books, ChapterId }
 import ./credits { Credits }
 import ./ledger { Ledger, earned_in, unallocated_in }
 import ./months { Month }
-import ./payouts { Advance, Payouts }
+import ./payouts { Advance, PaymentKey, Payouts }
 import ./reading { Reading }
 
 // Everyone who signs up has role 0, and is a reader, an author or both. Every role from
@@ -132,13 +132,15 @@ pub State is saved_state.Stored {
         author != tx.user_id or (was is none and now?.status == :pending)
       })
 
-    tx.guard_rule("nobody records what they themselves were paid", pays_others)
+    kept_others = tx.keeps_rule("nobody records what they themselves were paid", pays_others)
+    proved require kept_others
 
     advances_are_fixed = payouts.advances.all_changes(before.payouts.advances, (_, was, now) => {
       was is not some(advance) or now == Advance { ..advance, is_cancelled: true }
     })
 
-    tx.guard_rule("an advance only changes by being cancelled", advances_are_fixed)
+    kept_advances = tx.keeps_rule("an advance only changes by being cancelled", advances_are_fixed)
+    proved require kept_advances
 
     runs_are_fixed = payouts.runs.all_old_rows(before.payouts.runs, _ => false)
       and payouts.payments.all_changes(before.payouts.payments, ((number, _), was, now) => {
@@ -149,7 +151,8 @@ pub State is saved_state.Stored {
         }
       })
 
-    tx.guard_rule("a run's amounts never change", runs_are_fixed)
+    kept_runs = tx.keeps_rule("a run's amounts never change", runs_are_fixed)
+    proved require kept_runs
 
     status_moves_on = payouts.payments.all_changes(before.payouts.payments, (_, was, now) => {
       match was?.status {
@@ -160,7 +163,10 @@ pub State is saved_state.Stored {
       }
     })
 
-    tx.guard_rule("a payment starts as pending, and its status never goes back", status_moves_on)
+    kept_status =
+      tx.keeps_rule("a payment starts as pending, and its status never goes back", status_moves_on)
+    proved require kept_status
+
     tx.guard_rule("a run pays just what's owed", audit.payments_clear_balances(before, after))
 
     // These are about every row, so they're proved, and never run.
@@ -174,6 +180,18 @@ pub State is saved_state.Stored {
 
       proved require if before.pays_as_read() { after.pays_as_read() }
       proved require if before.ledger.posts_as_shared() { ledger.posts_as_shared() }
+
+      // No kobo is paid twice: a new payment never leaves its author having had more than they
+      // earned.
+      proved require every key: PaymentKey {
+        if before.payouts.payments.row(key) is none and payouts.payments.row(key) is not none {
+          payouts.balance(credits, key.1) == 0
+        }
+      }
+
+      // Paying changes no statement.
+      proved require identical(payouts, before.payouts)
+        or (identical(ledger, before.ledger) and identical(credits, before.credits))
     }
   }
 }
