@@ -4,6 +4,7 @@ An HTTP service that divides each subscriber's monthly fee among the authors who
 read. Phones upload the word ranges that were on screen, however late and from any number of
 devices. The service merges them and drops pages that were flipped too quickly. Finance staff close
 each month, and reading that arrives afterward appears as an adjustment in the first open one.
+They then record what each author is paid, and the bank moves the money.
 
 NOTES.md has the rules that must always hold, and the owner's decisions where SPEC.md is silent.
 
@@ -53,11 +54,19 @@ ignored, since it's safe to repeat without one.
 | Authors | `GET /author/books` | Your books |
 | Authors | `GET /author/books/:id/reach` | For each chapter, its `readers`, how many `finished` it, and its `words_read` |
 | Authors | `GET /author/months/:month` | Your royalties and adjustments, by chapter |
+| Authors | `GET /author/account` | What you've earned in closed months, your advances and payments, and your balance |
 | Finance | `PUT /books/:id` | Adds a book under your catalog's number for it, such as its ISBN-13 |
 | Finance | `PUT /readers/:id/fees/:month` | Records or corrects a fee |
 | Finance | `GET /readers/:id/fees/:month` | How that fee is divided now |
 | Finance | `GET /months/:month` | The month's balance, its adjustments to closed months, and each author's total |
 | Finance | `POST /months/:month/close` | Makes the month's statements final |
+| Finance | `GET /balances` | Every balance that isn't 0, with the totals that are owed and recoverable |
+| Finance | `GET /authors/:id/account` | Any member's account |
+| Finance | `PUT /payouts/:number` | Takes `minimum_kobo` and `tax_basis_points`, and makes a `pending` payment of each balance that's at least the minimum |
+| Finance | `GET /payouts/:number` | That run, and its payments as they stand now |
+| Finance | `PUT /payouts/:number/authors/:id` | Sets a payment's `status` to `paid` or `failed` |
+| Finance | `PUT /advances/:number` | Records that an `author` was paid `kobo`, before any tax, outside a run |
+| Finance | `POST /advances/:number/cancel` | Voids that advance for good |
 | Admin | `PUT /members/:id/role` | Sets `role` to `finance` or `member`, for anyone with a lower role, even another admin. An admin can also do all that finance can |
 | Admin | `PUT /members/:id/password` | Sets the `password` of a member with a lower role, and ends all of their sessions. Repeated under its key, it gets 409 `already_done` |
 
@@ -81,6 +90,30 @@ A phone's clock is believed, since nothing tells a slow clock from a late report
 dated in an earlier month, even one with no fee, takes back what those words earned later. Only a
 date before the reader's first fee is too early to count.
 
+## Paying authors
+
+**Before the first run, record every earlier payment as an advance,** at its amount before tax. All
+closed statements count, however old, so the run would otherwise pay those earnings again. Then
+check `GET /balances`. A run can't be undone, except by marking each of its payments `failed`.
+
+1. Close the month. Open statements don't count toward a balance.
+2. Make a run under a new number, from 1 to 999,999,999. If no answer comes, send the same request
+   again, which pays nothing more. Other settings under that number get 409 `payout_exists`, and a
+   run before any month is closed gets 409 `nothing_closed`.
+3. Have the bank send each payment's `net_kobo`, once. Take the list from `GET /payouts/:number`,
+   since a write that's repeated under its `Idempotency-Key` gets its first answer, statuses and all.
+4. Mark each payment `paid` or `failed`. A failed one's gross goes back to the balance for a later
+   run, so be sure that the bank didn't send it. A paid one can still fail, but `paid` after `failed`
+   gets 409 `already_failed`. If you failed one by mistake, record its gross as an advance before the
+   next run.
+
+Advances have their own numbers, and a different advance under a used one gets 409 `advance_exists`.
+Anyone gets 403 `own_payment` for setting their own payment's status, or recording or cancelling
+their own advance. That goes by account, so it doesn't stop an admin who signs in as a colleague.
+
+The first start on data from a version without payouts adds up its closed statements, which takes a
+second or two for each million lines. That version refuses the data afterward, so take a backup.
+
 ## Shutting out an admin
 
 Note each admin's `id` and `role` from their first login, since no route lists members. Keep roles
@@ -96,7 +129,9 @@ low, because nobody can outrank 1,000.
 4. Send `PUT /members/:id/password` with a password that they don't know. That ends their sessions.
 5. Go through those lines of the log. Take back any finance role that they gave, reset any password
    that they set, even if it has been changed since, and correct their fees. A month that they
-   closed stays closed, and a book that they added stays.
+   closed stays closed, and a book that they added stays. Check their runs, statuses and advances
+   against the bank's records. Those can't be removed, but a payment can be failed and an advance
+   cancelled.
 
 ## What's proved, and what isn't
 
@@ -128,14 +163,26 @@ Proved, taking the store's own code on trust:
   close succeeds just when its month is open and has ended, and no earlier open statement has an
   amount on it. It closes no later month. That the route passes on the month that was asked for is
   only tested.
+- **Nothing is paid twice.** Whatever any route does, an author who gets a new payment is left with
+  a balance of exactly 0. A new run pays just those who are owed its minimum, with tax rounded down,
+  and leaves other balances alone. A repeated or refused run changes nothing. A balance here starts
+  from the author's *credits*, which are the totals saved as each statement closes. That those match
+  the statements is checked on every change. That the route passes on finance's settings, and the
+  figures in its reply and in `GET /balances`, are only tested.
+- **Payouts are final.** No route changes a run's settings or amounts, adds a payment to an earlier
+  run, revives a failed payment, or changes an advance except to cancel it. None changes a statement
+  as it pays, or lets anyone set their own status or record or cancel their own advance.
+- **Accounts add up.** An account's earnings equal its advances, paid and pending payments and
+  balance. Its months and payments are that author's stored ones, and its advances name that author.
+  That no line is missing or repeated, and so that its balance is the one a run pays, is only tested.
 - **Your own data.** No route changes another reader's passages. An author's statement names only
   that author's books, and reach is only worked out for a book's author. That the routes pass in the
   caller as the author is only tested.
-- **Who read.** What the three `/author` routes work out, including a refusal, depends only on the
-  books, the chapters' entries and reach, and which months are closed. That the routes send just
-  that, that entries and reach come out the same whoever does the reading, and that no other route
-  tells an author, are only tested. Nothing covers how long a reply takes, or what an author can
-  guess from the amounts (NOTES.md, on small audiences).
+- **Who read.** What the four `/author` routes work out, including a refusal, depends only on the
+  books, the chapters' entries and reach, which months are closed, and the credits and payouts. That
+  the routes send just that, that entries, credits and reach come out the same whoever does the
+  reading, and that no other route tells an author, are only tested. Nothing covers how long a reply
+  takes, or what an author can guess from the amounts (NOTES.md, on small audiences).
 - **Admins only.** The routes that set a member's role or reset their password set neither for a
   caller who isn't an admin. That the admin's role has to be the higher is the server library's
   check, and is only tested here.
@@ -152,19 +199,28 @@ Checked on every change, which is refused if it breaks one:
 - A chapter's reach moves with its readers' passages.
 - Only finance staff add books, set fees and close months, only a month that has ended is closed,
   and a book never changes.
+- Every closed statement is credited, once, and each author's credit is their total on it.
+- Only finance staff make runs, set statuses, and record or cancel advances.
 
 Only tested: that earnings don't depend on the order or timing of reports if phones resend as
 above, the numbers in statements, and that the checks above accept honest changes (all against a
-model that keeps each word separately); who may call each route; that a replaced password and its
-tokens stay out; that a repeated fee doesn't undo a correction; the admin settings; devices and
-staff acting at once; crashes and disk faults; and the largest requests.
+model that keeps each word separately); that statuses and advances are saved as they're sent
+(against a model that keeps a running balance); who may call each route; that a replaced password
+and its tokens stay out; that a repeated fee doesn't undo a correction; the admin settings; devices
+and staff acting at once; crashes and disk faults; data from before payouts; and the largest
+requests.
 
 ## Size
 
 All data is held in memory and journaled to disk. A reader who reads 50 chapters in a month adds
-about 6 KB, so 20,000 of them add about 1.5 GB a year. Closing a month takes the same time however
-many readers there are. An author's statement isn't sent in pages, and one of much over 1.5 million
-lines gets 507. Backups are up to the operator.
+about 6 KB, so 20,000 of them add about 1.5 GB a year. An author's statement isn't sent in pages,
+and one of much over 1.5 million lines gets 507. Backups are up to the operator.
+
+Closing a month adds up its statement's lines, however many readers there are. That takes 10 to 30 ms
+for 30,000 lines, and 0.3 s for a million. A change may take a second, so a statement of over about
+3 million lines couldn't be closed. For 1,000 authors with 36 closed months of 30,000 chapters and
+36 runs, each payout route answers in under 0.1 s. A run that has an `Idempotency-Key` also keeps
+its answer, which is about 150 bytes a payment.
 
 Each staff write that has an `Idempotency-Key` adds about 350 bytes, or 85 MB a year for those
 readers' fees. A key that was saved by a version without `ADMIN_ROLE` still expires after a day.
