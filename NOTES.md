@@ -72,8 +72,8 @@ None.
   free its number.
 - A payment or an advance that doesn't exist gets 404, even if it would be the caller's own.
   Otherwise `own_payment` comes before any 409, and applies to a repeat too.
-- A run or an advance that's repeated under its `Idempotency-Key` gets its first answer, which may be
-  201, like any staff write. Without that key, it gets 200 and shows how things stand now.
+- A run or an advance that's repeated under its `Idempotency-Key` gets its first answer, which may
+  be 201, like any staff write. Without that key, it gets 200 and shows how things stand now.
 - A book has one author, and can't be changed or removed. A new edition is a new book, whose words
   are new to every reader.
 - An author who subscribes earns from reading their own book, out of their own fee.

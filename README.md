@@ -101,11 +101,12 @@ check `GET /balances`. A run can't be undone, except by marking each of its paym
    again, which pays nothing more. Other settings under that number get 409 `payout_exists`, and a
    run before any month is closed gets 409 `nothing_closed`.
 3. Have the bank send each payment's `net_kobo`, once. Take the list from `GET /payouts/:number`,
-   since a write that's repeated under its `Idempotency-Key` gets its first answer, statuses and all.
+   since a write that's repeated under its `Idempotency-Key` gets its first answer, statuses and
+   all.
 4. Mark each payment `paid` or `failed`. A failed one's gross goes back to the balance for a later
-   run, so be sure that the bank didn't send it. A paid one can still fail, but `paid` after `failed`
-   gets 409 `already_failed`. If you failed one by mistake, record its gross as an advance before the
-   next run.
+   run, so be sure that the bank didn't send it. A paid one can still fail, but `paid` after
+   `failed` gets 409 `already_failed`. If you failed one by mistake, record its gross as an advance
+   before the next run.
 
 Advances have their own numbers, and a different advance under a used one gets 409 `advance_exists`.
 Anyone gets 403 `own_payment` for setting their own payment's status, or recording or cancelling
@@ -174,7 +175,8 @@ Proved, taking the store's own code on trust:
   as it pays, or lets anyone set their own status or record or cancel their own advance.
 - **Accounts add up.** An account's earnings equal its advances, paid and pending payments and
   balance. Its months and payments are that author's stored ones, and its advances name that author.
-  That no line is missing or repeated, and so that its balance is the one a run pays, is only tested.
+  That no line is missing or repeated, and so that its balance is the one a run pays, is only
+  tested.
 - **Your own data.** No route changes another reader's passages. An author's statement names only
   that author's books, and reach is only worked out for a book's author. That the routes pass in the
   caller as the author is only tested.
@@ -216,11 +218,11 @@ All data is held in memory and journaled to disk. A reader who reads 50 chapters
 about 6 KB, so 20,000 of them add about 1.5 GB a year. An author's statement isn't sent in pages,
 and one of much over 1.5 million lines gets 507. Backups are up to the operator.
 
-Closing a month adds up its statement's lines, however many readers there are. That takes 10 to 30 ms
-for 30,000 lines, and 0.3 s for a million. A change may take a second, so a statement of over about
-3 million lines couldn't be closed. For 1,000 authors with 36 closed months of 30,000 chapters and
-36 runs, each payout route answers in under 0.1 s. A run that has an `Idempotency-Key` also keeps
-its answer, which is about 150 bytes a payment.
+Closing a month adds up its statement's lines, however many readers there are. That takes 10 to 30
+ms for 30,000 lines, and 0.3 s for a million. A change may take a second, so a statement of over
+about 3 million lines couldn't be closed. For 1,000 authors with 36 closed months of 30,000 chapters
+and 36 runs, each payout route answers in under 0.1 s. A run that has an `Idempotency-Key` also
+keeps its answer, which is about 150 bytes a payment.
 
 Each staff write that has an `Idempotency-Key` adds about 350 bytes, or 85 MB a year for those
 readers' fees. A key that was saved by a version without `ADMIN_ROLE` still expires after a day.
