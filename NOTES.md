@@ -1,18 +1,24 @@
 # Notes
 
 ## Open questions for the owner
-None.
+- **Should a run hold back what a correction is about to take away?** Rule 4 keeps a closed month's
+  earnings with the wrong author until the statement with the correction closes, and a run pays the
+  whole balance. So a run in between still pays them. What they were paid, then or earlier, becomes
+  a negative balance, which the service can't collect from someone who earns nothing more. The right
+  author is paid in full either way. For now runs are as they were, and README.md tells finance how
+  to hold the money back.
 
 ## Rules that must always hold
 1. A word earns money at most once per reader, however often it is reread.
 2. Author shares and the unallocated remainder equal the distributable fees to the kobo.
 3. A range shown for less than the minimum reading time earns nothing.
-4. A closed month's statement never changes. Late reading appears as an adjustment in an open one.
+4. A closed month's statement never changes. Late reading, or a corrected author, appears as an
+   adjustment in an open one.
 5. What an author earns in the end doesn't depend on when, in what order or how often the phones
    upload their reports, if they resend what README.md says to and the reader is within the quotas.
 6. An author sees only their own earnings and reach, and never who read.
-7. Only finance staff add books, record fees and close months, and only a reader reports their own
-   reading.
+7. Only finance staff add books, correct their authors, record fees and close months, and only a
+   reader reports their own reading.
 8. Once a password is replaced, neither the old password nor any earlier token gets in, even after a
    restart.
 9. Only an admin of a higher role can change another member's password or role.
@@ -23,7 +29,10 @@ None.
     the kobo.
 13. A run's amounts never change, and paying changes no statement.
 14. Only finance staff make runs, set a payment's status, and record or cancel advances. Nobody, not
-    even an admin, sets their own payment's status, or records or cancels their own advance.
+    even an admin, sets their own payment's status, or records or cancels their own advance, or
+    corrects a book's author to themselves.
+15. All that a book earns ends up with its right author, and the wrong one keeps none of it.
+16. A correction moves no money but that book's.
 
 ## Other rules
 - The service takes no cut. Finance records, for each reader and month, the amount that is meant for
@@ -50,7 +59,8 @@ None.
   deadline for a late report, and views that overlap in time all count.
 - If anything new was read, the whole fee goes to authors. Odd kobo go by a fixed order of author,
   book and chapter, so they don't even out: the first author loses half a kobo a fee on average, and
-  the last gains it.
+  the last gains it. A corrected book keeps the place of the author that it was added under, so it
+  may be rounded apart from its author's other books.
 - A month with reading but no recorded fee is shown to finance as a fee of 0.
 - An open month's figures are provisional, and move as reports and fees arrive.
 - A fee that's recorded or corrected after its month has closed is an adjustment too. A refund is a
@@ -74,8 +84,17 @@ None.
   Otherwise `own_payment` comes before any 409, and applies to a repeat too.
 - A run or an advance that's repeated under its `Idempotency-Key` gets its first answer, which may
   be 201, like any staff write. Without that key, it gets 200 and shows how things stand now.
-- A book has one author, and can't be changed or removed. A new edition is a new book, whose words
-  are new to every reader.
+- A book has one author, whom finance can correct. Nothing else of it can be changed, and it can't
+  be removed. A new edition is a new book, whose words are new to every reader.
+- A correction gives the new author the book's reach and its lines on all open statements at once.
+  What it earned on closed statements moves on the first open one, as adjustments by month and
+  chapter, in words and kobo. The former author sees those, and nothing that the book earns later.
+- That statement has to be closed before a later one, and balances move when it is. Corrections that
+  fall on the same statement count as one, so correcting a book back leaves nothing on it.
+- A correction changes no month's fees or earnings, so finance sees it in the authors' totals, and
+  not in the statement's list of adjusted months.
+- Naming yourself as a book's author in a correction gets `own_payment` even if the book is already
+  yours. Staff may correct their own book to someone else.
 - An author who subscribes earns from reading their own book, out of their own fee.
 - Reach covers all time, and includes reading in months that have no fee.
 - Small audiences aren't hidden from authors. Reach and earnings are exact and move as each report
