@@ -2,7 +2,7 @@
 // tables, and expects the two to cancel out, so it only reads the rows that changed. They don't
 // call the code that makes those changes, or a slip there would be in the rule too. The one on
 // payments also reads the other rows of each author who's paid.
-import ./book { BookId, ChapterNumber }
+import ./book { BookId, ChapterNumber, Handover }
 import ./months { Month }
 import ./passages { Passages }
 import ./reading { History }
@@ -116,6 +116,20 @@ pub fn reach_follows_passages(before: State, after: State) -> Bool {
   })
 
   unexplained.all((_, sum) => sum == (0, 0, 0))
+}
+
+// A book's handovers on closed statements are as they were. It has one more just if its author
+// isn't the one on the last closed statement.
+pub fn handovers_follow_authors(before: State, after: State) -> Bool {
+  statement = before.ledger.first_open
+  after.books.all_changes(before.books, (_, was, now) => {
+    book = now else return false
+    earlier = was else return book.handovers.is_empty()
+    var expected = earlier.handovers.filter(it => it.statement < statement)
+    former = earlier.handovers.get(expected.size)?.former else earlier.author
+    if book.author != former { expected.push(Handover { statement, former }) }
+    book.handovers == expected
+  })
 }
 
 // For each author and statement, the credit has moved by the entries of their books on it if it's

@@ -1,6 +1,7 @@
 // A book, as far as royalties need to know it: who wrote it, and how long its chapters are.
 import json { Json }
 import server/store
+import ./months { Month }
 
 pub const max_chapters = 2_000
 pub const max_chapter_words = 1_000_000
@@ -18,22 +19,54 @@ pub data Chapter is Json { title: Title, words: ChapterLength }
 pub type Chapters = List<Chapter>
   where 1 <= it.size <= max_chapters, "must have 1 to 2,000 chapters"
 
-// `author` is a member's id.
-pub data Book { author: Text, title: Title, chapters: Chapters }
+// A correction of a book's author, made while `statement` was the first open one. The statements
+// before that are closed, so they stay with `former`.
+pub data Handover { statement: Month, former: Text }
+
+// `author` is a member's id. `handovers` is oldest first, with at most one for each statement.
+pub data Book { author: Text, title: Title, chapters: Chapters, handovers: List<Handover> = [] }
 
 pub fn Book.words(self) -> Int { @chapters.sum(chapter => chapter.words) }
 
-pub data BookIndexes { author: store.Index<Text> }
+// Whose book it is on this statement.
+pub fn Book.author_on(self, statement: Int) -> Text {
+  @handovers.first_where(handover => handover.statement > statement)?.former else @author
+}
+
+// The author that it was added under.
+pub fn Book.first_author(self) -> Text { @author_on(-1) }
+
+// Makes it another author's, from `handover.statement` on.
+pub fn Book.hand_over(edit self, author: Str, take handover: Handover) {
+  if @handovers.last() is some(last) and last.statement == handover.statement {
+    // Whoever has it now is on no closed statement, so they leave no trace.
+    if last.former == author { _ = @handovers.pop() }
+  } else {
+    @handovers.push(handover)
+  }
+
+  @author = author
+}
+
+pub data BookIndexes { author: store.Index<Text>, any_author: store.Index<Text> }
 
 pub BookIndexes is store.Indexes<BookId, Book> {
-  fn add_keys(edit self, _id: BookId, book: Book) { @author.add(book.author) }
+  fn add_keys(edit self, _id: BookId, book: Book) {
+    @author.add(book.author)
+    @any_author.add(book.author)
+    for handover in book.handovers { @any_author.add(handover.former) }
+  }
 }
 
 pub type Books = store.Table<BookId, Book, store.InMemory, BookIndexes>
 
-// The id has to be one that was in the catalog when it was stored.
-pub fn author_of(books: Books, id: BookId) -> Text {
-  books.read(id, book => copy book.author) else panic("books are never removed")
+// For these two, the id has to be one that was in the catalog when it was stored.
+pub fn author_of(books: Books, id: BookId, statement: Int) -> Text {
+  books.read(id, book => book.author_on(statement)) else panic("books are never removed")
+}
+
+pub fn first_author_of(books: Books, id: BookId) -> Text {
+  books.read(id, book => book.first_author()) else panic("books are never removed")
 }
 
 // A book's first chapter is number 1.

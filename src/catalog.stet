@@ -18,17 +18,17 @@ data BookReply is Json { id: BookId, title: Title, chapters: Chapters }
 fn add(caller: Staff<Text>, request: Request, id: BookId, new: NewBook) -> Response {
   database.write(request, caller, (state, tx) => {
     _ = error.check_field("author", tx.members.get(new.author), "must be a member's id")
-    book = Book { author: new.author, title: new.title, chapters: new.chapters }
     reply = BookReply { id, title: new.title, chapters: new.chapters }
     if state.books.get(id) is some(existing) {
-      if existing != book {
+      if (existing.author, existing.title, existing.chapters)
+          != (new.author, new.title, new.chapters) {
         fail error.conflict("a book can't be changed", code: "book_exists")
       }
 
       return http.json_of(200, reply)
     }
 
-    state.books.insert(id, book)
+    state.books.insert(id, Book { author: new.author, title: new.title, chapters: new.chapters })
     http.json_of(201, reply)
   })
 }

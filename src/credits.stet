@@ -26,7 +26,7 @@ pub fn Credits.catch_up(edit self, ledger: Ledger, books: Books) {
 
   var by_author = Map<(Text, Month), Int>()
   for (id, statement), kobo in by_book {
-    by_author.get_or_insert((book.author_of(books, id), statement), 0) += kobo
+    by_author.get_or_insert((book.author_of(books, id, statement), statement), 0) += kobo
   }
 
   for key, kobo in by_author {

@@ -232,7 +232,8 @@ fn recounted_words(shares: [Share], counts: Map<ChapterId, Int>) -> Map<ChapterI
 }
 
 // `split.divide` is only fair to an author whose chapters are together. A fixed order also keeps
-// the rounding from depending on which report came first.
+// the rounding from depending on which report came first. A corrected book keeps its place, or the
+// correction would move other books' odd kobo.
 fn in_order_of_author(words: Map<ChapterId, Int>, books: Books) -> List<NewWords> {
   claim every chapter: ChapterId {
     split.words_read(result, chapter) == (words.get(chapter) else 0)
@@ -241,16 +242,16 @@ fn in_order_of_author(words: Map<ChapterId, Int>, books: Books) -> List<NewWords
   claim every i in 1..result.size {
     books.row(result[i - 1].chapter.book) is some(one)
       and books.row(result[i].chapter.book) is some(next)
-      and one.author <= next.author
+      and one.first_author() <= next.first_author()
   }
 
   var authors = Map<BookId, Text>()
   for chapter, _ in words {
     invariant every id, author in authors {
-      books.row(id) is some(known) and known.author == author
+      books.row(id) is some(known) and known.first_author() == author
     }
 
-    _ = authors.get_or_insert_by(chapter.book, () => book.author_of(books, chapter.book))
+    _ = authors.get_or_insert_by(chapter.book, () => book.first_author_of(books, chapter.book))
   }
 
   read = words.map((chapter, count) => NewWords { chapter, words: count })

@@ -6,7 +6,7 @@ import ./book { Book, Chapter }
 import ./months { Month }
 import ./reports
 import ./state { State, finance_role }
-import ./statements { Statement }
+import ./statements { Line, Statement }
 import ./views { View }
 
 type Reader = ada | obi
@@ -16,13 +16,19 @@ type Word = Int where 0 <= it < 12
 type Pace = slow | just_enough | too_quick
 
 data Shown { book: SmallBook, first: Word, last: Word, month: SmallMonth, pace: Pace }
-type Step = pay(Reader, SmallMonth, u16) | upload(Reader, List<Shown>) | close
+type Author = ann | bo | cy
+
+type Step =
+  | pay(Reader, SmallMonth, u16)
+  | upload(Reader, List<Shown>)
+  | close
+  | correct(SmallBook, Author)
 
 const january = 2027 * 12
-const authors: List<Text> = ["ann", "bo"]
+const authors: List<Text> = ["ann", "bo", "cy"]
 
 // Ann's books aren't neighbors in the catalog. Each book has three chapters of four words.
-fn author_of(book_id: Int) -> Str {
+fn added_under(book_id: Int) -> Str {
   if book_id == 2 { "bo" } else { "ann" }
 }
 
@@ -30,7 +36,7 @@ fn new_state() -> State {
   var fresh = State {}
   for id in 1..=3 {
     chapters = List.filled(3, Chapter { title: "A chapter", words: 4 })
-    fresh.books.insert(id, Book { author: author_of(id), title: "A book", chapters })
+    fresh.books.insert(id, Book { author: added_under(id), title: "A book", chapters })
   }
 
   fresh
@@ -57,6 +63,7 @@ data Model {
   first_read: Map<(Reader, Int, Int), Int> = Map(),  // by reader, book and word
   counted: List<(Reader, Shown)> = [],
   closed: List<Statement> = [],
+  closed_lines: Map<(Int, Text), List<Line>> = Map(),  // by month and author
 }
 
 fn Model.upload(edit self, reader: Reader, shown: Shown) {
@@ -119,8 +126,8 @@ fn check_shares_are_fair(real: State, model: Model) {
 
     for author in authors {
       kobo =
-        divided.shares.filter(it => author_of(it.chapter.book) == author).sum(it => Int(it.kobo))
-      words = books_of_words.count(id => author_of(id) == author)
+        divided.shares.filter(it => added_under(it.chapter.book) == author).sum(it => Int(it.kobo))
+      words = books_of_words.count(id => added_under(id) == author)
       expect (kobo * books_of_words.size - fee * words).abs() < max(books_of_words.size, 1)
     }
   }
@@ -144,6 +151,9 @@ fn check_statements(real: State, model: Model) {
   }
 
   expect all_fees == model.fees.values().sum()
+  for (month, author), lines in model.closed_lines {
+    expect statements.for_author(real, author, january + month).lines == lines
+  }
 }
 
 fn check_credits(real: State, model: Model) {
@@ -173,7 +183,7 @@ fn check_reach(real: State, model: Model) {
   }
 }
 
-// The same fees and views, but on time, one by one and in the opposite order.
+// The same fees and views, but on time, one by one, in the opposite order and with no correction.
 fn check_order_is_ignored(real: State, model: Model) {
   var other = new_state()
   for (reader, month), fee in model.fees { other.ledger.set_fee(reader.name, january + month, fee) }
@@ -188,7 +198,8 @@ fn check_order_is_ignored(real: State, model: Model) {
 fn check_rules_accept(before: State, after: State, step: Step) {
   var tx = match step {
     :upload(reader, _) => saved_state.fake_tx(reader.name, mid_month(5), 0)
-    :pay(_, _, _) | :close => saved_state.fake_tx("fin", mid_month(5), finance_role)
+    :pay(_, _, _) | :close | :correct(_, _) =>
+      saved_state.fake_tx("fin", mid_month(5), finance_role)
   }
 
   saved_state.run_rules(before, after, edit tx)
@@ -209,9 +220,15 @@ test "statements agree with a model that keeps each word" (steps: List<Step>) {
         for shown in report { model.upload(reader, shown) }
       }
       :close => if model.closed.size < 4 {
-        real.close_month(january + model.closed.size, mid_month(5))
-        model.closed.push(statements.for_finance(real, january + model.closed.size))
+        month = model.closed.size
+        real.close_month(january + month, mid_month(5))
+        model.closed.push(statements.for_finance(real, january + month))
+        for author in authors {
+          model.closed_lines[(month, author)] =
+            statements.for_author(real, author, january + month).lines
+        }
       }
+      :correct(id, author) => real.correct_author("fin", id, author.name)
     }
 
     check_rules_accept(before, real, step)
@@ -254,10 +271,13 @@ test "a view that arrives before its book, its fee or its time earns the same on
         early.close_month(january + closed, mid_month(2))
         closed += 1
       }
+      :correct(id, author) => if early.books.has(id) {
+        early.correct_author("fin", id, author.name)
+      }
     }
   }
 
-  early.books = copy late.books
+  early.books.insert(3, late.books.get(3) else panic("it has every book"))
   for reader, views in kept { _ = upload_and_keep(edit early, reader, views, mid_month(5)) }
   for reader, views in all { _ = upload_and_keep(edit late, reader, views, mid_month(5)) }
   expect lifetime_earnings(early) == lifetime_earnings(late)
@@ -278,6 +298,7 @@ fn played_by(ids: [Str], steps: [Step]) -> State {
         real.close_month(january + closed, mid_month(5))
         closed += 1
       }
+      :correct(id, author) => real.correct_author("fin", id, author.name)
     }
   }
 

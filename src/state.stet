@@ -1,9 +1,10 @@
 // The stored data, and the rules that it follows. Rows are kept in memory, and each change is
 // synced to a log on disk before its response is sent.
+import error
 import server/saved_state { Tx }
 import server/store
 import ./audit
-import ./book { Books, ChapterId }
+import ./book { BookId, Books, ChapterId, Handover }
 import ./credits { Credits }
 import ./ledger { Ledger, earned_in, unallocated_in }
 import ./months { Month }
@@ -30,6 +31,17 @@ pub fn State.close_month(edit self, month: Month, now: Moment) {
   @credits.catch_up(@ledger, @books)
 }
 
+pub fn State.correct_author(edit self, staff: Str, id: BookId, author: Str) {
+  var book = error.found(@books.get(id))
+  if author == staff {
+    fail error.forbidden("someone else has to make you a book's author", code: "own_payment")
+  }
+
+  if author == book.author { return }
+  book.hand_over(author, Handover { statement: @ledger.first_open, former: book.author })
+  @books.put(id, book)
+}
+
 // Each fee is divided by just the words that its reader first read in that month.
 pub spec fn State.pays_as_read(self) -> Bool {
   every reader: Text, month: Month, chapter: ChapterId {
@@ -53,11 +65,25 @@ pub State is saved_state.Stored {
     is_finance = tx.role >= finance_role
 
     finance_adds_books = books.all_changes(before.books, (_, _, _) => is_finance)
-    tx.guard_rule("only finance staff add books", finance_adds_books)
+    tx.guard_rule("only finance staff add or correct books", finance_adds_books)
 
     // What has been read is stored as positions in a book's chapters.
-    books_are_fixed = books.all_old_rows(before.books, _ => false)
-    tx.guard_rule("a book never changes", books_are_fixed)
+    books_are_fixed = books.all_changes(before.books, (_, was, now) => {
+      was is not some(book)
+        or (now is some(kept) and kept.title == book.title and kept.chapters == book.chapters)
+    })
+
+    tx.guard_rule("a book keeps its title and chapters", books_are_fixed)
+
+    gives_to_others = books.all_changes(before.books, (_, was, now) => {
+      was is not some(book) or book.author == tx.user_id or now?.author != tx.user_id
+    })
+
+    kept_giving = tx.keeps_rule("nobody corrects a book's author to themselves", gives_to_others)
+    proved require kept_giving
+
+    handed_over = audit.handovers_follow_authors(before, after)
+    tx.guard_rule("a corrected book is handed over on the first open statement", handed_over)
 
     own_reading = reading.histories.all_changes(before.reading.histories, ((reader, _), _, _) => {
       reader == tx.user_id

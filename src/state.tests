@@ -1,6 +1,6 @@
 // These tests break each rule in `State.rules` on purpose. The routes never do, so nothing else
 // would notice if a rule were weakened or removed.
-import ./book { Book, Chapter, ChapterId }
+import ./book { Book, Chapter, ChapterId, Handover }
 import ./credits { forge_credit, forge_first_uncredited }
 import ./ledger { Entry, Totals, forge_entry, forge_first_open, forge_move, forge_totals }
 import ./months { Month }
@@ -44,15 +44,52 @@ fn rule_broken_from(before: State, user_id: Str, now: Moment, make_edit: fn(edit
   if tx.broken_rule is some(broken) { "{broken.text()}" } else { "" }
 }
 
-test "only finance staff add books" {
-  expect broken_rule("fin", state => state.books.insert(2, novel("bo"))) == ""
-  expect broken_rule("bo", state => state.books.insert(2, novel("bo")))
-    == "only finance staff add books"
+test "only finance staff add or correct books" {
+  (user_id, broken) = each(("fin", ""), ("ann", "only finance staff add or correct books"))
+  expect broken_rule(user_id, state => state.books.insert(2, novel("bo"))) == broken
+  expect broken_rule(user_id, state => state.correct_author(user_id, 1, "bo")) == broken
 }
 
-test "a book never changes" {
-  expect broken_rule("fin", state => state.books.put(1, novel("bo"))) == "a book never changes"
-  expect broken_rule("fin", state => state.books.remove(1)) == "a book never changes"
+test "a book keeps its title and chapters" {
+  rule = "a book keeps its title and chapters"
+  changed = each(
+    Book { ..novel("ann"), title: "Rains" },
+    Book { ..novel("ann"), chapters: [Chapter { title: "T", words: 200 }] },
+  )
+
+  expect broken_rule("fin", state => state.books.put(1, changed)) == rule
+  expect broken_rule("fin", state => state.books.remove(1)) == rule
+}
+
+test "nobody corrects a book's author to themselves" {
+  expect broken_rule("fin", state => state.correct_author("other", 1, "fin"))
+    == "nobody corrects a book's author to themselves"
+}
+
+const handed_over = "a corrected book is handed over on the first open statement"
+
+test "a corrected book is handed over on the first open statement" {
+  from_ann = Handover { statement: 3, former: "ann" }
+  (id, author, handover) = each(
+    (1, "bo", none),
+    (1, "bo", some(Handover { ..from_ann, statement: 2 })),
+    (1, "bo", some(Handover { ..from_ann, statement: 4 })),
+    (1, "bo", some(Handover { ..from_ann, former: "cy" })),
+    (1, "ann", some(from_ann)),
+    (2, "bo", some(from_ann)),
+  )
+
+  var forged = novel(author)
+  if handover is some(it) { forged.handovers.push(it) }
+  expect broken_rule("fin", state => state.books.put(id, forged)) == handed_over
+}
+
+test "a handover on a closed statement isn't taken back" {
+  var before = usual_state()
+  before.correct_author("fin", 1, "bo")
+  forge_close(edit before, 4)
+  expect rule_broken_from(before, "fin", Moment.epoch(), it => it.books.put(1, novel("ann")))
+    == handed_over
 }
 
 // These two are the halves of `read_ten_words`.

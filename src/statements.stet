@@ -41,7 +41,8 @@ pub fn for_finance(state: State, statement: Month) -> Statement {
   var authors = Map<Text, Earnings>(), author_of = Map<BookId, Text>()
   for row in state.ledger.entries.all().under(statement) {
     ((_, book_id, month, _), kobo) = (row.key(), row.value().kobo)
-    author = author_of.get_or_insert_by(book_id, () => book.author_of(state.books, book_id))
+    author =
+      author_of.get_or_insert_by(book_id, () => book.author_of(state.books, book_id, statement))
     authors.get_or_insert(author, Earnings {}).add(statement, month, kobo)
     balances[month].earned_kobo += kobo
   }
@@ -80,7 +81,7 @@ pub data AuthorStatement is Json {
 
 pub fn for_author(state: State, author: Str, statement: Month) -> AuthorStatement {
   claim every line in result.lines {
-    state.books.row(line.book) is some(own) and own.author == author
+    state.books.row(line.book) is some(own) and own.author_on(statement) == author
   }
 
   // The lines are the entries of the author's books on this statement, and none is left out.
@@ -88,7 +89,7 @@ pub fn for_author(state: State, author: Str, statement: Month) -> AuthorStatemen
   claim every key: EntryKey {
     if is_on(statement, key, state)
         and state.books.row(key.1) is some(own)
-        and own.author == author {
+        and own.author_on(statement) == author {
       has_line(result.lines, key)
     }
   }
@@ -96,7 +97,10 @@ pub fn for_author(state: State, author: Str, statement: Month) -> AuthorStatemen
   claim result.earnings.total_kobo == result.lines.sum(line => line.kobo)
 
   var earnings = Earnings {}, lines = List<Line>()
-  own_books = state.books.all_with_key(it => it.author, author).keys()
+  own_books = state.books
+    .all_with_key(it => it.any_author, author)
+    .keys()
+    .filter(id => book.author_of(state.books, id, statement) == author)
   for at, book_id in own_books {
     invariant earnings.total_kobo == lines.sum(line => line.kobo)
     invariant every key: EntryKey {
