@@ -1,7 +1,8 @@
 // The rules in `State.rules` that tie one table to another. Each adds up what a change did to both
 // tables, and expects the two to cancel out, so it only reads the rows that changed. They don't
 // call the code that makes those changes, or a slip there would be in the rule too. The one on
-// payments also reads the other rows of each author who's paid.
+// payments also reads the other rows of each author who's paid, and the one on handovers reads a
+// corrected book's closed entries.
 import ./book { BookId, ChapterNumber, Handover }
 import ./months { Month }
 import ./passages { Passages }
@@ -119,21 +120,32 @@ pub fn reach_follows_passages(before: State, after: State) -> Bool {
 }
 
 // A book's handovers on closed statements are as they were. It has one more just if its author
-// isn't the one on the last closed statement.
+// isn't the one on the last closed statement, and that has all that it earned on them.
 pub fn handovers_follow_authors(before: State, after: State) -> Bool {
   statement = before.ledger.first_open
-  after.books.all_changes(before.books, (_, was, now) => {
+  after.books.all_changes(before.books, (id, was, now) => {
     book = now else return false
     earlier = was else return book.handovers.is_empty()
     var expected = earlier.handovers.filter(it => it.statement < statement)
     former = earlier.handovers.get(expected.size)?.former else earlier.author
-    if book.author != former { expected.push(Handover { statement, former }) }
+    if book.author != former {
+      var handover = Handover { statement, former }
+      for closed in 0..statement {
+        for row in before.ledger.entries.all().under((closed, id)) {
+          handover.words += row.value().words
+          handover.kobo += row.value().kobo
+        }
+      }
+
+      expected.push(handover)
+    }
+
     book.handovers == expected
   })
 }
 
-// For each author and statement, the credit has moved by the entries of their books on it if it's
-// newly credited, and otherwise not at all.
+// For each author and statement, the credit has moved by the entries and handovers of their books
+// on it if it's newly credited, and otherwise not at all.
 pub fn credits_follow_statements(before: State, after: State) -> Bool {
   (first, end) = (before.credits.first_uncredited, after.credits.first_uncredited)
   var posted = Map<(Month, BookId), Int>()
@@ -146,6 +158,16 @@ pub fn credits_follow_statements(before: State, after: State) -> Bool {
   for (statement, id), kobo in posted {
     author = after.books.read(id, book => copy book.author) else return false
     unexplained.get_or_insert((author, statement), 0) += kobo
+  }
+
+  // A handover is on the statement that was the first open one, so it's the next to be credited.
+  if first < end {
+    for row in after.books.all_with_key(it => it.moved_on, first) {
+      book = row.value()
+      handover = book.handovers.last() else return false
+      unexplained.get_or_insert((handover.former, handover.statement), 0) -= handover.kobo
+      unexplained.get_or_insert((book.author, handover.statement), 0) += handover.kobo
+    }
   }
 
   _ = after.credits.totals.all_changes(before.credits.totals, (key, was, now) => {

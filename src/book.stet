@@ -20,8 +20,12 @@ pub type Chapters = List<Chapter>
   where 1 <= it.size <= max_chapters, "must have 1 to 2,000 chapters"
 
 // A correction of a book's author, made while `statement` was the first open one. The statements
-// before that are closed, so they stay with `former`.
-pub data Handover { statement: Month, former: Text }
+// before that are closed, so they stay with `former`. `words` and `kobo` are the book's total on
+// them, which this statement takes from `former` and gives to the new author.
+pub data Handover { statement: Month, former: Text, words: Int = 0, kobo: Int = 0 }
+
+// The book was on no closed statement, so there's nothing to move.
+pub fn Handover.is_blank(self) -> Bool { @words == 0 and @kobo == 0 }
 
 // `author` is a member's id. `handovers` is oldest first, with at most one for each statement.
 pub data Book { author: Text, title: Title, chapters: Chapters, handovers: List<Handover> = [] }
@@ -48,13 +52,20 @@ pub fn Book.hand_over(edit self, author: Str, take handover: Handover) {
   @author = author
 }
 
-pub data BookIndexes { author: store.Index<Text>, any_author: store.Index<Text> }
+pub data BookIndexes {
+  author: store.Index<Text>,
+  any_author: store.Index<Text>,  // present or former
+  moved_on: store.Index<Month>,   // the statements that move its earnings
+}
 
 pub BookIndexes is store.Indexes<BookId, Book> {
   fn add_keys(edit self, _id: BookId, book: Book) {
     @author.add(book.author)
     @any_author.add(book.author)
-    for handover in book.handovers { @any_author.add(handover.former) }
+    for handover in book.handovers {
+      @any_author.add(handover.former)
+      if not handover.is_blank() { @moved_on.add(handover.statement) }
+    }
   }
 }
 
@@ -67,6 +78,21 @@ pub fn author_of(books: Books, id: BookId, statement: Int) -> Text {
 
 pub fn first_author_of(books: Books, id: BookId) -> Text {
   books.read(id, book => book.first_author()) else panic("books are never removed")
+}
+
+// What the handovers on this statement give to each author, or take away. An author may come twice.
+pub fn moved_kobo(books: Books, statement: Month) -> List<(Text, Int)> {
+  var moved = List<(Text, Int)>()
+  for row in books.all_with_key(it => it.moved_on, statement) {
+    book = row.value()
+    for handover in book.handovers {
+      if handover.statement != statement { continue }
+      moved.push((handover.former, -handover.kobo))
+      moved.push((book.author_on(statement), handover.kobo))
+    }
+  }
+
+  moved
 }
 
 // A book's first chapter is number 1.

@@ -29,6 +29,12 @@ pub fn Credits.catch_up(edit self, ledger: Ledger, books: Books) {
     by_author.get_or_insert((book.author_of(books, id, statement), statement), 0) += kobo
   }
 
+  for statement in @first_uncredited..ledger.first_open {
+    for (author, kobo) in book.moved_kobo(books, statement) {
+      by_author.get_or_insert((author, statement), 0) += kobo
+    }
+  }
+
   for key, kobo in by_author {
     if kobo != 0 { @totals.insert(key, kobo) }
   }

@@ -91,21 +91,56 @@ pub spec fn Ledger.posts_as_shared(self) -> Bool {
   }
 }
 
+// What a chapter has earned from a month's fees, on the statements before `end`.
+pub spec fn Ledger.posted_before(
+  self,
+  end: Int,
+  chapter: ChapterId,
+  month: Month,
+  unit: Unit,
+) -> Int {
+  if not (0 < end <= months.month_count) { return 0 }
+  spec last = @entries.row((end - 1, chapter.book, month, chapter.number)) else Entry {}
+  @posted_before(end - 1, chapter, month, unit) + last.amount(unit)
+}
+
+// The same for each month and chapter of one book.
+pub fn Ledger.earned_before(self, id: BookId, end: Int) -> Map<(Month, ChapterNumber), Entry> {
+  var earned = Map<(Month, ChapterNumber), Entry>()
+  (first, _, _, _) = @entries.all().limit(1).keys().first() else return earned
+  for statement in first..end {
+    for row in @entries.all().under((statement, id)) {
+      ((_, _, month, chapter), entry) = (row.key(), row.value())
+      edit sum = earned.get_or_insert((month, chapter), Entry {})
+      sum.words += entry.words
+      sum.kobo += entry.kobo
+    }
+  }
+
+  earned
+}
+
 // No open statement before this month's has an amount on it.
-spec fn Ledger.is_blank_before(self, month: Int) -> Bool {
+spec fn Ledger.is_blank_before(self, month: Int, books: Books) -> Bool {
   every key: EntryKey {
     if @first_open <= key.0 < month { @entries.row(key) is none }
   }
+    and every id: BookId {
+      books.row(id) is not some(known) or every handover in known.handovers {
+        if @first_open <= handover.statement < month { handover.words == 0 and handover.kobo == 0 }
+      }
+    }
     and every key: (Month, Month) {
       if @first_open <= key.0 < month { (@totals.row(key) else Totals {}) == Totals {} }
     }
 }
 
 // Any earlier months that have nothing on their statements are closed along with this one.
-pub fn Ledger.close(edit self, month: Month, now: Moment) {
+pub fn Ledger.close(edit self, month: Month, now: Moment, books: Books) {
   // An open month can be closed once it has ended, unless that would make another's amounts final.
   claim succeeds
-    == (old @first_open <= month < months.containing(now) and (old self).is_blank_before(month))
+    == (old @first_open <= month < months.containing(now)
+      and (old self).is_blank_before(month, books))
   claim identical(self, Ledger {
     ..old self,
     first_open: if succeeds { month + 1 } else { old @first_open },
@@ -119,7 +154,7 @@ pub fn Ledger.close(edit self, month: Month, now: Moment) {
     fail error.conflict("that month hasn't ended in Lagos", code: "not_ended")
   }
 
-  if @unclosed_before(month) is some(earlier) {
+  if @unclosed_before(month, books) is some(earlier) {
     name = months.name(earlier)
     fail error.conflict(
       "month {name.month} of {name.year} has to be closed first",
@@ -131,11 +166,12 @@ pub fn Ledger.close(edit self, month: Month, now: Moment) {
 }
 
 // The first open month before this one whose statement has an amount on it.
-fn Ledger.unclosed_before(self, month: Month) -> Month? {
-  claim (result is none) == @is_blank_before(month)
+fn Ledger.unclosed_before(self, month: Month, books: Books) -> Month? {
+  claim (result is none) == @is_blank_before(month, books)
 
   for statement in @first_open..month {
     if @entries.count_under(statement) > 0 { return statement }
+    if books.count_by(it => it.moved_on, statement) > 0 { return statement }
 
     // An entry is removed when it goes back to zero, but a row of totals isn't.
     for key in @totals.all().under(statement).keys() {
@@ -276,7 +312,7 @@ fn Ledger.replace_split(edit self, reader: Str, month: Month, take new: Split) {
   @splits.put((reader, month), new)
 }
 
-type Sign = Int where it == 1 or it == -1
+pub type Sign = Int where it == 1 or it == -1
 
 fn Ledger.post(edit self, posting: Posting, divided: Split, sign: Sign) {
   claim @entries.sum_change(old @entries, earned_in)

@@ -62,6 +62,7 @@ data Model {
   fees: Map<(Reader, Int), Int> = Map(),
   first_read: Map<(Reader, Int, Int), Int> = Map(),  // by reader, book and word
   counted: List<(Reader, Shown)> = [],
+  corrected: Map<Int, Text> = Map(),  // each corrected book's author
   closed: List<Statement> = [],
   closed_lines: Map<(Int, Text), List<Line>> = Map(),  // by month and author
 }
@@ -135,6 +136,28 @@ fn check_shares_are_fair(real: State, model: Model) {
   for key, (_, kobo) in lifetime_earnings(real) { expect kobo == (paid.get(key) else 0) }
 }
 
+// Over all statements, nobody is left with a word or a kobo of a book that isn't theirs.
+fn check_right_authors_have_all(real: State, model: Model) {
+  for author in authors {
+    var had = Map<(Int, Int, Int), (Int, Int)>()
+    for statement in 0..=4 {
+      lines = statements.for_author(real, author, january + statement).lines
+      keys = lines.map(line => (Int(line.book), line.month.month - 1, Int(line.chapter)))
+      expect keys == Set.of(keys).keys().sorted()
+      for at, line in lines {
+        expect (line.kind is :royalty) == (keys[at].1 == statement)
+        expect (line.words, line.kobo) != (0, 0)
+        edit sum = had.get_or_insert(keys[at], (0, 0))
+        sum = (sum.0 + line.words, sum.1 + line.kobo)
+      }
+    }
+
+    for (id, _, _), sum in had {
+      expect sum == (0, 0) or (model.corrected.get(id) else added_under(id)) == author
+    }
+  }
+}
+
 fn check_statements(real: State, model: Model) {
   var all_fees = 0
   for month in 0..=4 {
@@ -147,6 +170,8 @@ fn check_statements(real: State, model: Model) {
       expect line.earnings == statements.for_author(real, line.id, january + month).earnings
     }
 
+    expect statement.authors.map(line => copy line.id)
+      == authors.filter(it => not statements.for_author(real, it, january + month).lines.is_empty())
     all_fees += balances.sum(it => it.distributable_kobo)
   }
 
@@ -228,12 +253,16 @@ test "statements agree with a model that keeps each word" (steps: List<Step>) {
             statements.for_author(real, author, january + month).lines
         }
       }
-      :correct(id, author) => real.correct_author("fin", id, author.name)
+      :correct(id, author) => {
+        real.correct_author("fin", id, author.name)
+        model.corrected[id] = author.name
+      }
     }
 
     check_rules_accept(before, real, step)
     check_each_word_earns_once(real, model)
     check_shares_are_fair(real, model)
+    check_right_authors_have_all(real, model)
     check_statements(real, model)
     check_credits(real, model)
   }

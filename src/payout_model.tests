@@ -24,6 +24,7 @@ type Step =
   | answer(SmallNumber, Member, BankAnswer)
   | advance(SmallNumber, Member, Kobo)
   | cancel(SmallNumber)
+  | correct(Member, Member)  // whom the book was added under, and its new author
 
 const january = 2027 * 12
 const now = Moment.from_seconds(1_830_000_000)  // in December 2027
@@ -96,6 +97,7 @@ fn Model.apply(edit self, step: Step, real: State) -> Int {
       if not is_cancelled { @balances[who] += kobo }
       @advances[number] = (who, kobo, true)
     }
+    :correct(_, who) => if who is :fin { return 403 }
   }
 
   204
@@ -118,6 +120,7 @@ fn apply(edit real: State, step: Step) -> Int {
       return if real.payouts.add_advance("fin", number, who.name, kobo) { 201 } else { 200 }
     }
     :cancel(number) => real.payouts.cancel_advance("fin", number)
+    :correct(first, who) => real.correct_author("fin", Int(first) + 1, who.name)
   }
 
   204

@@ -27,10 +27,11 @@ pub type State {
 pub State is store.Tables
 
 pub fn State.close_month(edit self, month: Month, now: Moment) {
-  @ledger.close(month, now)
+  @ledger.close(month, now, @books)
   @credits.catch_up(@ledger, @books)
 }
 
+// No entry changes, since each is kept under its book. Statements read the handover.
 pub fn State.correct_author(edit self, staff: Str, id: BookId, author: Str) {
   var book = error.found(@books.get(id))
   if author == staff {
@@ -38,7 +39,14 @@ pub fn State.correct_author(edit self, staff: Str, id: BookId, author: Str) {
   }
 
   if author == book.author { return }
-  book.hand_over(author, Handover { statement: @ledger.first_open, former: book.author })
+  earned = @ledger.earned_before(id, @ledger.first_open).values()
+  book.hand_over(author, Handover {
+    statement: @ledger.first_open,
+    former: book.author,
+    words: earned.sum(entry => entry.words),
+    kobo: earned.sum(entry => entry.kobo),
+  })
+
   @books.put(id, book)
 }
 

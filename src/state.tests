@@ -263,6 +263,35 @@ test "authors are credited with just what their closed statements say" {
   }) == rule
 }
 
+// Ann's 500 kobo are closed.
+fn closed_state() -> State {
+  var closed = usual_state()
+  forge_close(edit closed, this_month + 1)
+  closed
+}
+
+test "a handover moves just what its book has earned" {
+  (words, kobo, broken) =
+    each((10, 500, ""), (10, 499, handed_over), (9, 500, handed_over), (0, 0, handed_over))
+  handover = Handover { statement: this_month + 1, former: "ann", words, kobo }
+  expect rule_broken_from(closed_state(), "fin", next_month, state => {
+    state.books.put(1, Book { ..novel("bo"), handovers: [handover] })
+  }) == broken
+}
+
+test "a handover is credited to both of its authors" {
+  rule = "authors are credited with just what their closed statements say"
+  (anns, bos, broken) = each((-500, 500, ""), (0, 0, rule), (0, 500, rule), (-500, 0, rule))
+  var before = closed_state()
+  before.correct_author("fin", 1, "bo")
+  expect rule_broken_from(before, "fin", next_month + 31 * 24h, state => {
+    forge_first_open(edit state.ledger, this_month + 2)
+    forge_first_uncredited(edit state.credits, this_month + 2)
+    forge_credit(edit state.credits, "ann", this_month + 1, anns)
+    forge_credit(edit state.credits, "bo", this_month + 1, bos)
+  }) == broken
+}
+
 const anns_advance = Advance { author: "ann", kobo: 100 }
 
 const a_run = Run { terms: Terms { minimum: 1, tax_rate: 0 }, through: this_month }
@@ -271,8 +300,7 @@ const anns_payment = Payment { gross: 50, tax: 0, status: :paid }
 // Ann's 500 kobo are closed, and she's owed 350. She has had advance 1 and a payment in run 1. Her
 // advance 2 was cancelled, and her payment in run 2 failed. "fin" has advance 3 and is in run 1.
 fn broken_payout_rule(user_id: Str, make_edit: fn(edit Payouts)) -> Text {
-  var before = usual_state()
-  forge_close(edit before, this_month + 1)
+  var before = closed_state()
   forge_advance(edit before.payouts, 1, anns_advance)
   forge_advance(edit before.payouts, 2, Advance { ..anns_advance, is_cancelled: true })
   forge_advance(edit before.payouts, 3, Advance { author: "fin", kobo: 100 })

@@ -1,16 +1,17 @@
 // A month's statement, as it's sent to clients.
 import json { Json }
 import time { YearMonth }
-import ./book { BookId, ChapterNumber }
-import ./ledger { EntryKey }
+import ./book { BookId, ChapterId, ChapterNumber }
+import ./ledger { Entry, EntryKey, Ledger, Sign }
 import ./months { Month }
+import ./split { Unit }
 import ./state { State }
 
 // Royalties are for the statement's own month, and adjustments are for months that were closed.
 pub data Earnings { royalties_kobo: Int = 0, adjustments_kobo: Int = 0, total_kobo: Int = 0 }
 
-fn Earnings.add(edit self, statement: Month, month: Month, kobo: Int) {
-  if month == statement { @royalties_kobo += kobo } else { @adjustments_kobo += kobo }
+fn Earnings.add(edit self, kind: LineKind, kobo: Int) {
+  if kind is :royalty { @royalties_kobo += kobo } else { @adjustments_kobo += kobo }
   @total_kobo += kobo
 }
 
@@ -43,8 +44,12 @@ pub fn for_finance(state: State, statement: Month) -> Statement {
     ((_, book_id, month, _), kobo) = (row.key(), row.value().kobo)
     author =
       author_of.get_or_insert_by(book_id, () => book.author_of(state.books, book_id, statement))
-    authors.get_or_insert(author, Earnings {}).add(statement, month, kobo)
+    authors.get_or_insert(author, Earnings {}).add(kind_of(statement, month), kobo)
     balances[month].earned_kobo += kobo
+  }
+
+  for (author, kobo) in book.moved_kobo(state.books, statement) {
+    authors.get_or_insert(author, Earnings {}).add(:adjustment, kobo)
   }
 
   Statement {
@@ -61,6 +66,10 @@ pub fn for_finance(state: State, statement: Month) -> Statement {
 }
 
 pub type LineKind = royalty | adjustment
+
+fn kind_of(statement: Month, month: Month) -> LineKind {
+  if month == statement { :royalty } else { :adjustment }
+}
 
 // What one chapter earned from one month's fees. An adjustment's numbers are changes.
 pub data Line {
@@ -81,74 +90,103 @@ pub data AuthorStatement is Json {
 
 pub fn for_author(state: State, author: Str, statement: Month) -> AuthorStatement {
   claim every line in result.lines {
-    state.books.row(line.book) is some(own) and own.author_on(statement) == author
+    state.books.row(line.book) is some(own)
+      and (own.author_on(statement) == author or own.author_on(statement - 1) == author)
   }
 
-  // The lines are the entries of the author's books on this statement, and none is left out.
-  claim every line in result.lines { line.is_posted(state, statement) }
-  claim every key: EntryKey {
-    if is_on(statement, key, state)
-        and state.books.row(key.1) is some(own)
-        and own.author_on(statement) == author {
-      has_line(result.lines, key)
+  // The lines are just what this statement changes in what the author has had of each chapter.
+  claim every line in result.lines { line.is_due(state, author, statement) }
+  claim every id: BookId, month: Month, chapter: ChapterNumber, unit: Unit {
+    if due(state, author, (statement, id, month, chapter), unit) != 0 {
+      has_line(result.lines, id, month, chapter)
     }
   }
 
   claim result.earnings.total_kobo == result.lines.sum(line => line.kobo)
 
-  var earnings = Earnings {}, lines = List<Line>()
-  own_books = state.books
-    .all_with_key(it => it.any_author, author)
-    .keys()
-    .filter(id => book.author_of(state.books, id, statement) == author)
-  for at, book_id in own_books {
-    invariant earnings.total_kobo == lines.sum(line => line.kobo)
-    invariant every key: EntryKey {
-      if is_on(statement, key, state) and own_books[..at].has(key.1) { has_line(lines, key) }
-    }
-
-    for row in state.ledger.entries.all().under((statement, book_id)) {
-      invariant every line in lines {
-        line.is_posted(state, statement) and own_books.has(line.book)
-      }
-
-      invariant every key: EntryKey {
-        if is_on(statement, key, state)
-            and (own_books[..at].has(key.1)
-              or (key.1 == book_id and not _rest.rows_left().has(key))) {
-          has_line(lines, key)
-        }
-      }
-
-      ((_, _, month, chapter), entry) = (row.key(), row.value())
-      earnings.add(statement, month, entry.kobo)
-      lines.push(Line {
-        book: book_id,
-        chapter,
-        month: months.name(month),
-        kind: if month == statement { :royalty } else { :adjustment },
-        words: entry.words,
-        kobo: entry.kobo,
-      })
+  var lines = List<Line>()
+  for id in state.books.all_with_key(it => it.any_author, author).keys() {
+    had_it = book.author_of(state.books, id, statement - 1) == author
+    has_it = book.author_of(state.books, id, statement) == author
+    match (had_it, has_it) {
+      (true, true) => add_entries(edit lines, state.ledger, statement, id)
+      (false, true) =>
+        add_sums(edit lines, statement, id, state.ledger.earned_before(id, statement + 1), 1)
+      (true, false) =>
+        add_sums(edit lines, statement, id, state.ledger.earned_before(id, statement), -1)
+      (false, false) => {}
     }
   }
 
+  var earnings = Earnings {}
+  for line in lines { earnings.add(line.kind, line.kobo) }
   closed = state.ledger.is_closed(statement)
   AuthorStatement { month: months.name(statement), closed, earnings, lines }
 }
 
-spec fn Line.is_posted(self, state: State, statement: Month) -> Bool {
-  state.ledger.entries.row((statement, @book, months.number(@month), @chapter)) is some(entry)
-    and entry.words == @words
-    and entry.kobo == @kobo
+fn add_entries(edit lines: List<Line>, ledger: Ledger, statement: Month, id: BookId) {
+  for row in ledger.entries.all().under((statement, id)) {
+    lines.push(line_for(row.key(), row.value(), 1))
+  }
 }
 
-spec fn is_on(statement: Month, key: EntryKey, state: State) -> Bool {
-  key.0 == statement and state.ledger.entries.row(key) is not none
+fn add_sums(
+  edit lines: List<Line>,
+  statement: Month,
+  id: BookId,
+  sums: Map<(Month, ChapterNumber), Entry>,
+  sign: Sign,
+) {
+  for (month, chapter) in sums.keys().sorted() {
+    sum = sums[(month, chapter)]
+    if sum != Entry {} {
+      lines.push(line_for((statement, id, month, chapter), sum, sign))
+    }
+  }
 }
 
-spec fn has_line(lines: [Line], key: EntryKey) -> Bool {
+fn line_for(key: EntryKey, entry: Entry, sign: Sign) -> Line {
+  (statement, id, month, chapter) = key
+  Line {
+    book: id,
+    chapter,
+    month: months.name(month),
+    kind: kind_of(statement, month),
+    words: sign * entry.words,
+    kobo: sign * entry.kobo,
+  }
+}
+
+// What an author should have had of a chapter's earnings from one month, over all statements before
+// `end`: everything if the book is theirs by then, and otherwise nothing.
+spec fn held(
+  state: State,
+  author: Text,
+  end: Int,
+  chapter: ChapterId,
+  month: Month,
+  unit: Unit,
+) -> Int {
+  if state.books.row(chapter.book) is some(own) and own.author_on(end - 1) == author {
+    state.ledger.posted_before(end, chapter, month, unit)
+  } else {
+    0
+  }
+}
+
+spec fn due(state: State, author: Text, key: EntryKey, unit: Unit) -> Int {
+  spec chapter = ChapterId { book: key.1, number: key.3 }
+  held(state, author, key.0 + 1, chapter, key.2, unit)
+    - held(state, author, key.0, chapter, key.2, unit)
+}
+
+spec fn Line.is_due(self, state: State, author: Text, statement: Month) -> Bool {
+  spec key = (statement, @book, months.number(@month), @chapter)
+  @words == due(state, author, key, :words) and @kobo == due(state, author, key, :kobo)
+}
+
+spec fn has_line(lines: [Line], id: BookId, month: Month, chapter: ChapterNumber) -> Bool {
   any line in lines {
-    line.book == key.1 and months.number(line.month) == key.2 and line.chapter == key.3
+    line.book == id and months.number(line.month) == month and line.chapter == chapter
   }
 }
