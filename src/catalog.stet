@@ -9,6 +9,7 @@ import ./state { database }
 pub fn add_routes(edit router: http.Router<Text>) {
   router.with(http.Options { max_body: 2_000_000 }, group => group.write("PUT /books/:id", add))
   router.read("GET /books/:id", show)
+  router.write("PUT /books/:id/author", correct_author)
 }
 
 data NewBook is Json { author: Text, title: Title, chapters: Chapters }
@@ -37,5 +38,16 @@ fn show(_: SignedIn<Text>, request: Request, id: BookId) -> BookReply {
   database.read(request, state => {
     book = error.found(state.books.get(id))
     BookReply { id, title: book.title, chapters: book.chapters }
+  })
+}
+
+data NewAuthor is Json { author: Text }
+
+fn correct_author(caller: Staff<Text>, request: Request, id: BookId, new: NewAuthor) -> Response {
+  database.write(request, caller, (state, tx) => {
+    if not state.books.has(id) { fail error.not_found() }
+    _ = error.check_field("author", tx.members.get(new.author), "must be a member's id")
+    state.correct_author(tx.user_id, id, new.author)
+    http.empty(204)
   })
 }

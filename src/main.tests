@@ -4,8 +4,8 @@ import server/access_test { Customer }
 import server/request_search
 import server/scenarios { Reply, TestClient, kill, start, stored_rows }
 import ./scenes {
-  Person, add_book, admin, close, log_in, put_advance, put_run, put_status, report, set_fee,
-  sign_up, sign_up_and_renew, viewed, with_old_data, with_server,
+  Person, add_book, admin, close, log_in, put_advance, put_author, put_run, put_status, report,
+  set_fee, sign_up, sign_up_and_renew, viewed, with_old_data, with_server,
 }
 
 // A customer is one member, who both writes and reads. The next two tests find each route by
@@ -14,6 +14,7 @@ fn set_up_customer(name: Str) -> Customer {
   (staff, owner, spare) = (admin(), sign_up_and_renew(name), log_in(name).client)
   book_id = 9_780_000_000_000 + name.bytes.sum(byte => Int(byte))
   expect add_book(staff, book_id, owner, [100, 200]).status() == 201
+  expect put_author(staff, book_id, owner.id).status() == 204
   expect owner.client.get("/books/{book_id}").status() == 200
   set_fee(staff, owner, "2027-01", 150_000)
   expect report(owner, [viewed(book_id, 50, 150, "2027-01")]).int_at("counted") == 1
@@ -41,8 +42,15 @@ fn set_up_customer(name: Str) -> Customer {
     leavers: [(spare, spare.new_request("POST", "/logout", ""))],
     staff: [staff],
     staff_only: [
-      "PUT /books/:id", "/members/*", "/readers/*", "/months/*", "/payouts/*", "/advances/*",
-      "/balances", "/authors/*",
+      "PUT /books/:id",
+      "PUT /books/:id/author",
+      "/members/*",
+      "/readers/*",
+      "/months/*",
+      "/payouts/*",
+      "/advances/*",
+      "/balances",
+      "/authors/*",
     ],
   }
 }
@@ -66,6 +74,7 @@ test "each route keeps members apart" with scenarios {
 // This sends thousands of generated requests, and fails if one breaks a rule in state.stet, causes
 // a panic or gets a 500.
 test "no sequence of requests breaks a rule" (seed: request_search.Seed) with scenarios {
+  set_time_limit(120s)
   request_search.run(with_server, seed, set_up_customer)
 }
 

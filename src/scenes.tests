@@ -61,6 +61,10 @@ pub fn add_book(staff: TestClient, id: Int, author: Person, chapter_words: [Int]
   staff.put("/books/{id}", body.finish())
 }
 
+pub fn put_author(staff: TestClient, id: Int, author: Str) -> Reply {
+  staff.put("/books/{id}/author", json.object().put("author", author).finish())
+}
+
 pub fn set_fee(staff: TestClient, reader: Person, month: Str, kobo: Int) {
   body = json.object().put("distributable_kobo", kobo).finish()
   expect staff.put("/readers/{reader.id}/fees/{month}", body).status() == 204

@@ -1,0 +1,162 @@
+// Scenes in which finance corrects a book's author.
+import server/scenarios { Reply, TestClient, kill, start }
+import ./scenes {
+  Person, add_book, admin, close, log_in, put_author, put_run, report, set_fee, sign_up, viewed,
+  with_server,
+}
+
+data Shop { boss: TestClient, ann: Person, bo: Person, cy: Person, ada: Person }
+
+// Book 1 is under Ann and book 2 under Bo, and Ada reads this many words of each in October.
+fn open_shop(fee: Int = 100_000, words: (Int, Int) = (750, 250)) -> Shop {
+  boss = admin()
+  [ann, bo, cy] = ["ann", "bo", "cy"].map(name => sign_up(name)) else panic("there are three")
+  expect ann.id < bo.id < cy.id
+  ada = sign_up("ada")
+  _ = (add_book(boss, 1, ann, [1_000]), add_book(boss, 2, bo, [1_000]))
+  set_fee(boss, ada, "2026-10", fee)
+  _ = report(ada, [viewed(1, 0, words.0, "2026-10"), viewed(2, 0, words.1, "2026-10")])
+  Shop { boss, ann, bo, cy, ada }
+}
+
+fn Shop.correct(self, id: Int, author: Person) {
+  expect put_author(@boss, id, author.id).status() == 204
+}
+
+fn Shop.close(self, month: Str) { expect close(@boss, month).status() == 204 }
+
+// Returns Ann's, Bo's and Cy's totals for the month. Finance sees the same.
+fn Shop.totals(self, month: Str) -> List<Int> {
+  all = @boss.get("/months/{month}")
+  listed = Map.of_pairs(List.filled_by(all.int_at("authors.size"), i => {
+    (all.text_at("authors.{i}.id"), all.json_at("authors.{i}.earnings"))
+  }))
+
+  [@ann, @bo, @cy].map(author => {
+    own = author.client.get("/author/months/{month}")
+    expect listed.get(author.id)
+      == if own.int_at("lines.size") > 0 { some(own.json_at("earnings")) } else { none }
+    own.int_at("earnings.total_kobo")
+  })
+}
+
+// Makes a run with no tax, and returns each payment's name and gross.
+fn Shop.pay(self, number: Int) -> List<(Text, Int)> {
+  run = put_run(@boss, number, 1, 0)
+  List.filled_by(run.int_at("payments.size"), i => {
+    (run.text_at("payments.{i}.name"), run.int_at("payments.{i}.gross_kobo"))
+  })
+}
+
+fn books_of(author: Person) -> List<Int> {
+  list = author.client.get("/author/books")
+  List.filled_by(list.int_at("books.size"), i => list.int_at("books.{i}.id"))
+}
+
+fn lines_of(author: Person, month: Str) -> Text {
+  author.client.get("/author/months/{month}").json_at("lines")
+}
+
+fn refusal(reply: Reply) -> (Int, Text) { (reply.status(), reply.text_at("error")) }
+
+fn Shop.expect_cy_has_book_1(self) {
+  expect books_of(@cy) == [1] and books_of(@ann).is_empty()
+  reach = @cy.client.get("/author/books/1/reach")
+  expect (reach.int_at("chapters.0.readers"), reach.int_at("chapters.0.words_read")) == (1, 750)
+  expect @ann.client.get("/author/books/1/reach").status() == 404
+  expect lines_of(@cy, "2026-10")
+    == `[{"book":1,"chapter":1,"month":"2026-10","kind":"royalty","words":750,"kobo":75000}]`
+  expect lines_of(@ann, "2026-10") == "[]"
+  expect @boss.get("/months/2026-10").int_at("authors.size") == 2
+  expect @totals("2026-10") == [0, 25_000, 75_000]
+}
+
+test "a corrected book, its reach and its earnings are the new author's" with scenarios {
+  with_server(() => {
+    shop = open_shop()
+    Shop { ann, cy, ada, .. } = shop
+    unchanged = ["/books/1", "/reading/1"]
+    as_they_were = unchanged.map(path => ada.client.get(path).body)
+    shop.correct(1, cy)
+    shop.expect_cy_has_book_1()
+    kill()
+    start([])
+    shop.expect_cy_has_book_1()
+    expect unchanged.map(path => ada.client.get(path).body) == as_they_were
+
+    _ = report(ada, [viewed(1, 0, 750, "2026-10"), viewed(2, 0, 250, "2026-10")])
+    shop.expect_cy_has_book_1()
+    shop.close("2026-10")
+    expect ann.client.get("/author/account").body
+      == `{"earned_kobo":0,"advanced_kobo":0,"paid_kobo":0,"pending_kobo":0,"balance_kobo":0,`
+        + `"months":[],"advances":[],"payments":[]}`
+    expect shop.pay(1) == [("bo", 25_000), ("cy", 75_000)]
+  })
+}
+
+test "a book can be corrected twice to the same author, and back again" with scenarios {
+  with_server(() => {
+    shop = open_shop()
+    for _ in 0..2 { shop.correct(1, shop.bo) }
+    expect books_of(shop.bo) == [1, 2] and shop.totals("2026-10") == [0, 100_000, 0]
+    shop.correct(1, shop.ann)
+    expect shop.totals("2026-10") == [75_000, 25_000, 0]
+  })
+}
+
+test "a corrected book keeps its place in the order of odd kobo" with scenarios {
+  with_server(() => {
+    shop = open_shop(fee: 100, words: (10, 20))
+    expect shop.totals("2026-10") == [33, 67, 0]
+    shop.correct(1, shop.cy)
+    expect shop.totals("2026-10") == [0, 67, 33]
+    set_fee(shop.boss, shop.ada, "2026-10", 1_000)
+    expect shop.totals("2026-10") == [0, 667, 333]
+    _ = report(shop.ada, [viewed(2, 20, 60, "2026-10")])
+    expect shop.totals("2026-10") == [0, 858, 142]
+  })
+}
+
+test "a corrected book is only added again under its new author" with scenarios {
+  with_server(() => {
+    shop = open_shop()
+    shop.correct(1, shop.cy)
+    expect refusal(add_book(shop.boss, 1, shop.ann, [1_000])) == (409, "book_exists")
+    expect add_book(shop.boss, 1, shop.cy, [1_000]).status() == 200
+    shop.expect_cy_has_book_1()
+  })
+}
+
+test "only finance correct a known book, and to another member" with scenarios {
+  with_server(() => {
+    shop = open_shop()
+    Shop { boss, ann, cy, .. } = shop
+    own_id = log_in("boss").id
+    for member in [ann, cy] { expect put_author(member.client, 1, cy.id).status() == 403 }
+    for id in [cy.id[..], own_id, "nobody"] { expect put_author(boss, 9, id).status() == 404 }
+    expect put_author(boss, 1, "nobody").status() == 400
+    expect boss.put("/books/1/author", `{}`).status() == 400
+    expect refusal(put_author(boss, 1, own_id)) == (403, "own_payment")
+    for member in [cy, ann] {
+      expect boss.put("/members/{member.id}/role", `{"role":"finance"}`).status() == 204
+      expect refusal(put_author(member.client, 1, member.id)) == (403, "own_payment")
+    }
+
+    expect books_of(ann) == [1] and shop.totals("2026-10") == [75_000, 25_000, 0]
+
+    // Staff may give their own book away.
+    expect put_author(ann.client, 1, cy.id).status() == 204
+    shop.expect_cy_has_book_1()
+  })
+}
+
+test "a correction that's repeated under its key doesn't undo a later one" with scenarios {
+  with_server(() => {
+    shop = open_shop()
+    keyed = shop.boss.with_header("idempotency-key", "correction-1")
+    expect put_author(keyed, 1, shop.bo.id).status() == 204
+    shop.correct(1, shop.cy)
+    expect put_author(keyed, 1, shop.bo.id).status() == 204
+    shop.expect_cy_has_book_1()
+  })
+}
