@@ -1,8 +1,9 @@
 // Scenes in which finance corrects a book's author.
+import tasks
 import server/scenarios { Reply, TestClient, kill, start }
 import ./scenes {
-  Person, add_book, admin, close, log_in, put_author, put_run, report, set_fee, sign_up, viewed,
-  with_server,
+  Person, add_book, admin, close, log_in, put_advance, put_author, put_run, report, set_fee,
+  sign_up, viewed, with_server,
 }
 
 data Shop { boss: TestClient, ann: Person, bo: Person, cy: Person, ada: Person }
@@ -38,6 +39,17 @@ fn Shop.totals(self, month: Str) -> List<Int> {
       == if own.int_at("lines.size") > 0 { some(own.json_at("earnings")) } else { none }
     own.int_at("earnings.total_kobo")
   })
+}
+
+// Returns Ann's, Bo's and Cy's balances.
+fn Shop.balances(self) -> List<Int> {
+  [@ann, @bo, @cy].map(author => author.client.get("/author/account").int_at("balance_kobo"))
+}
+
+// Returns all that finance and the authors are shown of a month.
+fn Shop.statements(self, month: Str) -> List<Text> {
+  [@ann, @bo, @cy].map(author => author.client.get("/author/months/{month}").body)
+    + [@boss.get("/months/{month}").body]
 }
 
 // Makes a run with no tax, and returns each payment's name and gross.
@@ -158,5 +170,132 @@ test "a correction that's repeated under its key doesn't undo a later one" with 
     shop.correct(1, shop.cy)
     expect put_author(keyed, 1, shop.bo.id).status() == 204
     shop.expect_cy_has_book_1()
+  })
+}
+
+fn october_adjustment(words: Int, kobo: Int) -> Text {
+  `[{"book":1,"chapter":1,"month":"2026-10","kind":"adjustment",`
+    + "\"words\":{words},\"kobo\":{kobo}}]"
+}
+
+test "a closed month stays as it was, and its earnings move in the next" with scenarios {
+  with_server(() => {
+    shop = open_shop()
+    Shop { boss, ann, cy, .. } = shop
+    shop.close("2026-10")
+    october = shop.statements("2026-10")
+    shop.correct(1, cy)
+    expect lines_of(ann, "2026-11") == october_adjustment(-750, -75_000)
+    expect lines_of(cy, "2026-11") == october_adjustment(750, 75_000)
+    expect shop.totals("2026-11") == [-75_000, 0, 75_000] and shop.totals("2026-12") == [0, 0, 0]
+    expect shop.balances() == [75_000, 25_000, 0]
+
+    expect refusal(close(boss, "2026-12")) == (409, "earlier_month_open")
+    november = shop.totals("2026-11")
+    shop.close("2026-11")
+    kill()
+    start([])
+    expect shop.statements("2026-10") == october and shop.totals("2026-11") == november
+    expect shop.balances() == [0, 25_000, 75_000]
+    expect shop.pay(1) == [("bo", 25_000), ("cy", 75_000)]
+  })
+}
+
+test "late reading goes to the new author alone, before a correction or after it" with scenarios {
+  is_reported_first = each(true, false)
+  with_server(() => {
+    shop = open_shop()
+    shop.close("2026-10")
+    if not is_reported_first { shop.correct(1, shop.cy) }
+    _ = report(shop.ada, [viewed(1, 750, 1_000, "2026-10")])
+    shop.correct(1, shop.cy)
+    expect lines_of(shop.ann, "2026-11") == october_adjustment(-750, -75_000)
+    expect lines_of(shop.cy, "2026-11") == october_adjustment(1_000, 80_000)
+    shop.close("2026-11")
+    expect shop.balances() == [0, 20_000, 80_000]
+  })
+}
+
+test "corrections on one statement count as one, and may leave it blank" with scenarios {
+  with_server(() => {
+    shop = open_shop()
+    shop.close("2026-10")
+    blank = shop.statements("2026-11")
+    for author in [shop.bo, shop.cy] { shop.correct(1, author) }
+    expect shop.totals("2026-11") == [-75_000, 0, 75_000] and lines_of(shop.bo, "2026-11") == "[]"
+    shop.correct(1, shop.ann)
+
+    // Nobody has read this one.
+    _ = add_book(shop.boss, 3, shop.ann, [1_000])
+    shop.correct(3, shop.cy)
+    expect shop.statements("2026-11") == blank
+    shop.close("2026-12")
+    expect shop.balances() == [75_000, 25_000, 0]
+  })
+}
+
+test "what the wrong author was paid is owed back, however often the book moves" with scenarios {
+  with_server(() => {
+    shop = open_shop()
+    shop.close("2026-10")
+    expect shop.pay(1) == [("ann", 75_000), ("bo", 25_000)]
+    for (author, month, balances) in [
+      (shop.cy, "2026-11", [-75_000, 0, 75_000]),
+      (shop.ann, "2026-12", [0, 0, 0]),
+      (shop.cy, "2027-01", [-75_000, 0, 75_000]),
+    ] {
+      shop.correct(1, author)
+      shop.close(month)
+      expect shop.balances() == balances
+    }
+
+    expect shop.pay(2) == [("cy", 75_000)]
+    expect shop.boss.get("/balances").int_at("recoverable_kobo") == 75_000
+  })
+}
+
+// README.md gives these steps.
+test "an advance keeps a run from paying the wrong author before the close" with scenarios {
+  with_server(() => {
+    shop = open_shop()
+    shop.close("2026-10")
+    shop.correct(1, shop.cy)
+    expect put_advance(shop.boss, 1, shop.ann.id, 75_000).status() == 201
+    expect shop.pay(1) == [("bo", 25_000)]
+    shop.close("2026-11")
+    expect shop.boss.post("/advances/1/cancel", "").status() == 204
+    expect shop.balances() == [0, 0, 75_000]
+  })
+}
+
+test "two corrections overlap with a report and a close" with scenarios {
+  set_time_limit(120s)
+  with_server(() => {
+    shop = open_shop()
+    Shop { boss, bo, cy, ada, .. } = shop
+    statuses = simulate(only: [], () => tasks.map_index(4, i => match i {
+      0 => put_author(boss, 1, bo.id).status()
+      1 => put_author(boss, 1, cy.id).status()
+      2 => report(ada, [viewed(1, 750, 1_000, "2026-10")]).status()
+      else => close(boss, "2026-10").status()
+    }))
+
+    expect statuses == [204, 204, 200, 204]
+    shop.close("2026-11")
+    expect shop.balances()
+      == if books_of(cy) == [1] { [0, 20_000, 80_000] } else { [0, 100_000, 0] }
+  })
+}
+
+// Each run has a different fault: a crash, a power loss, a full disk or a failed sync.
+test "whatever fails, a correction that's retried moves the money once" with scenarios {
+  set_time_limit(120s)
+  with_server(() => {
+    shop = open_shop()
+    shop.close("2026-10")
+    reply = simulate(() => put_author(shop.boss, 1, shop.cy.id))
+    if reply.end is not :status(204) { shop.correct(1, shop.cy) }
+    shop.close("2026-11")
+    expect shop.balances() == [0, 25_000, 75_000]
   })
 }

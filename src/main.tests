@@ -13,7 +13,7 @@ import ./scenes {
 fn set_up_customer(name: Str) -> Customer {
   (staff, owner, spare) = (admin(), sign_up_and_renew(name), log_in(name).client)
   book_id = 9_780_000_000_000 + name.bytes.sum(byte => Int(byte))
-  expect add_book(staff, book_id, owner, [100, 200]).status() == 201
+  expect add_book(staff, book_id, log_in("boss"), [100, 200]).status() == 201
   expect put_author(staff, book_id, owner.id).status() == 204
   expect owner.client.get("/books/{book_id}").status() == 200
   set_fee(staff, owner, "2027-01", 150_000)
