@@ -2,8 +2,8 @@
 import tasks
 import server/scenarios { Reply, TestClient, kill, start }
 import ./scenes {
-  Person, add_book, admin, close, log_in, put_advance, put_author, put_run, report, set_fee,
-  sign_up, viewed, with_server,
+  Person, add_book, admin, before_corrections, before_payouts, close, put_password, log_in,
+  put_advance, put_author, put_run, report, set_fee, sign_up, viewed, with_old_data, with_server,
 }
 
 data Shop { boss: TestClient, ann: Person, bo: Person, cy: Person, ada: Person }
@@ -297,5 +297,41 @@ test "whatever fails, a correction that's retried moves the money once" with sce
     if reply.end is not :status(204) { shop.correct(1, shop.cy) }
     shop.close("2026-11")
     expect shop.balances() == [0, 25_000, 75_000]
+  })
+}
+
+// Signs in as a member of the old data, whose ids are fixed.
+fn old_member(clerk: TestClient, name: Str, id: Str) -> Person {
+  expect put_password(clerk, id, "{name} password").status() == 204
+  log_in(name)
+}
+
+test "a book that was saved before corrections existed can be corrected" with scenarios {
+  with_old_data(before_corrections, () => {
+    boss = log_in("clerk").client
+    shop = Shop {
+      boss,
+      ann: old_member(boss, "ann", "m06648fec5d6eb2970c2c32036273b34a"),
+      bo: old_member(boss, "bo", "m06648fec5dba5180bcea671bd6cbd0ac"),
+      cy: old_member(boss, "cy", "m06648fec5df62815d4752e9ade7d342d"),
+      ada: old_member(boss, "ada", "m06648fec5e31fb9ab8e9c6116cf9bfe1"),
+    }
+
+    expect shop.totals("2026-10") == [75_000, 25_000, 0]
+    shop.correct(1, shop.cy)
+    shop.expect_cy_has_book_1()
+    kill()
+    start([])
+    shop.expect_cy_has_book_1()
+  })
+}
+
+test "what a book earned before payouts existed moves too" with scenarios {
+  with_old_data(before_payouts, () => {
+    (clerk, cy) = (log_in("clerk").client, sign_up("cy"))
+    expect put_author(clerk, 1, cy.id).status() == 204
+    expect close(clerk, "2026-11").status() == 204
+    expect cy.client.get("/author/account").int_at("balance_kobo") == 75_000
+    expect clerk.get("/balances").int_at("owed_kobo") == 100_000
   })
 }

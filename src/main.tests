@@ -4,8 +4,8 @@ import server/access_test { Customer }
 import server/request_search
 import server/scenarios { Reply, TestClient, kill, start, stored_rows }
 import ./scenes {
-  Person, add_book, admin, close, log_in, put_advance, put_author, put_run, put_status, report,
-  set_fee, sign_up, sign_up_and_renew, viewed, with_old_data, with_server,
+  Person, add_book, admin, before_payouts, close, log_in, put_advance, put_author, put_run,
+  put_status, report, set_fee, sign_up, sign_up_and_renew, viewed, with_old_data, with_server,
 }
 
 // A customer is one member, who both writes and reads. The next two tests find each route by
@@ -139,7 +139,7 @@ test "whatever fails, what was acknowledged is kept and a retry doesn't earn twi
 }
 
 test "months that were closed before payouts existed are credited, once" with scenarios {
-  with_old_data(() => {
+  with_old_data(before_payouts, () => {
     for _ in 0..2 {
       expect stored_rows("credits.totals").map(row => copy row.value).sorted() == ["25000", "75000"]
       expect log_in("clerk").client.get("/months/2026-10").json_at("closed") == "true"

@@ -2,8 +2,8 @@ import json
 import tasks
 import server/scenarios { Reply, TestClient, kill, start }
 import ./scenes {
-  Person, add_book, admin, close, log_in, put_advance, put_run, put_status, report, set_fee,
-  sign_up, viewed, with_old_data, with_server,
+  Person, add_book, admin, before_payouts, close, log_in, put_advance, put_run, put_status, report,
+  set_fee, sign_up, viewed, with_old_data, with_server,
 }
 
 data Shop { boss: TestClient, ann: Person, bo: Person, ada: Person }
@@ -190,7 +190,7 @@ test "of two runs at the same moment, one pays everything and the other nothing"
 
 test "months that were closed before payouts existed count, less what was paid by hand"
     with scenarios {
-  with_old_data(() => {
+  with_old_data(before_payouts, () => {
     clerk = log_in("clerk").client
     expect balances(clerk) == [("ann", 75_000), ("bo", 25_000)]
     list = clerk.get("/balances")

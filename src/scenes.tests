@@ -11,18 +11,19 @@ pub fn with_server(scene: fn()) {
   scenarios.run(main.main, settings: ["ADMIN_NAME=boss", "ADMIN_PASSWORD=boss password"], scene)
 }
 
-// The version before payouts saved this. Ann wrote book 1 and Bo book 2, Ada's 100,000 kobo for
-// October 2026 went to them as 75,000 and 25,000, and that month is closed.
-const old_head: [u8] = embed "../test/before_payouts/state.0"
-const old_journal: [u8] = embed "../test/before_payouts/state.1"
-const old_end: [u8] = embed "../test/before_payouts/state.end"
+// Earlier versions saved these. In both, Ann wrote book 1 and Bo book 2, and Ada's 100,000 kobo for
+// October 2026 went to them as 75,000 and 25,000. In the first, that month is closed. In the second
+// it's open, and Cy is a member too.
+pub const before_payouts = embed "../test/before_payouts/"
+pub const before_corrections = embed "../test/before_corrections/"
 
 // Real password hashes don't work in a scene, so this adds a new admin, "clerk".
-pub fn with_old_data(scene: fn()) {
+pub fn with_old_data(saved: [(Str, [u8])], scene: fn()) {
+  paths = saved.map(((name, _)) => "data/{name}")
   scenarios.run(
     main.main,
     settings: ["ADMIN_NAME=clerk", "ADMIN_PASSWORD=clerk password"],
-    files: [("data/state.0", old_head), ("data/state.1", old_journal), ("data/state.end", old_end)],
+    files: List.filled_by(saved.size, i => (paths[i][..], saved[i].1)),
     scene,
   )
 }
