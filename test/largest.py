@@ -14,8 +14,10 @@ def start():
     return server
 
 
-def call(who, method, path, body=None, status=200):
-    connection = http.client.HTTPConnection("127.0.0.1", int(os.environ["PORT"]), timeout=60)
+def call(who, method, path, body=None, status=200, address=None):
+    connection = http.client.HTTPConnection(
+        "127.0.0.1", int(os.environ["PORT"]), timeout=60, source_address=address
+    )
     headers = {"content-type": "application/json"}
     if who:
         headers["authorization"] = "Bearer " + who["token"]
@@ -30,8 +32,10 @@ def call(who, method, path, body=None, status=200):
     return json.loads(text) if text else None
 
 
-def join(name):
-    return call(None, "POST", "/join", {"name": name, "password": "a long password"})
+def join(name, address=None):
+    """Joining is limited for each address, so many members need other loopback addresses."""
+    login = {"name": name, "password": "a long password"}
+    return call(None, "POST", "/join", login, address=address)
 
 
 def add_book(staff, book, author, chapters, words):
@@ -83,6 +87,32 @@ def main(staff, ann, ada, obi):
     assert call(ann, "GET", "/author/months/2010-02")["earnings"]["adjustments_kobo"] == fee
 
 
+def correct_author(staff, wrong, right):
+    """Corrects the largest book, after ten closed years in which each chapter earned monthly."""
+    fee, chapters = 1_000_000_000, 2000
+    months = [f"{2011 + i // 12}-{1 + i % 12:02}" for i in range(120)]
+    add_book(staff, 4, wrong, chapters, 5)
+    call(staff, "POST", "/months/2010-02/close", status=204)
+    for i, month in enumerate(months):
+        # A reader has at most 10,000 passages in a book, which is five months of these.
+        if i % 5 == 0:
+            reader = join(f"reader{i}", address=(f"127.1.0.{1 + i}", 0))
+        set_fee(staff, reader, month, fee)
+        starts = [chapter * 5 + i % 5 for chapter in range(chapters)]
+        for part in starts[:1000], starts[1000:]:
+            report(reader, [(4, at, at + 1, month) for at in part])
+        call(staff, "POST", f"/months/{month}/close", status=204)
+
+    call(staff, "PUT", "/books/4/author", {"author": right["id"]}, 204)
+    call(staff, "POST", "/months/2021-01/close", status=204)
+    for author, sign in (wrong, -1), (right, 1):
+        statement = call(author, "GET", "/author/months/2021-01")
+        assert len(statement["lines"]) == chapters * len(months)
+        assert statement["earnings"]["adjustments_kobo"] == sign * fee * len(months)
+    assert call(wrong, "GET", "/author/account")["balance_kobo"] == 0
+    assert call(right, "GET", "/author/account")["balance_kobo"] == fee * len(months)
+
+
 def replace_passwords(admin, member):
     """Gives the member the longest passwords, and returns the login for the last."""
     call(admin, "PUT", f"/members/{member['id']}/password", {"password": "p" * 4096}, 204)
@@ -95,6 +125,7 @@ server = start()
 try:
     boss = call(None, "POST", "/login", {"name": "boss", "password": "a long password"})
     main(boss, join("ann"), join("ada"), join("obi"))
+    correct_author(boss, join("bola"), join("chidi"))
     statements = [call(boss, "GET", f"/months/2010-0{month}") for month in (1, 2)]
     uche = join("uche")
     new_login = replace_passwords(boss, uche)

@@ -1,5 +1,5 @@
 #!/usr/bin/env python3
-"""Times each payout route for 1,000 authors and 36 closed months of 30,000 chapters each."""
+"""Times payouts and corrections for 1,000 authors and 36 closed months of 30,000 chapters each."""
 import http.client
 import json
 import os
@@ -81,6 +81,17 @@ def check_account(boss, author):
     assert account["earned_kobo"] == MONTHS * MONTHLY and account["balance_kobo"] == MONTHLY
 
 
+def correct_every_book(boss, authors):
+    """Passes each book to the next author. All earn the same, so no balance moves."""
+    for i in range(AUTHORS):
+        body = {"author": authors[i - 1]["id"]}
+        timed("correction", boss, "PUT", f"/books/{i + 1}/author", body, 204)
+    assert len(timed("statement", boss, "GET", "/months/2023-01")["authors"]) == AUTHORS
+    own = timed("own statement", authors[0], "GET", "/author/months/2023-01")
+    assert len(own["lines"]) == 2 * MONTHS * CHAPTERS and own["earnings"]["total_kobo"] == 0
+    timed("close", boss, "POST", "/months/2023-01/close", status=204)
+
+
 server = start()
 try:
     boss = call(None, "POST", "/login", {"name": "boss", "password": "a long password"})
@@ -104,6 +115,7 @@ try:
     timed("advance", boss, "PUT", "/advances/999999999", advance, 201)
     timed("cancel", boss, "POST", "/advances/999999999/cancel", status=204)
     check_account(boss, ann)
+    correct_every_book(boss, authors)
 
     server.kill()
     server.wait()
