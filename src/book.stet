@@ -40,8 +40,25 @@ pub fn Book.author_on(self, statement: Int) -> Text {
 // The author that it was added under.
 pub fn Book.first_author(self) -> Text { @author_on(-1) }
 
+// No handover comes after this statement, so it and all later ones are the present author's.
+pub spec fn Book.is_settled_from(self, statement: Int) -> Bool {
+  every handover in @handovers { handover.statement <= statement }
+}
+
 // Makes it another author's, from `handover.statement` on.
 pub fn Book.hand_over(edit self, author: Str, take handover: Handover) {
+  require handover.former == @author
+  claim @author == author and @title == old @title and @chapters == old @chapters
+  claim every statement: Int {
+    if statement < (old handover).statement {
+      @author_on(statement) == (old self).author_on(statement)
+    }
+  }
+
+  claim if (old self).is_settled_from((old handover).statement) {
+    @is_settled_from((old handover).statement)
+  }
+
   if @handovers.last() is some(last) and last.statement == handover.statement {
     // Whoever has it now is on no closed statement, so they leave no trace.
     if last.former == author { _ = @handovers.pop() }
@@ -60,6 +77,23 @@ pub data BookIndexes {
 
 pub BookIndexes is store.Indexes<BookId, Book> {
   fn add_keys(edit self, _id: BookId, book: Book) {
+    claim every who: Text {
+      @author.has(who) == ((old @author).has(who) or who == book.author)
+    }
+
+    claim every who: Text {
+      @any_author.has(who)
+        == ((old @any_author).has(who)
+          or who == book.author
+          or any it in book.handovers { it.former == who })
+    }
+
+    claim every statement: Month {
+      @moved_on.has(statement)
+        == ((old @moved_on).has(statement)
+          or any it in book.handovers { it.statement == statement and not it.is_blank() })
+    }
+
     @author.add(book.author)
     @any_author.add(book.author)
     for handover in book.handovers {

@@ -73,7 +73,7 @@ spec fn Ledger.posted(self, chapter: ChapterId, month: Month, unit: Unit) -> Int
   })
 }
 
-spec fn Entry.amount(self, unit: Unit) -> Int {
+pub spec fn Entry.amount(self, unit: Unit) -> Int {
   if unit is :kobo { @kobo } else { @words }
 }
 
@@ -91,6 +91,10 @@ pub spec fn Ledger.posts_as_shared(self) -> Bool {
   }
 }
 
+pub spec fn Ledger.entry_at(self, key: EntryKey, unit: Unit) -> Int {
+  if @entries.row(key) is some(entry) { entry.amount(unit) } else { 0 }
+}
+
 // What a chapter has earned from a month's fees, on the statements before `end`.
 pub spec fn Ledger.posted_before(
   self,
@@ -99,17 +103,37 @@ pub spec fn Ledger.posted_before(
   month: Month,
   unit: Unit,
 ) -> Int {
+  claim result == 0 or any key: EntryKey { key.0 < end and @entries.row(key) is not none }
+
   if not (0 < end <= months.month_count) { return 0 }
-  spec last = @entries.row((end - 1, chapter.book, month, chapter.number)) else Entry {}
-  @posted_before(end - 1, chapter, month, unit) + last.amount(unit)
+  @posted_before(end - 1, chapter, month, unit)
+    + @entry_at((end - 1, chapter.book, month, chapter.number), unit)
 }
 
 // The same for each month and chapter of one book.
 pub fn Ledger.earned_before(self, id: BookId, end: Int) -> Map<(Month, ChapterNumber), Entry> {
+  require end <= months.month_count
+  claim every month: Month, number: ChapterNumber, unit: Unit {
+    (result.get((month, number)) else Entry {}).amount(unit)
+      == @posted_before(end, ChapterId { book: id, number }, month, unit)
+  }
+
   var earned = Map<(Month, ChapterNumber), Entry>()
   (first, _, _, _) = @entries.all().limit(1).keys().first() else return earned
   for statement in first..end {
+    invariant every month: Month, number: ChapterNumber, unit: Unit {
+      (earned.get((month, number)) else Entry {}).amount(unit)
+        == @posted_before(statement, ChapterId { book: id, number }, month, unit)
+    }
+
     for row in @entries.all().under((statement, id)) {
+      invariant every month: Month, number: ChapterNumber, unit: Unit {
+        spec key = (statement, id, month, number)
+        spec added = if _rest.rows_left().has(key) { 0 } else { @entry_at(key, unit) }
+        (earned.get((month, number)) else Entry {}).amount(unit)
+          == @posted_before(statement, ChapterId { book: id, number }, month, unit) + added
+      }
+
       ((_, _, month, chapter), entry) = (row.key(), row.value())
       edit sum = earned.get_or_insert((month, chapter), Entry {})
       sum.words += entry.words

@@ -33,6 +33,11 @@ pub fn State.close_month(edit self, month: Month, now: Moment) {
 
 // No entry changes, since each is kept under its book. Statements read the handover.
 pub fn State.correct_author(edit self, staff: Str, id: BookId, author: Str) {
+  claim succeeds == ((old @books).row(id) is not none and author != staff)
+  claim if succeeds { @books.row(id)?.author == author } else { identical(@books, old @books) }
+  claim @books.differs_only_at(old @books, id)
+    and identical(self, State { ..old self, books: @books })
+
   var book = error.found(@books.get(id))
   if author == staff {
     fail error.forbidden("someone else has to make you a book's author", code: "own_payment")
@@ -57,7 +62,15 @@ pub spec fn State.pays_as_read(self) -> Bool {
   }
 }
 
+// Every open statement gives each book to its present author.
+pub spec fn State.pays_present_authors(self) -> Bool {
+  every id: BookId {
+    if @books.row(id) is some(book) { book.is_settled_from(@ledger.first_open) }
+  }
+}
+
 pub proof fn new_state_is_valid() {
+  claim State {}.pays_present_authors()
   claim State {}.pays_as_read() and State {}.ledger.posts_as_shared()
 }
 
@@ -81,7 +94,8 @@ pub State is saved_state.Stored {
         or (now is some(kept) and kept.title == book.title and kept.chapters == book.chapters)
     })
 
-    tx.guard_rule("a book keeps its title and chapters", books_are_fixed)
+    kept_books = tx.keeps_rule("a book keeps its title and chapters", books_are_fixed)
+    proved require kept_books
 
     gives_to_others = books.all_changes(before.books, (_, was, now) => {
       was is not some(book) or book.author == tx.user_id or now?.author != tx.user_id
@@ -214,6 +228,19 @@ pub State is saved_state.Stored {
 
       proved require if before.pays_as_read() { after.pays_as_read() }
       proved require if before.ledger.posts_as_shared() { ledger.posts_as_shared() }
+
+      // A correction changes neither who has a closed statement's lines nor, at -1, the author by
+      // whom odd kobo are ordered.
+      proved require every id: BookId, statement: Int {
+        if before.books.row(id) is some(was) and statement < first_open {
+          books.row(id) is some(now) and now.author_on(statement) == was.author_on(statement)
+        }
+      }
+
+      proved require if before.pays_present_authors() { after.pays_present_authors() }
+
+      // A correction changes nothing but books.
+      proved require identical(books, before.books) or identical(after, State { ..before, books })
 
       // No kobo is paid twice: a new payment never leaves its author having had more than they
       // earned.

@@ -89,33 +89,28 @@ pub data AuthorStatement is Json {
 }
 
 pub fn for_author(state: State, author: Str, statement: Month) -> AuthorStatement {
-  claim every line in result.lines {
-    state.books.row(line.book) is some(own)
-      and (own.author_on(statement) == author or own.author_on(statement - 1) == author)
-  }
+  claim every line in result.lines { is_own(state, author, statement, line.book) }
 
   // The lines are just what this statement changes in what the author has had of each chapter.
   claim every line in result.lines { line.is_due(state, author, statement) }
-  claim every id: BookId, month: Month, chapter: ChapterNumber, unit: Unit {
-    if due(state, author, (statement, id, month, chapter), unit) != 0 {
-      has_line(result.lines, id, month, chapter)
-    }
+  claim every key: EntryKey, unit: Unit {
+    if key.0 == statement and due(state, author, key, unit) != 0 { has_line(result.lines, key) }
   }
 
   claim result.earnings.total_kobo == result.lines.sum(line => line.kobo)
 
   var lines = List<Line>()
-  for id in state.books.all_with_key(it => it.any_author, author).keys() {
-    had_it = book.author_of(state.books, id, statement - 1) == author
-    has_it = book.author_of(state.books, id, statement) == author
-    match (had_it, has_it) {
-      (true, true) => add_entries(edit lines, state.ledger, statement, id)
-      (false, true) =>
-        add_sums(edit lines, statement, id, state.ledger.earned_before(id, statement + 1), 1)
-      (true, false) =>
-        add_sums(edit lines, statement, id, state.ledger.earned_before(id, statement), -1)
-      (false, false) => {}
+  ids = state.books.all_with_key(it => it.any_author, author).keys()
+  for at, id in ids {
+    invariant every line in lines { is_own(state, author, statement, line.book) }
+    invariant every line in lines { line.is_due(state, author, statement) }
+    invariant every key: EntryKey, unit: Unit {
+      if key.0 == statement and ids[..at].has(key.1) and due(state, author, key, unit) != 0 {
+        has_line(lines, key)
+      }
     }
+
+    lines.append(book_lines(state, author, statement, id))
   }
 
   var earnings = Earnings {}
@@ -124,25 +119,69 @@ pub fn for_author(state: State, author: Str, statement: Month) -> AuthorStatemen
   AuthorStatement { month: months.name(statement), closed, earnings, lines }
 }
 
-fn add_entries(edit lines: List<Line>, ledger: Ledger, statement: Month, id: BookId) {
-  for row in ledger.entries.all().under((statement, id)) {
-    lines.push(line_for(row.key(), row.value(), 1))
+fn book_lines(state: State, author: Str, statement: Month, id: BookId) -> List<Line> {
+  claim every line in result { is_own(state, author, statement, line.book) }
+  claim every line in result { line.is_due(state, author, statement) }
+  claim every key: EntryKey, unit: Unit {
+    if key.0 == statement and key.1 == id and due(state, author, key, unit) != 0 {
+      has_line(result, key)
+    }
+  }
+
+  had_it = book.author_of(state.books, id, statement - 1) == author
+  has_it = book.author_of(state.books, id, statement) == author
+  match (had_it, has_it) {
+    (true, true) => entry_lines(state.ledger, statement, id)
+    (false, true) => sum_lines(statement, id, state.ledger.earned_before(id, statement + 1), 1)
+    (true, false) => sum_lines(statement, id, state.ledger.earned_before(id, statement), -1)
+    (false, false) => []
   }
 }
 
-fn add_sums(
-  edit lines: List<Line>,
+fn entry_lines(ledger: Ledger, statement: Month, id: BookId) -> List<Line> {
+  claim every line in result {
+    line.book == id
+      and line.words == ledger.entry_at(line.key(statement), :words)
+      and line.kobo == ledger.entry_at(line.key(statement), :kobo)
+  }
+
+  claim every key: EntryKey {
+    if key.0 == statement and key.1 == id and ledger.entries.row(key) is not none {
+      has_line(result, key)
+    }
+  }
+
+  ledger.entries.all()
+    .under((statement, id))
+    .to_list()
+    .map(((key, entry)) => line_for(key, entry, 1))
+}
+
+fn sum_lines(
   statement: Month,
   id: BookId,
   sums: Map<(Month, ChapterNumber), Entry>,
   sign: Sign,
-) {
-  for (month, chapter) in sums.keys().sorted() {
-    sum = sums[(month, chapter)]
-    if sum != Entry {} {
-      lines.push(line_for((statement, id, month, chapter), sum, sign))
+) -> List<Line> {
+  claim every line in result {
+    line.book == id
+      and sums.get((months.number(line.month), line.chapter)) is some(sum)
+      and line.words == sign * sum.words
+      and line.kobo == sign * sum.kobo
+  }
+
+  claim every month: Month, chapter: ChapterNumber {
+    if (sums.get((month, chapter)) else Entry {}) != Entry {} {
+      has_line(result, (statement, id, month, chapter))
     }
   }
+
+  sums.keys()
+    .sorted()
+    .filter(key => sums[key] != Entry {})
+    .map(
+      ((month, chapter)) => line_for((statement, id, month, chapter), sums[(month, chapter)], sign)
+    )
 }
 
 fn line_for(key: EntryKey, entry: Entry, sign: Sign) -> Line {
@@ -180,13 +219,23 @@ spec fn due(state: State, author: Text, key: EntryKey, unit: Unit) -> Int {
     - held(state, author, key.0, chapter, key.2, unit)
 }
 
-spec fn Line.is_due(self, state: State, author: Text, statement: Month) -> Bool {
-  spec key = (statement, @book, months.number(@month), @chapter)
-  @words == due(state, author, key, :words) and @kobo == due(state, author, key, :kobo)
+spec fn Line.key(self, statement: Month) -> EntryKey {
+  (statement, @book, months.number(@month), @chapter)
 }
 
-spec fn has_line(lines: [Line], id: BookId, month: Month, chapter: ChapterNumber) -> Bool {
+spec fn Line.is_due(self, state: State, author: Text, statement: Month) -> Bool {
+  @words == due(state, author, @key(statement), :words)
+    and @kobo == due(state, author, @key(statement), :kobo)
+}
+
+// The book is the author's on this statement, or was on the one before.
+spec fn is_own(state: State, author: Text, statement: Month, id: BookId) -> Bool {
+  state.books.row(id) is some(own)
+    and (own.author_on(statement) == author or own.author_on(statement - 1) == author)
+}
+
+spec fn has_line(lines: [Line], key: EntryKey) -> Bool {
   any line in lines {
-    line.book == id and months.number(line.month) == month and line.chapter == chapter
+    line.book == key.1 and months.number(line.month) == key.2 and line.chapter == key.3
   }
 }
