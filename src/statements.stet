@@ -102,8 +102,6 @@ pub fn for_author(state: State, author: Str, statement: Month) -> AuthorStatemen
   var lines = List<Line>()
   ids = state.books.all_with_key(it => it.any_author, author).keys()
   for at, id in ids {
-    invariant every line in lines { is_own(state, author, statement, line.book) }
-    invariant every line in lines { line.is_due(state, author, statement) }
     invariant every key: EntryKey, unit: Unit {
       if key.0 == statement and ids[..at].has(key.1) and due(state, author, key, unit) != 0 {
         has_line(lines, key)
