@@ -249,6 +249,9 @@ test "what the wrong author was paid is owed back, however often the book moves"
       expect shop.balances() == balances
     }
 
+    kill()
+    start([])
+    expect shop.totals("2026-12") == [75_000, 0, -75_000]
     expect shop.pay(2) == [("cy", 75_000)]
     expect shop.boss.get("/balances").int_at("recoverable_kobo") == 75_000
   })
