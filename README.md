@@ -56,6 +56,7 @@ ignored, since it's safe to repeat without one.
 | Authors | `GET /author/months/:month` | Your royalties and adjustments, by chapter |
 | Authors | `GET /author/account` | What you've earned in closed months, your advances and payments, and your balance |
 | Finance | `PUT /books/:id` | Adds a book under your catalog's number for it, such as its ISBN-13 |
+| Finance | `PUT /books/:id/author` | Corrects the book's `author` to any member but you, and gives them all that it earns or has earned |
 | Finance | `PUT /readers/:id/fees/:month` | Records or corrects a fee |
 | Finance | `GET /readers/:id/fees/:month` | How that fee is divided now |
 | Finance | `GET /months/:month` | The month's balance, its adjustments to closed months, and each author's total |
@@ -115,6 +116,23 @@ their own advance. That goes by account, so it doesn't stop an admin who signs i
 The first start on data from a version without payouts adds up its closed statements, which takes a
 second or two for each million lines. That version refuses the data afterward, so take a backup.
 
+## Correcting a book's author
+
+`PUT /books/:id/author` takes the right member's id as `author`, and answers 204. The book, its
+reach and its lines on every open statement are theirs at once. Each chapter earns what it would
+have anyway. Naming yourself gets 403 `own_payment`.
+
+Closed statements don't change. What the book earned on them moves on the first open statement, as
+adjustments against the former author and for the new one. Balances move when that month is closed.
+
+**Close that month before the next run, or the run still pays the wrong member.** If the run can't
+wait, record an advance to them for what the correction takes back, and cancel it after the close.
+If the bank hasn't yet sent a payment to them, hold it and mark it `failed`. What they've already
+been paid becomes a negative balance, which the service only recovers from their later earnings. The
+right author is paid in full regardless.
+
+A version without corrections refuses the data once a book has been corrected.
+
 ## Shutting out an admin
 
 Note each admin's `id` and `role` from their first login, since no route lists members. Keep roles
@@ -130,9 +148,9 @@ low, because nobody can outrank 1,000.
 4. Send `PUT /members/:id/password` with a password that they don't know. That ends their sessions.
 5. Go through those lines of the log. Take back any finance role that they gave, reset any password
    that they set, even if it has been changed since, and correct their fees. A month that they
-   closed stays closed, and a book that they added stays. Check their runs, statuses and advances
-   against the bank's records. Those can't be removed, but a payment can be failed and an advance
-   cancelled.
+   closed stays closed, and a book that they added stays. Check the author of each book that they
+   added or corrected. Check their runs, statuses and advances against the bank's records. Those
+   can't be removed, but a payment can be failed and an advance cancelled.
 
 ## What's proved, and what isn't
 
@@ -151,15 +169,25 @@ Proved, taking the store's own code on trust:
 - **The right chapter.** Whatever any route does, a chapter's entries for a month, over all
   statements, equal its shares of that month's fees, in kobo and in words. An author's statement
   has a line for every entry of their books on it, each line matches an entry, and the total is the
-  lines' sum. That no line comes twice, which are royalties and which adjustments, and the figures
-  that finance is sent, are only tested.
+  lines' sum. For a book that changes hands on it, the lines instead take all its earlier entries
+  from the former author, and give those and this statement's to the new one. That no line comes
+  twice, which are royalties and which adjustments, and the figures that finance is sent, are only
+  tested.
+- **Corrections.** One that finance sends for a member succeeds just when the book exists and they
+  don't name themselves. It changes that book alone, and no fee's division, entry, reading, credit
+  or payout. Whatever any route does, a book keeps its title and chapters, its author on each closed
+  statement and the author that it was added under, and open statements give it to its present
+  author. That the moved earnings reach both balances is checked on every change. That the route
+  passes on the book and member that finance sent, and that later divisions are as they would have
+  been, are only tested.
 - **To the kobo.** In every change that any route makes, authors' earnings and the unallocated
   remainder together move by exactly as much as the fees do. Recording a fee saves that amount and
   changes no other fee, and a report changes none. That the route passes on the reader, month and
   amount that finance sent is only tested.
 - **Fair shares.** Any run of neighboring chapters in a division gets its exact part of the fee to
-  within a kobo. The sort that comes first makes each author's chapters neighbors. That every
-  division keeps that order is only tested.
+  within a kobo. The sort that comes first makes neighbors of the chapters that were added under one
+  author, so a corrected book may be rounded apart from its new author's others. That every division
+  keeps that order is only tested.
 - **Closed months.** No route changes the stored amounts of a closed statement, or reopens it. A
   close succeeds just when its month is open and has ended, and no earlier open statement has an
   amount on it. It closes no later month. That the route passes on the month that was asked for is
@@ -178,8 +206,8 @@ Proved, taking the store's own code on trust:
   That no line is missing or repeated, and so that its balance is the one a run pays, is only
   tested.
 - **Your own data.** No route changes another reader's passages. An author's statement names only
-  that author's books, and reach is only worked out for a book's author. That the routes pass in the
-  caller as the author is only tested.
+  books that are theirs on it or were on the one before, and reach is only worked out for a book's
+  present author. That the routes pass in the caller as the author is only tested.
 - **Who read.** What the four `/author` routes work out, including a refusal, depends only on the
   books, the chapters' entries and reach, which months are closed, and the credits and payouts. That
   the routes send just that, that entries, credits and reach come out the same whoever does the
@@ -189,9 +217,9 @@ Proved, taking the store's own code on trust:
   caller who isn't an admin. That the admin's role has to be the higher is the server library's
   check, and is only tested here.
 
-"Once per word" and "The right chapter" are proved of an empty store, and to stay true through each
-change. Nothing reads the saved rows again to check them, so they don't cover a damaged or edited
-store.
+"Once per word", "The right chapter" and who has a book on open statements are proved of an empty
+store, and to stay true through each change. Nothing reads the saved rows again to check them, so
+they don't cover a damaged or edited store.
 
 Checked on every change, which is refused if it breaks one:
 - A fee's words move with its reader's passages, and a chapter's entries with its shares. These two
@@ -199,8 +227,9 @@ Checked on every change, which is refused if it breaks one:
 - Each month of each statement balances, and a month's total of fees moves with its readers' fees.
 - An amount goes on its own month's statement, or else on one no later than the first that's open.
 - A chapter's reach moves with its readers' passages.
-- Only finance staff add books, set fees and close months, only a month that has ended is closed,
-  and a book never changes.
+- Only finance staff add or correct books, set fees and close months, and only a month that has
+  ended is closed.
+- A correction moves just what its book earned on closed statements, on the first open one.
 - Every closed statement is credited, once, and each author's credit is their total on it.
 - Only finance staff make runs, set statuses, and record or cancel advances.
 
@@ -209,7 +238,7 @@ above, the numbers in statements, and that the checks above accept honest change
 model that keeps each word separately); that statuses and advances are saved as they're sent
 (against a model that keeps a running balance); who may call each route; that a replaced password
 and its tokens stay out; that a repeated fee doesn't undo a correction; the admin settings; devices
-and staff acting at once; crashes and disk faults; data from before payouts; and the largest
+and staff acting at once; crashes and disk faults; data from earlier versions; and the largest
 requests.
 
 ## Size
@@ -223,6 +252,10 @@ ms for 30,000 lines, and 0.3 s for a million. A change may take a second, so a s
 about 3 million lines couldn't be closed. For 1,000 authors with 36 closed months of 30,000 chapters
 and 36 runs, each payout route answers in under 0.1 s. A run that has an `Idempotency-Key` also
 keeps its answer, which is about 150 bytes a payment.
+
+A correction adds up its book's closed entries, and the two authors' statements then have a line for
+each chapter and month. For 2,000 chapters and 120 months, each of those requests takes about 0.1 s
+or less.
 
 Each staff write that has an `Idempotency-Key` adds about 350 bytes, or 85 MB a year for those
 readers' fees. A key that was saved by a version without `ADMIN_ROLE` still expires after a day.
