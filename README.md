@@ -154,72 +154,75 @@ low, because nobody can outrank 1,000.
 
 ## What's proved, and what isn't
 
-Proved, taking the store's own code on trust:
-- **The words that were shown.** A report that's accepted adds to its reader's passages the very
-  words of its views that count, in their book, chapter and Lagos month, and no others. Reading the
-  JSON, and that an ordinary report is accepted, are only tested.
+The proofs take the store's own code on trust, and share these gaps:
+- Unless a rule speaks of every route, it's proved of the function that does the work. That the
+  route hands it the right caller, time and request, and sends back its answer, is only tested.
+- A request that a rule allows can still be refused, if it takes too long or fails one of the checks
+  further down. That ordinary requests get through is only tested.
+- "Once per word", "The right chapter" and who has a book on open statements are proved of an empty
+  store, and to stay true through each change. They don't cover a damaged or edited store.
+
+An *entry* is what one chapter earned from one month's fees, on one statement. A *credit* is an
+author's total on a statement, which is saved when it closes. Balances start from credits.
+
+Proved:
+- **The words that were shown.** An accepted report adds just the words of its views that count to
+  the reader's passages, in the right book, chapter and Lagos month.
 - **The receipt.** It lists every view that didn't count, with a reason that's true of that view.
   Its `counted` is only tested.
 - **Quick flips.** No view counts that was shown for under a second, or under 100 ms a word. Any
-  other does, if it's inside a known book, isn't in the future and isn't from before the reader's
-  first fee. The times are the phone's word.
+  other does, if it's inside a known book, ends at most ten minutes from now and isn't from before
+  the reader's first fee. The times are the phone's word.
 - **Once per word.** Whatever any route does, each fee stays divided by exactly as many words of
   each chapter as its reader first read in that month. No route forgets a word that was read, or
   moves it to a later month.
-- **The right chapter.** Whatever any route does, a chapter's entries for a month, over all
-  statements, equal its shares of that month's fees, in kobo and in words. An author's statement
-  has a line for every entry of their books on it, each line matches an entry, and the total is the
-  lines' sum. For a book that changes hands on it, the lines instead take all its earlier entries
-  from the former author, and give those and this statement's to the new one. That no line comes
-  twice, which are royalties and which adjustments, and the figures that finance is sent, are only
-  tested.
-- **Corrections.** One that finance sends for a member succeeds just when the book exists and they
-  don't name themselves. It changes that book alone, and no fee's division, entry, reading, credit
-  or payout. Whatever any route does, a book keeps its title and chapters, its author on each closed
-  statement and the author that it was added under, and open statements give it to its present
-  author. That the moved earnings reach both balances is checked on every change. That the route
-  passes on the book and member that finance sent, and that later divisions are as they would have
-  been, are only tested.
-- **To the kobo.** In every change that any route makes, authors' earnings and the unallocated
-  remainder together move by exactly as much as the fees do. Recording a fee saves that amount and
-  changes no other fee, and a report changes none. That the route passes on the reader, month and
-  amount that finance sent is only tested.
-- **Fair shares.** Any run of neighboring chapters in a division gets its exact part of the fee to
-  within a kobo. The sort that comes first makes neighbors of the chapters that were added under one
-  author, so a corrected book may be rounded apart from its new author's others. That every division
-  keeps that order is only tested.
-- **Closed months.** No route changes the stored amounts of a closed statement, or reopens it. A
-  close succeeds just when its month is open and has ended, and no earlier open statement has an
-  amount on it. It closes no later month. That the route passes on the month that was asked for is
-  only tested.
-- **Nothing is paid twice.** Whatever any route does, an author who gets a new payment is left with
-  a balance of exactly 0. A new run pays just those who are owed its minimum, with tax rounded down,
-  and leaves other balances alone. A repeated or refused run changes nothing. A balance here starts
-  from the author's *credits*, which are the totals saved as each statement closes. That those match
-  the statements is checked on every change. That the route passes on finance's settings, and the
-  figures in its reply and in `GET /balances`, are only tested.
+- **Fair shares.** Each chapter gets its exact part of a fee, by new words, to within a kobo. So do
+  all the chapters that were added under one author, taken together, if the division keeps them next
+  to each other. That it always does is only tested. A corrected book may be rounded apart from its
+  new author's others.
+- **To the kobo.** Whatever any route does, the entries and the unallocated remainder together move
+  by exactly as much as the fees do. Recording a fee saves that amount and changes no other fee, and
+  a report changes none. The figures on finance's statement are only tested.
+- **The right chapter.** Whatever any route does, a chapter's entries for a month add up to its
+  shares of that month's fees, in kobo and in words.
+- **An author's statement.** It has a line for every entry of their books on it, each line matches
+  an entry, and the total is the lines' sum. When a book changes author, the lines take all its
+  earlier entries from the former one, and give those and this statement's to the new one. That no
+  line comes twice, and which are royalties and which adjustments, are only tested.
+- **Corrections.** One is allowed just when the book exists and the caller doesn't name themselves.
+  It changes that book, and nothing else that's stored. No route changes a book's title or chapters,
+  the author that it was added under, or its author on a closed statement. Open statements give it
+  to its present author. That the moved earnings reach both balances at the next close is checked on
+  every change. That later fees are divided as they would have been is only tested.
+- **Closed months.** No route reopens a closed statement, or changes its entries, fees or
+  unallocated remainder. That its credits, and the amounts that corrections moved on it, also stay
+  the same is checked on every change. A close is allowed just when its month is open and has ended,
+  and no earlier open statement has an amount on it. It closes no later month.
+- **No balance is paid twice.** Whatever any route does, an author who gets a new payment is left
+  with a balance of exactly 0. A new run pays just those who are owed its minimum, with tax rounded
+  down, and leaves other balances alone. A repeated or refused run changes nothing. That credits
+  match the statements is checked on every change, and the figures that finance is sent are only
+  tested. **The same earnings can still be paid to two members,** before and after a correction
+  reaches their balances (see "Correcting a book's author").
 - **Payouts are final.** No route changes a run's settings or amounts, adds a payment to an earlier
   run, revives a failed payment, or changes an advance except to cancel it. None changes a statement
-  as it pays, or lets anyone set their own status or record or cancel their own advance.
-- **Accounts add up.** An account's earnings equal its advances, paid and pending payments and
-  balance. Its months and payments are that author's stored ones, and its advances name that author.
-  That no line is missing or repeated, and so that its balance is the one a run pays, is only
-  tested.
+  as it pays. None lets an account set its own payment's status, or record or cancel its own
+  advance.
+- **Accounts.** Each month and payment on an account is that author's, with its stored amounts, and
+  each advance names that author. The balance shown is the earnings shown, less the advanced, paid
+  and pending totals shown. That those totals and the advances' amounts are right, that no line is
+  missing or repeated, and that this is the balance that a run pays, are only tested.
 - **Your own data.** No route changes another reader's passages. An author's statement names only
-  books that are theirs on it or were on the one before, and reach is only worked out for a book's
-  present author. That the routes pass in the caller as the author is only tested.
-- **Who read.** What the four `/author` routes work out, including a refusal, depends only on the
-  books, the chapters' entries and reach, which months are closed, and the credits and payouts. That
-  the routes send just that, that entries, credits and reach come out the same whoever does the
-  reading, and that no other route tells an author, are only tested. Nothing covers how long a reply
-  takes, or what an author can guess from the amounts (NOTES.md, on small audiences).
-- **Admins only.** The routes that set a member's role or reset their password set neither for a
-  caller who isn't an admin. That the admin's role has to be the higher is the server library's
-  check, and is only tested here.
-
-"Once per word", "The right chapter" and who has a book on open statements are proved of an empty
-store, and to stay true through each change. Nothing reads the saved rows again to check them, so
-they don't cover a damaged or edited store.
+  books that are theirs on it or were on the one before, and only a book's present author gets its
+  reach. That you're shown only your own passages and list of books is only tested.
+- **Who read.** The answers of the four `/author` routes, including refusals, use no table that
+  names a reader. They depend only on the books, entries, reach, closed months, credits and payouts.
+  That those come out the same whoever does the reading, and that no other route tells an author,
+  are only tested. Nothing covers how long a reply takes, or what an author can guess from the
+  amounts (NOTES.md, on small audiences).
+- **Admins only.** The routes that set a member's role or reset their password do so only for an
+  admin. That the admin's role has to be the higher is the server library's check, and is only
+  tested here.
 
 Checked on every change, which is refused if it breaks one:
 - A fee's words move with its reader's passages, and a chapter's entries with its shares. These two
@@ -229,7 +232,8 @@ Checked on every change, which is refused if it breaks one:
 - A chapter's reach moves with its readers' passages.
 - Only finance staff add or correct books, set fees and close months, and only a month that has
   ended is closed.
-- A correction moves just what its book earned on closed statements, on the first open one.
+- A correction moves just what its book earned on closed statements, and does so on the first open
+  one. What earlier corrections moved on closed statements stays as it was.
 - Every closed statement is credited, once, and each author's credit is their total on it.
 - Only finance staff make runs, set statuses, and record or cancel advances.
 
