@@ -2,8 +2,8 @@ import json
 import tasks
 import server/scenarios { Reply, TestClient, kill, start }
 import ./scenes {
-  Person, add_book, admin, before_payouts, close, log_in, put_advance, put_run, put_status, report,
-  set_fee, sign_up, viewed, with_old_data, with_server,
+  Person, add_book, admin, before_payouts, close, log_in, put_advance, put_author, put_run,
+  put_status, report, set_fee, sign_up, viewed, with_old_data, with_server,
 }
 
 data Shop { boss: TestClient, ann: Person, bo: Person, ada: Person }
@@ -417,5 +417,105 @@ test "a run that's repeated under its key gets its first answer, and pays nothin
     expect again.status() == 201 and again.body == first.body
     expect put_run(keyed, 2, 1, 0).status() == 409
     expect balances(shop.boss) == [("ann", 75_000)]
+  })
+}
+
+// Returns an author's balance and what's held of it. Their account and finance's list agree.
+fn Shop.held(self, author: Person) -> (Int, Int) {
+  (own, list) = (author.client.get("/author/account"), @boss.get("/balances"))
+  expect @boss.get("/authors/{author.id}/account").body == own.body
+  listed = Map.of_pairs(List.filled_by(list.int_at("authors.size"), i => {
+    amounts = (list.int_at("authors.{i}.balance_kobo"), list.int_at("authors.{i}.held_kobo"))
+    (list.text_at("authors.{i}.author"), amounts)
+  }))
+
+  shown = (own.int_at("balance_kobo"), own.int_at("held_kobo"))
+  expect shown == (listed.get(author.id) else (0, 0))
+  shown
+}
+
+test "a run holds what a corrected book is taking back, until it's settled" with scenarios {
+  with_server(() => {
+    (shop, cy) = (open_shop(), sign_up("cy"))
+    Shop { boss, ann, bo, .. } = shop
+    shop.close("2026-10")
+    expect put_author(boss, 1, cy.id).status() == 204
+    expect pay(boss, 1, 1, 0) == [("bo", (25_000, 0, 25_000))]
+    expect shop.held(ann) == (75_000, 75_000) and shop.held(bo) == (0, 0)
+
+    if each(true, false) {
+      shop.close("2026-11")
+      expect shop.held(ann) == (0, 0)
+      expect pay(boss, 2, 1, 0) == [("cy", (75_000, 0, 75_000))]
+    } else {
+      expect put_author(boss, 1, ann.id).status() == 204
+      expect pay(boss, 2, 1, 0) == [("ann", (75_000, 0, 75_000))]
+    }
+  })
+}
+
+test "what's held still counts as owed" with scenarios {
+  with_server(() => {
+    shop = open_shop()
+    shop.close("2026-10")
+    expect put_author(shop.boss, 1, sign_up("cy").id).status() == 204
+    expect shop.held(shop.ann) == (75_000, 75_000) and shop.held(shop.bo) == (25_000, 0)
+    expect owed_and_recoverable(shop.boss) == (100_000, 0)
+  })
+}
+
+test "a run holds what a refund is taking back, and its minimum is for the rest" with scenarios {
+  with_server(() => {
+    shop = open_shop()
+    Shop { boss, ann, bo, ada } = shop
+    shop.close("2026-10")
+    set_fee(boss, ada, "2026-10", 0)
+    expect pay(boss, 1, 1, 0).is_empty()
+
+    set_fee(boss, ada, "2026-10", 40_000)
+    for _ in 0..2 {
+      expect shop.held(ann) == (75_000, 45_000) and shop.held(bo) == (25_000, 15_000)
+      kill()
+      start([])
+    }
+
+    expect pay(boss, 2, 20_000, 500) == [("ann", (30_000, 1_500, 28_500))]
+    expect shop.held(ann) == (45_000, 45_000)
+    expect pay(boss, 3, 1, 0) == [("bo", (10_000, 0, 10_000))]
+    shop.close("2026-11")
+    expect balances(boss).is_empty()
+  })
+}
+
+test "a run holds what late reading is taking back, despite open royalties" with scenarios {
+  with_server(() => {
+    shop = open_shop()
+    Shop { boss, ann, bo, ada } = shop
+    shop.close("2026-10")
+    set_fee(boss, ada, "2026-11", 40_000)
+    _ = report(ada, [viewed(2, 250, 750, "2026-10"), viewed(1, 750, 1_000, "2026-11")])
+    expect shop.held(ann) == (75_000, 25_000) and shop.held(bo) == (25_000, 0)
+    expect pay(boss, 1, 1, 0) == [("ann", (50_000, 0, 50_000)), ("bo", (25_000, 0, 25_000))]
+    shop.close("2026-11")
+    expect pay(boss, 2, 1, 0) == [("ann", (40_000, 0, 40_000)), ("bo", (25_000, 0, 25_000))]
+  })
+}
+
+test "no more is held than the balance, and nothing of one that's 0 or less" with scenarios {
+  with_server(() => {
+    shop = open_shop()
+    Shop { boss, ann, .. } = shop
+    shop.close("2026-10")
+    expect pay(boss, 1, 1, 0) == [("ann", (75_000, 0, 75_000)), ("bo", (25_000, 0, 25_000))]
+    expect put_author(boss, 1, sign_up("cy").id).status() == 204
+    expect shop.held(ann) == (0, 0)
+
+    expect put_status(boss, 1, ann, "failed").status() == 204
+    expect shop.held(ann) == (75_000, 75_000)
+    expect pay(boss, 2, 1, 0).is_empty()
+    for (number, kobo, left) in [(1, 60_000, (15_000, 15_000)), (2, 20_000, (-5_000, 0))] {
+      expect put_advance(boss, number, ann.id, kobo).status() == 201
+      expect shop.held(ann) == left
+    }
   })
 }
