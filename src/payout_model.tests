@@ -152,15 +152,23 @@ fn check_account(real: State, model: Model, who: Member) {
   }
 }
 
-test "payouts agree with a model that keeps a running balance" (steps: List<Step>) {
-  var real = State {}, model = Model {}
+fn new_state() -> State {
+  var fresh = State {}
   for who in Member.all {
     chapters = List.filled(2, Chapter { title: "A chapter", words: 4 })
-    real.books.insert(Int(who) + 1, Book { author: who.name, title: "A book", chapters })
+    fresh.books.insert(Int(who) + 1, Book { author: who.name, title: "A book", chapters })
   }
 
+  fresh
+}
+
+const opening: List<Step> =
+  [Step.fee(0, 100), Step.fee(1, 50)] + Member.all.map(who => Step.reading(0, who, 0))
+
+test "payouts agree with a model that keeps a running balance" (steps: List<Step>) {
+  var real = new_state(), model = Model {}
+
   // Random steps would seldom reach a payment from nothing, so some runs start with one made.
-  opening = [Step.fee(0, 100), Step.fee(1, 50)] + Member.all.map(who => Step.reading(0, who, 0))
   head_start = each(List<Step>(), [Step.close, Step.run(2, false, 333)])
   for step in opening + head_start + steps {
     if step is :close and model.closed == 5 { continue }
@@ -173,5 +181,34 @@ test "payouts agree with a model that keeps a running balance" (steps: List<Step
       saved_state.fake_tx(if step is :reading(_, _, _) { "ada" } else { "fin" }, now, finance_role)
     saved_state.run_rules(before, real, edit tx)
     expect tx.broken_rule.map(broken => "{broken.text()}") == none
+  }
+}
+
+// This doesn't work out what should be held. It closes the month, and sees how each author stands.
+test "a run pays nothing that the next close takes back, and keeps nothing else" (
+  steps: List<Step>,
+) {
+  var real = new_state()
+  for step in opening { _ = apply(edit real, step) }
+
+  // Most runs start with an adjustment, from a fee, late reading or a corrected author.
+  head_start =
+    each(List<Step>(), [Step.fee(0, 60)], [Step.reading(0, :bo, 1)], [Step.correct(:ann, :bo)])
+  for step in [Step.close] + head_start + steps {
+    if step is :close and real.ledger.first_open == january + 5 { continue }
+    _ = apply(edit real, step) catch error.Error(refusal) { Int(refusal.status) }
+
+    var paid = copy real
+    expect paid.payouts.make_run(5, Terms { minimum: 1, tax_rate: 0 }, paid.credits)
+    _ = apply(edit paid, :close)
+    for who in Member.all {
+      owed = author_account.for_author(real, who.name).balance_kobo
+      gross = paid.payouts.payments.get((5, who.name))?.gross else 0
+      earnings = statements.for_author(paid, who.name, real.ledger.first_open).earnings
+      left = author_account.for_author(paid, who.name).balance_kobo - earnings.royalties_kobo
+      if gross > 0 { expect left >= 0 }
+      if gross < owed { expect left <= 0 }
+      expect gross + left == owed + earnings.adjustments_kobo
+    }
   }
 }
