@@ -1,13 +1,5 @@
 # Notes
 
-## Open questions for the owner
-- **Should a run hold back what a correction is about to take away?** Rule 4 keeps a closed month's
-  earnings with the wrong author until the statement with the correction closes, and a run pays the
-  whole balance. So a run in between still pays them. What they were paid, then or earlier, becomes
-  a negative balance, which the service can't collect from someone who earns nothing more. The right
-  author is paid in full either way. For now runs are as they were, and README.md tells finance how
-  to hold the money back.
-
 ## Rules that must always hold
 1. A word earns money at most once per reader, however often it is reread.
 2. Author shares and the unallocated remainder equal the distributable fees to the kobo.
@@ -33,6 +25,8 @@
     corrects a book's author to themselves.
 15. All that a book earns ends up with its right author, and the wrong one keeps none of it.
 16. A correction moves no money but that book's.
+17. A run never pays what an author's adjustments are already taking back, and what it holds is
+    never lost.
 
 ## Other rules
 - The service takes no cut. Finance records, for each reader and month, the amount that is meant for
@@ -74,8 +68,9 @@
 - A balance is an author's total over all closed statements, less their uncancelled advances, less
   the gross of their payments that haven't failed. A negative one is recovered only from that
   author's later earnings.
-- A run pays the whole balance of each author who has at least its minimum, even the member of staff
-  who makes it. Tax is rounded down. A run with nobody due is saved, and uses up its number.
+- A run pays each author their balance less what's held, if that's at least its minimum, even the
+  member of staff who makes it. Tax is rounded down. A run with nobody due is saved, and uses up its
+  number.
 - A paid payment can still fail, and failure is final. Its gross returns to the balance, and stays
   in its run's totals.
 - An advance can go to any member, and is an amount before tax. Cancelling it is final, and doesn't

@@ -54,16 +54,16 @@ ignored, since it's safe to repeat without one.
 | Authors | `GET /author/books` | Your books |
 | Authors | `GET /author/books/:id/reach` | For each chapter, its `readers`, how many `finished` it, and its `words_read` |
 | Authors | `GET /author/months/:month` | Your royalties and adjustments, by chapter |
-| Authors | `GET /author/account` | What you've earned in closed months, your advances and payments, and your balance |
+| Authors | `GET /author/account` | What you've earned in closed months, your advances and payments, your balance, and what's held of it |
 | Finance | `PUT /books/:id` | Adds a book under your catalog's number for it, such as its ISBN-13 |
 | Finance | `PUT /books/:id/author` | Corrects the book's `author` to any member but you, and gives them all that it earns or has earned |
 | Finance | `PUT /readers/:id/fees/:month` | Records or corrects a fee |
 | Finance | `GET /readers/:id/fees/:month` | How that fee is divided now |
 | Finance | `GET /months/:month` | The month's balance, its adjustments to closed months, and each author's total |
 | Finance | `POST /months/:month/close` | Makes the month's statements final |
-| Finance | `GET /balances` | Every balance that isn't 0, with the totals that are owed and recoverable |
+| Finance | `GET /balances` | Every balance that isn't 0 and what's held of it, with the totals that are owed and recoverable |
 | Finance | `GET /authors/:id/account` | Any member's account |
-| Finance | `PUT /payouts/:number` | Takes `minimum_kobo` and `tax_basis_points`, and makes a `pending` payment of each balance that's at least the minimum |
+| Finance | `PUT /payouts/:number` | Takes `minimum_kobo` and `tax_basis_points`, and makes a `pending` payment of each balance less what's held, if that's at least the minimum |
 | Finance | `GET /payouts/:number` | That run, and its payments as they stand now |
 | Finance | `PUT /payouts/:number/authors/:id` | Sets a payment's `status` to `paid` or `failed` |
 | Finance | `PUT /advances/:number` | Records that an `author` was paid `kobo`, before any tax, outside a run |
@@ -109,6 +109,12 @@ check `GET /balances`. A run can't be undone, except by marking each of its paym
    `failed` gets 409 `already_failed`. If you failed one by mistake, record its gross as an advance
    before the next run.
 
+**A run holds back what's already being taken back.** If an author's adjustments on the first open
+statement come to less than 0, as after a refund, late reading or a corrected author, that much of
+their balance is *held*. It's never more than the balance, and open royalties don't count. Accounts
+and `GET /balances` show it as `held_kobo`. It stays in the balance and in `owed_kobo` until that
+month is closed, and a later run pays it if the adjustments are reversed first.
+
 Advances have their own numbers, and a different advance under a used one gets 409 `advance_exists`.
 Anyone gets 403 `own_payment` for setting their own payment's status, or recording or cancelling
 their own advance. That goes by account, so it doesn't stop an admin who signs in as a colleague.
@@ -125,11 +131,10 @@ have anyway. Naming yourself gets 403 `own_payment`.
 Closed statements don't change. What the book earned on them moves on the first open statement, as
 adjustments against the former author and for the new one. Balances move when that month is closed.
 
-**Close that month before the next run, or the run still pays the wrong member.** If the run can't
-wait, record an advance to them for what the correction takes back, and cancel it after the close.
-If the bank hasn't yet sent a payment to them, hold it and mark it `failed`. What they've already
-been paid becomes a negative balance, which the service only recovers from their later earnings. The
-right author is paid in full regardless.
+Until then, a run holds back what the correction takes from the former author. If the bank hasn't
+yet sent an earlier payment to them, stop it and mark it `failed`. What they've already been paid
+becomes a negative balance, which the service only recovers from their later earnings. The right
+author is paid in full regardless.
 
 A version without corrections refuses the data once a book has been corrected.
 
@@ -199,19 +204,22 @@ Proved:
   the same is checked on every change. A close is allowed just when its month is open and has ended,
   and no earlier open statement has an amount on it. It closes no later month.
 - **No balance is paid twice.** Whatever any route does, an author who gets a new payment is left
-  with a balance of exactly 0. A new run pays just those who are owed its minimum, with tax rounded
-  down, and leaves other balances alone. A repeated or refused run changes nothing. That credits
-  match the statements is checked on every change, and the figures that finance is sent are only
-  tested. **The same earnings can still be paid to two members,** before and after a correction
-  reaches their balances (see "Correcting a book's author").
+  with a balance of exactly what their open adjustments take back, or else 0. A new run pays just
+  those who are owed its minimum beyond that, with tax rounded down, and leaves other balances
+  alone. A repeated or refused run changes nothing. The adjustments are worked out from the stored
+  entries and corrections. That they match the ones on the statement, and what the next close takes,
+  is only tested, as are the figures that finance is sent. That credits match the statements is
+  checked on every change. **The same earnings can still be paid to two members,** if the first was
+  paid before the correction (see "Correcting a book's author").
 - **Payouts are final.** No route changes a run's settings or amounts, adds a payment to an earlier
   run, revives a failed payment, or changes an advance except to cancel it. None changes a statement
   as it pays. None lets an account set its own payment's status, or record or cancel its own
   advance.
 - **Accounts.** Each month and payment on an account is that author's, with its stored amounts, and
   each advance names that author. The balance shown is the earnings shown, less the advanced, paid
-  and pending totals shown. That those totals and the advances' amounts are right, that no line is
-  missing or repeated, and that this is the balance that a run pays, are only tested.
+  and pending totals shown. What's shown as held is what the open adjustments take back, up to that
+  balance. That those totals and the advances' amounts are right, that no line is missing or
+  repeated, and that this is the balance that a run starts from, are only tested.
 - **Your own data.** No route changes another reader's passages. An author's statement names only
   books that are theirs on it or were on the one before, and only a book's present author gets its
   reach. That you're shown only your own passages and list of books is only tested.

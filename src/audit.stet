@@ -1,8 +1,8 @@
 // The rules in `State.rules` that tie one table to another. Each adds up what a change did to both
 // tables, and expects the two to cancel out, so it only reads the rows that changed. They don't
 // call the code that makes those changes, or a slip there would be in the rule too. The one on
-// payments also reads the other rows of each author who's paid, and the one on handovers reads a
-// corrected book's closed entries.
+// payments also reads the other rows and open adjustments of each author who's paid, and the one on
+// handovers reads a corrected book's closed entries.
 import ./book { BookId, ChapterNumber, Handover }
 import ./months { Month }
 import ./passages { Passages }
@@ -178,10 +178,10 @@ pub fn credits_follow_statements(before: State, after: State) -> Bool {
   unexplained.all((_, kobo) => kobo == 0)
 }
 
-// Each author who has a new payment is left with a balance of exactly 0.
-pub fn payments_clear_balances(before: State, after: State) -> Bool {
+// Each author who has a new payment is left with just what their open adjustments take back.
+pub fn payments_leave_just_holds(before: State, after: State) -> Bool {
   after.payouts.payments.all_changes(before.payouts.payments, ((_, author), was, _) => {
-    was is not none or owed_to(author, after) == 0
+    was is not none or owed_to(author, after) == max(-open_adjustments(author, after), 0)
   })
 }
 
@@ -191,6 +191,24 @@ fn owed_to(author: Str, state: State) -> Int {
   state.credits.totals.all().under(author).values().sum()
     - advances.sum(advance => if advance.is_cancelled { 0 } else { Int(advance.kobo) })
     - payments.sum(payment => if payment.status is :failed { 0 } else { payment.gross })
+}
+
+fn open_adjustments(author: Str, state: State) -> Int {
+  statement = state.ledger.first_open
+  var kobo = 0
+  for row in state.books.all_with_key(it => it.any_author, author) {
+    (id, book) = (row.key(), row.value())
+    if book.handovers.last() is some(handover) and handover.statement == statement {
+      if handover.former == author { kobo -= handover.kobo }
+      if book.author == author { kobo += handover.kobo }
+    }
+
+    if book.author != author { continue }
+    entries = state.ledger.entries.all().from((statement, id)).before((statement, id, statement))
+    for entry in take entries { kobo += entry.value().kobo }
+  }
+
+  kobo
 }
 
 // Calls `add` with a row as it was and -1, and with the row as it is now and 1.

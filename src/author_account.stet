@@ -1,6 +1,7 @@
 // An author's account, as it's sent to them and to finance.
 import json { Json }
 import time { YearMonth }
+import ./holds
 import ./months
 import ./payouts { Advance, Number, Status }
 import ./state { State }
@@ -32,6 +33,7 @@ pub data Account is Json {
   paid_kobo: Int,
   pending_kobo: Int,
   balance_kobo: Int,
+  held_kobo: Int,
   months: List<MonthLine>,
   advances: List<AdvanceLine>,
   payments: List<PaymentLine>,
@@ -54,6 +56,8 @@ pub fn for_author(state: State, author: Str) -> Account {
 
   claim result.earned_kobo
     == result.advanced_kobo + result.paid_kobo + result.pending_kobo + result.balance_kobo
+  claim result.held_kobo
+    == max(min(holds.taken_back(author, state.ledger, state.books), result.balance_kobo), 0)
 
   credited = state.credits.totals.all()
     .under(author)
@@ -84,12 +88,14 @@ pub fn for_author(state: State, author: Str) -> Account {
   advanced = advances.sum(line => if line.cancelled { 0 } else { line.kobo })
   paid = payments.sum(line => if line.status is :paid { line.gross_kobo } else { 0 })
   pending = payments.sum(line => if line.status is :pending { line.gross_kobo } else { 0 })
+  balance = earned - advanced - paid - pending
   Account {
     earned_kobo: earned,
     advanced_kobo: advanced,
     paid_kobo: paid,
     pending_kobo: pending,
-    balance_kobo: earned - advanced - paid - pending,
+    balance_kobo: balance,
+    held_kobo: holds.held(balance, author, state.ledger, state.books),
     months: credited,
     advances,
     payments,

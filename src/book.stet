@@ -37,6 +37,10 @@ pub fn Book.author_on(self, statement: Int) -> Text {
   @handovers.first_where(handover => handover.statement > statement)?.former else @author
 }
 
+pub fn Book.handover_on(self, statement: Month) -> Handover? {
+  @handovers.first_where(handover => handover.statement == statement)
+}
+
 // The author that it was added under.
 pub fn Book.first_author(self) -> Text { @author_on(-1) }
 

@@ -101,7 +101,7 @@ test "a corrected book, its reach and its earnings are the new author's" with sc
     shop.close("2026-10")
     expect ann.client.get("/author/account").body
       == `{"earned_kobo":0,"advanced_kobo":0,"paid_kobo":0,"pending_kobo":0,"balance_kobo":0,`
-        + `"months":[],"advances":[],"payments":[]}`
+        + `"held_kobo":0,"months":[],"advances":[],"payments":[]}`
     expect shop.pay(1) == [("bo", 25_000), ("cy", 75_000)]
   })
 }
@@ -257,7 +257,7 @@ test "what the wrong author was paid is owed back, however often the book moves"
   })
 }
 
-// README.md gives these steps.
+// Finance may have recorded such an advance before runs held money back by themselves.
 test "an advance keeps a run from paying the wrong author before the close" with scenarios {
   with_server(() => {
     shop = open_shop()

@@ -9,6 +9,7 @@ import server/store
 import ./book { BookId, Books, ChapterId, ChapterNumber }
 import ./months { Month }
 import ./split { Fee, NewWords, Share, Split, Unit }
+import ./sums
 
 // A quota on how much work one reader's report can cause.
 const max_chapters_per_month = 5_000
@@ -142,6 +143,27 @@ pub fn Ledger.earned_before(self, id: BookId, end: Int) -> Map<(Month, ChapterNu
   }
 
   earned
+}
+
+// What the first open statement adds to a book's earnings from closed months.
+pub spec fn Ledger.adjusted(self, id: BookId) -> Int {
+  @entries.entries().sum(row => @adjustment_at(row.0, id))
+}
+
+spec fn Ledger.adjustment_at(self, key: EntryKey, id: BookId) -> Int {
+  if key.0 == @first_open and key.1 == id and key.2 < @first_open {
+    @entry_at(key, :kobo)
+  } else {
+    0
+  }
+}
+
+pub fn Ledger.open_adjustments(self, id: BookId) -> Int {
+  claim result == @adjusted(id)
+
+  rows = @entries.all().under((@first_open, id)).to_list()
+  proof sums.of_keys(rows.map(row => row.0), @entries.entries(), key => @adjustment_at(key, id))
+  rows.sum(((key, entry)) => if key.2 < @first_open { entry.kobo } else { 0 })
 }
 
 // No open statement before this month's has an amount on it.

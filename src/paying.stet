@@ -6,6 +6,7 @@ import server/http { Request, Response, Staff }
 import server/members { Members }
 import server/verbs { Verbs }
 import ./author_account { Account }
+import ./holds
 import ./months
 import ./payouts {
   AdvanceKobo, BankAnswer, BasisPoints, Minimum, Number, Payment, PaymentKey, Run, Status, Terms,
@@ -81,7 +82,7 @@ fn FoundRun.reply(self, people: Members) -> RunReply {
 fn make_run(caller: Staff<Text>, request: Request, number: Number, new: NewRun) -> Response {
   database.write(request, caller, (state, tx) => {
     terms = Terms { minimum: new.minimum_kobo, tax_rate: new.tax_basis_points }
-    is_new = state.payouts.make_run(number, terms, state.credits)
+    is_new = state.payouts.make_run(number, terms, state.credits, state.ledger, state.books)
     http.json_of(if is_new { 201 } else { 200 }, find_run(state, number).reply(tx.members))
   })
 }
@@ -129,18 +130,23 @@ fn cancel_advance(caller: Staff<Text>, request: Request, number: Number) -> Resp
   })
 }
 
-data BalanceLine { author: Text, name: Text, balance_kobo: Int }
+data BalanceLine { author: Text, name: Text, balance_kobo: Int, held_kobo: Int }
 data BalanceList is Json { owed_kobo: Int, recoverable_kobo: Int, authors: List<BalanceLine> }
 
 fn list_balances(_: Staff<Text>, request: Request) -> BalanceList {
-  balances = database.read(request, state => state.payouts.balances(state.credits))
+  balances = database.read(request, state => {
+    state.payouts.balances(state.credits).map((author, kobo) => {
+      (author, kobo, holds.held(kobo, author, state.ledger, state.books))
+    })
+  })
+
   people = database.members()
   authors = balances
-    .filter_map((author, kobo) => {
+    .filter_map(((author, kobo, held_kobo)) => {
       if kobo == 0 {
         none
       } else {
-        BalanceLine { author, name: name_of(people, author), balance_kobo: kobo }
+        BalanceLine { author, name: name_of(people, author), balance_kobo: kobo, held_kobo }
       }
     })
     .sorted_by(line => line.author[..])

@@ -253,12 +253,12 @@ test "staff may make a run that pays themselves, but not set their own status" w
     expect bo.client.get("/authors/{ann.id}/account").status() == 403
     expect bo.client.get("/author/account").body
       == `{"earned_kobo":25000,"advanced_kobo":0,"paid_kobo":25000,"pending_kobo":0,`
-        + `"balance_kobo":0,"months":[{"month":"2026-10","total_kobo":25000}],"advances":[],`
-        + `"payments":[{"number":1,"through":"2026-10","gross_kobo":25000,"tax_kobo":0,`
-        + `"net_kobo":25000,"status":"paid"}]}`
+        + `"balance_kobo":0,"held_kobo":0,"months":[{"month":"2026-10","total_kobo":25000}],`
+        + `"advances":[],"payments":[{"number":1,"through":"2026-10","gross_kobo":25000,`
+        + `"tax_kobo":0,"net_kobo":25000,"status":"paid"}]}`
     expect ada.client.get("/author/account").body
       == `{"earned_kobo":0,"advanced_kobo":0,"paid_kobo":0,"pending_kobo":0,"balance_kobo":0,`
-        + `"months":[],"advances":[],"payments":[]}`
+        + `"held_kobo":0,"months":[],"advances":[],"payments":[]}`
 
     expect boss.get("/payouts/9").status() == 404
     expect put_status(boss, 9, ann, "paid").status() == 404
@@ -517,5 +517,30 @@ test "no more is held than the balance, and nothing of one that's 0 or less" wit
       expect put_advance(boss, number, ann.id, kobo).status() == 201
       expect shop.held(ann) == left
     }
+  })
+}
+
+test "a run overlaps with a refund and a corrected author, and nothing is lost" with scenarios {
+  set_time_limit(120s)
+  with_server(() => {
+    (shop, cy) = (open_shop(), sign_up("cy"))
+    Shop { boss, ann, bo, ada } = shop
+    shop.close("2026-10")
+    simulate(only: [], () => _ = tasks.map_index(3, i => match i {
+      0 => expect put_run(boss, 1, 1, 0).status() == 201
+      1 => expect put_author(boss, 1, cy.id).status() == 204
+      else => set_fee(boss, ada, "2026-10", 40_000)
+    }))
+
+    // The run came before both, after one of them, or after both.
+    paid = payments(boss.get("/payouts/1")).map(((_, amounts)) => amounts.0)
+    expect paid is [75_000, 25_000] | [30_000, 10_000] | [25_000] | [10_000]
+    expect pay(boss, 2, 1, 0).is_empty()
+
+    expect put_author(boss, 1, ann.id).status() == 204
+    set_fee(boss, ada, "2026-10", 100_000)
+    _ = pay(boss, 3, 1, 0)
+    expect shop.account(ann) == [75_000, 0, 0, 75_000, 0]
+    expect shop.account(bo) == [25_000, 0, 0, 25_000, 0]
   })
 }

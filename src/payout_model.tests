@@ -1,5 +1,5 @@
 // Compares balances, runs and accounts with a model that keeps a running balance for each member,
-// and takes its earnings from finance's statements as they close.
+// and takes its earnings and adjustments from finance's statements.
 import error
 import server/saved_state
 import ./book { Book, Chapter }
@@ -42,6 +42,13 @@ data Model {
   advances: Map<Int, (Member, Int, Bool)> = Map(),
 }
 
+fn Model.held(self, who: Member, real: State) -> Int {
+  lines = statements.for_finance(real, january + @closed).authors
+  adjustments = lines.first_where(line => line.id == who.name)?.earnings.adjustments_kobo else 0
+  balance = @balances.get(who) else 0
+  if adjustments < 0 and balance > 0 { min(-adjustments, balance) } else { 0 }
+}
+
 // Returns the status that the step's request should get.
 fn Model.apply(edit self, step: Step, real: State) -> Int {
   match step {
@@ -64,10 +71,10 @@ fn Model.apply(edit self, step: Step, real: State) -> Int {
       if @closed == 0 { return 409 }
       @runs[number] = (minimum(is_high), rate, @closed)
       for who in Member.all {
-        owed = @balances.get(who) else 0
+        owed = (@balances.get(who) else 0) - @held(who, real)
         if owed < minimum(is_high) { continue }
         @payments[(number, who)] = (owed, :pending)
-        @balances[who] = 0
+        @balances[who] -= owed
       }
 
       return 201
@@ -113,7 +120,8 @@ fn apply(edit real: State, step: Step) -> Int {
     :close => real.close_month(max(real.ledger.first_open, january), now)
     :run(number, is_high, tax_rate) => {
       terms = Terms { minimum: minimum(is_high), tax_rate }
-      return if real.payouts.make_run(number, terms, real.credits) { 201 } else { 200 }
+      is_new = real.payouts.make_run(number, terms, real.credits, real.ledger, real.books)
+      return if is_new { 201 } else { 200 }
     }
     :answer(number, who, answer) => real.payouts.settle("fin", number, who.name, answer)
     :advance(number, who, kobo) => {
@@ -130,6 +138,7 @@ fn check_account(real: State, model: Model, who: Member) {
   account = author_account.for_author(real, who.name)
   expect account.balance_kobo == (model.balances.get(who) else 0)
   expect account.balance_kobo == (real.payouts.balances(real.credits).get(who.name) else 0)
+  expect account.held_kobo == model.held(who, real)
   expect account.months.map(line => line.total_kobo) == (model.earned.get(who) else [])
   expect account.earned_kobo
     == account.advanced_kobo + account.paid_kobo + account.pending_kobo + account.balance_kobo
@@ -199,7 +208,8 @@ test "a run pays nothing that the next close takes back, and keeps nothing else"
     _ = apply(edit real, step) catch error.Error(refusal) { Int(refusal.status) }
 
     var paid = copy real
-    expect paid.payouts.make_run(5, Terms { minimum: 1, tax_rate: 0 }, paid.credits)
+    terms = Terms { minimum: 1, tax_rate: 0 }
+    expect paid.payouts.make_run(5, terms, paid.credits, paid.ledger, paid.books)
     _ = apply(edit paid, :close)
     for who in Member.all {
       owed = author_account.for_author(real, who.name).balance_kobo

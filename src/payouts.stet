@@ -2,7 +2,10 @@
 // the credits.
 import error
 import server/store
+import ./book { Books }
 import ./credits { Credits }
+import ./holds
+import ./ledger { Ledger }
 import ./months { Month }
 
 // Finance chooses these.
@@ -130,7 +133,14 @@ spec fn is_payment_of(row: Payment?, owed: Int, terms: Terms) -> Bool {
 }
 
 // Returns false if that run has already been made.
-pub fn Payouts.make_run(edit self, number: Number, terms: Terms, credits: Credits) -> Bool {
+pub fn Payouts.make_run(
+  edit self,
+  number: Number,
+  terms: Terms,
+  credits: Credits,
+  ledger: Ledger,
+  books: Books,
+) -> Bool {
   spec earlier_run = (old @runs).row(number)
   claim succeeds
     == if earlier_run is some(run) { run.terms == terms } else { credits.first_uncredited > 0 }
@@ -145,10 +155,10 @@ pub fn Payouts.make_run(edit self, number: Number, terms: Terms, credits: Credit
 
   claim @runs.differs_only_at(old @runs, number) and identical(@advances, old @advances)
 
-  // Just those who are owed the minimum are paid, and they're paid all that they're owed.
+  // Just those who are owed the minimum beyond what's being taken back are paid, and all of that.
   claim if succeeds and result {
     every key: PaymentKey {
-      spec owed = (old self).balance(credits, key.1)
+      spec owed = (old self).balance(credits, key.1) - holds.taken_back(key.1, ledger, books)
       if key.0 == number and owed >= terms.minimum {
         (old @payments).row(key) is none and is_payment_of(@payments.row(key), owed, terms)
       } else {
@@ -157,11 +167,13 @@ pub fn Payouts.make_run(edit self, number: Number, terms: Terms, credits: Credit
     }
   }
 
-  // So nobody is left overpaid, and nobody loses what's carried forward.
+  // So nobody is left overpaid, and nobody loses what's held or carried forward.
   claim if succeeds and result {
     every author: Text {
       spec owed = (old self).balance(credits, author)
-      @balance(credits, author) == if owed >= terms.minimum { 0 } else { owed }
+      spec taken_back = holds.taken_back(author, ledger, books)
+      @balance(credits, author)
+        == if owed - taken_back >= terms.minimum { taken_back } else { owed }
     }
   }
 
@@ -174,9 +186,9 @@ pub fn Payouts.make_run(edit self, number: Number, terms: Terms, credits: Credit
     else fail error.conflict("no month is closed", code: "nothing_closed")
 
   balances = @balances(credits)
-  for author, gross in balances {
+  for author, balance in balances {
     invariant every key: PaymentKey {
-      spec owed = balances.get(key.1) else 0
+      spec owed = (balances.get(key.1) else 0) - holds.taken_back(key.1, ledger, books)
       if key.0 == number and owed >= terms.minimum and not _rest.has(key.1) {
         (old @payments).row(key) is none and is_payment_of(@payments.row(key), owed, terms)
       } else {
@@ -185,11 +197,12 @@ pub fn Payouts.make_run(edit self, number: Number, terms: Terms, credits: Credit
     }
 
     invariant every who: Text {
-      spec owed = balances.get(who) else 0
+      spec owed = (balances.get(who) else 0) - holds.taken_back(who, ledger, books)
       paid_to(who, @payments.entries()) - paid_to(who, (old @payments).entries())
         == if owed >= terms.minimum and not _rest.has(who) { owed } else { 0 }
     }
 
+    gross = balance - holds.held(balance, author, ledger, books)
     if gross < terms.minimum { continue }
     @payments.insert((number, author), Payment { gross, tax: tax_on(gross, terms.tax_rate) })
   }

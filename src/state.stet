@@ -6,6 +6,7 @@ import server/store
 import ./audit
 import ./book { BookId, Books, ChapterId, Handover }
 import ./credits { Credits }
+import ./holds
 import ./ledger { Ledger, earned_in, unallocated_in }
 import ./months { Month }
 import ./payouts { Advance, PaymentKey, Payouts }
@@ -215,7 +216,7 @@ pub State is saved_state.Stored {
       tx.keeps_rule("a payment starts as pending, and its status never goes back", status_moves_on)
     proved require kept_status
 
-    tx.guard_rule("a run pays just what's owed", audit.payments_clear_balances(before, after))
+    tx.guard_rule("a run pays just what's owed", audit.payments_leave_just_holds(before, after))
 
     // These are about every row, so they're proved, and never run.
     if not tx.skips_proof {
@@ -242,11 +243,11 @@ pub State is saved_state.Stored {
       // A correction changes nothing but books.
       proved require identical(books, before.books) or identical(after, State { ..before, books })
 
-      // No kobo is paid twice: a new payment never leaves its author having had more than they
-      // earned.
+      // No kobo is paid twice: a new payment leaves its author with just what their adjustments
+      // are taking back.
       proved require every key: PaymentKey {
         if before.payouts.payments.row(key) is none and payouts.payments.row(key) is not none {
-          payouts.balance(credits, key.1) == 0
+          payouts.balance(credits, key.1) == holds.taken_back(key.1, ledger, books)
         }
       }
 

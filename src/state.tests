@@ -381,3 +381,17 @@ test "a run pays just what's owed" {
   expect rule_broken_by_paying([(3, "bo", 350)]) == rule
   expect rule_broken_by_paying([(3, "ann", 350), (4, "ann", 350)]) == rule
 }
+
+test "a run leaves just what the open adjustments take back" {
+  rule = "a run pays just what's owed"
+  var before = closed_state()
+  before.ledger.set_fee("obi", this_month, 200)
+  is_corrected = each(false, true)
+  if is_corrected { before.correct_author("fin", 1, "bo") }
+
+  gross = each(199, 200, 201, 500)
+  expect rule_broken_from(before, "fin", next_month, state => {
+    forge_run(edit state.payouts, 1, a_run)
+    forge_payment(edit state.payouts, (1, "ann"), Payment { gross, tax: 0 })
+  }) == if gross == 200 and not is_corrected { "" } else { rule }
+}
