@@ -1,5 +1,7 @@
 import server/scenarios { Reply, TestClient, day, kill, move_clock, start, wait }
-import ./scenes { Person, add_book, admin, close, report, set_fee, sign_up, viewed, with_server }
+import ./scenes {
+  Person, add_book, admin, close, report, set_fee, sign_up, sign_up_as_finance, viewed, with_server,
+}
 
 test "a fee is unallocated until something is read, and can be corrected" with scenarios {
   with_server(() => {
@@ -156,5 +158,23 @@ test "late reading claims an unallocated fee, and a refund takes it back" with s
     set_fee(staff, ada, "2027-01", 0)
     expect staff.get("/months/2027-03").json_at("adjustments.0.change")
       == `{"distributable_kobo":-500,"earned_kobo":-500,"unallocated_kobo":0}`
+  })
+}
+
+test "a colleague's repeat doesn't undo a correction, and their own fee goes through"
+    with scenarios {
+  with_server(() => {
+    (boss, ada, bo, cy) = (admin(), sign_up("ada"), sign_up("bo"), sign_up("cy"))
+    fin = sign_up_as_finance("fin").client
+    set_november_fee(boss, ada, 100_000, "k")
+    set_fee(boss, ada, "2026-11", 5)
+    kill()
+    start([])
+    set_november_fee(fin, ada, 100_000, "k")
+    expect november_fees(boss, ada) == (5, 5)
+
+    set_november_fee(boss, bo, 30, "j")
+    set_november_fee(fin, cy, 7, "j")
+    expect november_fees(boss, cy) == (7, 42)
   })
 }

@@ -39,6 +39,12 @@ pub fn sign_up(name: Str) -> Person { enter("/join", name) }
 pub fn log_in(name: Str) -> Person { enter("/login", name) }
 pub fn admin() -> TestClient { log_in("boss").client }
 
+pub fn sign_up_as_finance(name: Str) -> Person {
+  person = sign_up(name)
+  expect admin().put("/members/{person.id}/role", `{"role":"finance"}`).status() == 204
+  person
+}
+
 pub fn post_password(client: TestClient, current: Str, new: Str) -> Reply {
   body = json.object().put("old_password", current).put("new_password", new)
   client.post("/password", body.finish())
