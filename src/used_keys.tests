@@ -1,0 +1,110 @@
+// Staff send a few writes under a few keys, in any order, and a model says what each should do.
+import json
+import server/scenarios { Reply, TestClient, kill, start }
+import ./scenes {
+  Person, add_book, admin, put_author, set_fee, sign_up, sign_up_as_finance, with_server,
+}
+
+type Key = k | j
+type Member = ann | bo
+type Digit = Int where 1 <= it <= 2
+
+// These are finance's writes that replace a value. The others can't undo anything.
+data Fee { reader: Member, month: Digit, kobo: Digit }
+data Correction { book: Digit, author: Member }
+type Write = fee(Fee) | author(Correction)
+
+// `again` is an earlier step's key and write, since random steps would seldom repeat one.
+type Step = send(by_fin: Bool, Key?, Write) | again(by_fin: Bool, u8) | restart
+
+fn under(client: TestClient, key: Key?) -> TestClient {
+  if key is some(sent) { client.with_header("idempotency-key", sent.name) } else { copy client }
+}
+
+fn outcome(reply: Reply) -> Text {
+  if reply.status() == 204 { "204" } else { "{reply.status()} {reply.text_at("error")}" }
+}
+
+fn send(staff: TestClient, write: Write, people: [Person]) -> Reply {
+  match write {
+    :fee(fee) => staff.put(
+      "/readers/{people[Int(fee.reader)].id}/fees/2027-0{fee.month}",
+      json.object().put("distributable_kobo", fee.kobo).finish(),
+    )
+    :author(it) => put_author(staff, it.book, people[Int(it.author)].id)
+  }
+}
+
+data Model {
+  fees: Map<(Member, Digit), Int> = Map(),
+  authors: Map<Digit, Member> = Map(),
+  done: List<(Key, Write)> = [],
+  used: Map<(Bool, Key), Write> = Map(),  // what each member of staff first sent under each key
+}
+
+fn Model.apply(edit self, by_fin: Bool, key: Key?, write: Write) -> Text {
+  if key is some(sent) {
+    is_repeat = @done.has((sent, write))
+    is_reused = @used.get_or_insert((by_fin, sent), write) != write
+    if is_reused and not (is_repeat and write is :fee(_)) { return "409 key_reused" }
+    if is_repeat { return "204" }
+    @done.push((sent, write))
+  }
+
+  match write {
+    :fee(fee) => @fees[(fee.reader, fee.month)] = fee.kobo
+    :author(it) => @authors[it.book] = it.author
+  }
+
+  "204"
+}
+
+test "no repeat undoes a later write, whoever sends it, and no other write is lost" (
+  steps: List<Step>,
+) with scenarios {
+  set_time_limit(120s)
+  (first, correction) = each(
+    (
+      Write.fee(Fee { reader: :ann, month: 1, kobo: 2 }),
+      Write.fee(Fee { reader: :ann, month: 1, kobo: 1 }),
+    ),
+    (
+      Write.author(Correction { book: 1, author: :bo }),
+      Write.author(Correction { book: 1, author: :ann }),
+    ),
+  )
+
+  opening = [Step.send(false, :k, first), Step.send(false, none, correction), Step.again(true, 0)]
+  with_server(() => {
+    (boss, fin) = (admin(), sign_up_as_finance("fin").client)
+    people = Member.all.map(who => sign_up(who.name))
+    for book in 1..=2 { _ = add_book(boss, book, people[0], [10]) }
+
+    var model = Model {}
+    for step in opening + steps.first_items(30) {
+      (by_fin, key, write) = match step {
+        :send(by_fin, key, write) => (by_fin, key, write)
+        :again(by_fin, at) => {
+          (key, write) = model.done[Int(at) % model.done.size]
+          (by_fin, some(key), write)
+        }
+        :restart => {
+          kill()
+          start([])
+          continue
+        }
+      }
+
+      reply = send(under(if by_fin { fin } else { boss }, key), write, people)
+      expect outcome(reply) == model.apply(by_fin, key, write)
+      for (reader, month), kobo in model.fees {
+        saved = boss.get("/readers/{people[Int(reader)].id}/fees/2027-0{month}")
+        expect saved.int_at("distributable_kobo") == kobo
+      }
+
+      for book, author in model.authors {
+        expect people[Int(author)].client.get("/author/books/{book}/reach").status() == 200
+      }
+    }
+  })
+}
