@@ -1,5 +1,11 @@
 # Notes
 
+## Open questions for the owner
+- **Should admins share their keys too?** Another admin who resends a change of role or a password
+  reset under its key does it again, even if it has since been undone. For now an admin's keys for
+  those stay their own, since otherwise two admins who chose the same key could be told that a
+  dismissal or a reset was done when it wasn't.
+
 ## Rules that must always hold
 1. A word earns money at most once per reader, however often it is reread.
 2. Author shares and the unallocated remainder equal the distributable fees to the kobo.
@@ -14,7 +20,8 @@
 8. Once a password is replaced, neither the old password nor any earlier token gets in, even after a
    restart.
 9. Only an admin of a higher role can change another member's password or role.
-10. A fee that's repeated under its key never undoes a later correction.
+10. A fee that's repeated under its key never undoes a later correction, whoever repeats it. Nor does
+    a repeated correction of a book's author.
 11. No kobo is paid twice: a run pays only what's owed at that moment, however requests repeat or
     overlap.
 12. Each author's closed earnings equal their advances, paid and pending payments and balance, to
@@ -61,8 +68,10 @@
   correction to 0.
 - A fee can't be removed. So one that was put in too early a month, or on the wrong member, still
   makes them a subscriber from then on, and nothing ends a subscription.
-- A staff write that's repeated under its `Idempotency-Key` changes nothing. Keys are kept for 31
-  years, which is the longest that the store allows.
+- A staff write that its sender repeats under its `Idempotency-Key` changes nothing. Those keys are
+  kept for 31 years, which is the longest that the store allows.
+- A fee's repeat gets 204 even if its sender has used that key for something else. Sending a
+  colleague's repeat uses up that key for its sender too.
 - Months close in order, once they've ended. Earlier months with nothing on their statements close
   along with a later one. Otherwise the refusal names the month to close first.
 - A balance is an author's total over all closed statements, less their uncancelled advances, less

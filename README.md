@@ -40,8 +40,13 @@ change neither the role nor the password of an existing member. In another shell
 Bodies are JSON, money is in whole kobo, and a month is written as `2027-01`. Every route but the
 first row's needs `Authorization: Bearer TOKEN`. A write may carry an `Idempotency-Key`. A staff
 write that the same member repeats under its key changes nothing. Those keys are kept for 31 years,
-so give each write a new one: a different request under a used key gets 409. A report's key is
-ignored, since it's safe to repeat without one.
+so give each write a new one: a different request under a key that you've used gets 409
+`key_reused`. A report's key is ignored, since it's safe to repeat without one.
+
+The same reader, month and amount under the same key is a repeat of a fee whichever member of staff
+sends it. It gets 204 and changes nothing, and so does the same book and author in a correction. A
+different request under a colleague's key goes through. A key that was saved by a version without
+`held_kobo` only stops its own sender's repeat.
 
 | Who | Route | What it does |
 |-|-|-|
@@ -195,10 +200,14 @@ Proved:
   earlier entries from the former one, and give those and this statement's to the new one. That no
   line comes twice, and which are royalties and which adjustments, are only tested.
 - **Corrections.** One is allowed just when the book exists and the caller doesn't name themselves.
-  It changes that book, and nothing else that's stored. No route changes a book's title or chapters,
-  the author that it was added under, or its author on a closed statement. Open statements give it
-  to its present author. That the moved earnings reach both balances at the next close is checked on
-  every change. That later fees are divided as they would have been is only tested.
+  It changes that book, and nothing else that's stored but its key. No route changes a book's title
+  or chapters, the author that it was added under, or its author on a closed statement. Open
+  statements give it to its present author. That the moved earnings reach both balances at the next
+  close is checked on every change. That later fees are divided as they would have been is only
+  tested.
+- **Repeated fees.** A fee that's recorded under a key is remembered, no route forgets it, and the
+  same fee under that key then changes nothing. That a repeated correction of an author changes
+  nothing is only tested.
 - **Closed months.** No route reopens a closed statement, or changes its entries, fees or
   unallocated remainder. That its credits, and the amounts that corrections moved on it, also stay
   the same is checked on every change. A close is allowed just when its month is open and has ended,
@@ -249,9 +258,8 @@ Only tested: that earnings don't depend on the order or timing of reports if pho
 above, the numbers in statements, and that the checks above accept honest changes (all against a
 model that keeps each word separately); that statuses and advances are saved as they're sent
 (against a model that keeps a running balance); who may call each route; that a replaced password
-and its tokens stay out; that a repeated fee doesn't undo a correction; the admin settings; devices
-and staff acting at once; crashes and disk faults; data from earlier versions; and the largest
-requests.
+and its tokens stay out; the admin settings; devices and staff acting at once; crashes and disk
+faults; data from earlier versions; and the largest requests.
 
 ## Size
 

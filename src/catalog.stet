@@ -5,6 +5,7 @@ import server/http { Request, Response, SignedIn, Staff }
 import server/verbs { Verbs }
 import ./book { Book, BookId, Chapters, Title }
 import ./state { database }
+import ./used_keys
 
 pub fn add_routes(edit router: http.Router<Text>) {
   router.with(http.Options { max_body: 2_000_000 }, group => group.write("PUT /books/:id", add))
@@ -44,10 +45,17 @@ fn show(_: SignedIn<Text>, request: Request, id: BookId) -> BookReply {
 data NewAuthor is Json { author: Text }
 
 fn correct_author(caller: Staff<Text>, request: Request, id: BookId, new: NewAuthor) -> Response {
+  key = used_keys.sent_with(request)
   database.write(request, caller, (state, tx) => {
     if not state.books.has(id) { fail error.not_found() }
     _ = error.check_field("author", tx.members.get(new.author), "must be a member's id")
-    state.correct_author(tx.user_id, id, new.author)
+
+    // Naming yourself is refused even in a repeat.
+    if new.author == tx.user_id or not state.used_keys.has_correction(key, id, new.author) {
+      state.correct_author(tx.user_id, id, new.author)
+      state.used_keys.add_correction(key, id, new.author)
+    }
+
     http.empty(204)
   })
 }

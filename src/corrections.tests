@@ -2,7 +2,7 @@
 import tasks
 import server/scenarios { Reply, TestClient, kill, start }
 import ./scenes {
-  Person, add_book, admin, before_corrections, before_payouts, close, put_password, log_in,
+  Person, add_book, admin, before_corrections, before_payouts, close, log_in, old_member,
   put_advance, put_author, put_run, report, set_fee, sign_up, viewed, with_old_data, with_server,
 }
 
@@ -173,6 +173,17 @@ test "a correction that's repeated under its key doesn't undo a later one" with 
   })
 }
 
+test "a colleague's repeat of a correction is refused if it names them" with scenarios {
+  with_server(() => {
+    shop = open_shop()
+    Shop { boss, cy, .. } = shop
+    expect boss.put("/members/{cy.id}/role", `{"role":"finance"}`).status() == 204
+    expect put_author(boss.with_header("idempotency-key", "k"), 1, cy.id).status() == 204
+    expect refusal(put_author(cy.client.with_header("idempotency-key", "k"), 1, cy.id))
+      == (403, "own_payment")
+  })
+}
+
 fn october_adjustment(words: Int, kobo: Int) -> Text {
   `[{"book":1,"chapter":1,"month":"2026-10","kind":"adjustment",`
     + "\"words\":{words},\"kobo\":{kobo}}]"
@@ -301,12 +312,6 @@ test "whatever fails, a correction that's retried moves the money once" with sce
     shop.close("2026-11")
     expect shop.balances() == [0, 25_000, 75_000]
   })
-}
-
-// Signs in as a member of the old data, whose ids are fixed.
-fn old_member(clerk: TestClient, name: Str, id: Str) -> Person {
-  expect put_password(clerk, id, "{name} password").status() == 204
-  log_in(name)
 }
 
 test "a book that was saved before corrections existed can be corrected" with scenarios {

@@ -8,6 +8,7 @@ import ./months
 import ./split { Fee }
 import ./state { database }
 import ./statements { Statement }
+import ./used_keys
 
 pub fn add_routes(edit router: http.Router<Text>) {
   router.write("PUT /readers/:id/fees/:month", record_fee)
@@ -28,11 +29,16 @@ fn record_fee(
   month: YearMonth,
   new: NewFee,
 ) -> Response {
+  (key, number, fee) = (used_keys.sent_with(request), months.number(month), new.distributable_kobo)
   database.write(request, caller, (state, tx) => {
     _ = error.found(tx.members.get(id))
-    state.ledger.set_fee(id, months.number(month), new.distributable_kobo)
+    state.record_fee(key, id, number, fee)
     http.empty(204)
-  })
+  }) catch refusal {
+    // The store refuses some repeats, such as one whose caller has used the key for something else.
+    is_repeat = refusal.status == 409 and database.state().used_keys.has_fee(key, id, number, fee)
+    if is_repeat { http.empty(204) } else { fail refusal }
+  }
 }
 
 fn show_fee(_: Staff<Text>, request: Request, id: Str, month: YearMonth) -> FeeReply {

@@ -1,6 +1,8 @@
+import tasks
 import server/scenarios { Reply, TestClient, day, kill, move_clock, start, wait }
 import ./scenes {
-  Person, add_book, admin, close, report, set_fee, sign_up, sign_up_as_finance, viewed, with_server,
+  Person, add_book, admin, before_holds, close, log_in, member_before_holds, report, set_fee,
+  sign_up, sign_up_as_finance, viewed, with_old_data, with_server,
 }
 
 test "a fee is unallocated until something is read, and can be corrected" with scenarios {
@@ -176,5 +178,78 @@ test "a colleague's repeat doesn't undo a correction, and their own fee goes thr
     set_november_fee(boss, bo, 30, "j")
     set_november_fee(fin, cy, 7, "j")
     expect november_fees(boss, cy) == (7, 42)
+  })
+}
+
+test "a repeat is the same fee under the same key, however else the key was used" with scenarios {
+  key = "k".repeat(each(1, 20_000))
+  with_server(() => {
+    (boss, ada, fin) = (log_in("boss"), sign_up("ada"), sign_up_as_finance("fin").client)
+    set_november_fee(boss.client, ada, 100_000, key)
+    set_november_fee(fin, ada, 5, key)
+
+    // Fin has used the key for another fee, and boss spells this one differently.
+    set_november_fee(fin, ada, 100_000, key)
+    (keyed, path) =
+      (boss.client.with_header("idempotency-key", key), "/readers/{ada.id}/fees/2026-11")
+    expect keyed.put(path, `{ "distributable_kobo": 100000 }`).status() == 204
+    expect keyed.put(path, `{"distributable_kobo":6}`).text_at("error") == "key_reused"
+
+    // Boss has been demoted since.
+    start(["ADMIN_NAME=chief", "ADMIN_PASSWORD=chief password", "ADMIN_ROLE=3"])
+    expect log_in("chief").client.put("/members/{boss.id}/role", `{"role":"finance"}`).status()
+      == 204
+    set_november_fee(boss.client, ada, 100_000, key)
+    expect november_fees(fin, ada) == (5, 5)
+
+    set_november_fee(fin, ada, 100_000, key + "2")
+    expect november_fees(fin, ada) == (100_000, 100_000)
+  })
+}
+
+test "a fee that changed nothing is still known when a colleague repeats it" with scenarios {
+  with_server(() => {
+    (boss, ada, fin) = (admin(), sign_up("ada"), sign_up_as_finance("fin").client)
+    set_fee(boss, ada, "2026-11", 100_000)
+    set_november_fee(boss, ada, 100_000, "k")
+    set_fee(boss, ada, "2026-11", 5)
+    set_november_fee(fin, ada, 100_000, "k")
+    expect november_fees(boss, ada) == (5, 5)
+  })
+}
+
+test "two staff send one fee at once, and the correction that follows either stands"
+    with scenarios {
+  with_server(() => {
+    (ada, staff) = (sign_up("ada"), [admin(), sign_up_as_finance("fin").client])
+    corrector = each(0, 1)
+    simulate(only: [], () => _ = tasks.map_index(2, i => {
+      set_november_fee(staff[i], ada, 100_000, "k")
+      if i == corrector { set_fee(staff[i], ada, "2026-11", 5) }
+    }))
+
+    expect november_fees(staff[0], ada) == (5, 5)
+  })
+}
+
+// Each run has a different fault: a crash, a power loss, a full disk or a failed sync.
+test "whatever fails, a fee and its key are saved together" with scenarios {
+  set_time_limit(120s)
+  with_server(() => {
+    (boss, ada, fin) = (admin(), sign_up("ada"), sign_up_as_finance("fin").client)
+    (keyed, path) = (boss.with_header("idempotency-key", "k"), "/readers/{ada.id}/fees/2026-11")
+    _ = simulate(() => keyed.put(path, `{"distributable_kobo":100000}`))
+    was_saved = boss.get(path).status() == 200
+    set_fee(boss, ada, "2026-11", 5)
+    set_november_fee(fin, ada, 100_000, "k")
+    expect november_fees(boss, ada).0 == if was_saved { 5 } else { 100_000 }
+  })
+}
+
+test "a fee's key that an earlier version saved still stops its sender's repeat" with scenarios {
+  with_old_data(before_holds, () => {
+    (boss, ada) = (member_before_holds("boss").client, member_before_holds("ada"))
+    set_fee(boss.with_header("idempotency-key", "k"), ada, "2026-10", 100_000)
+    expect boss.get("/readers/{ada.id}/fees/2026-10").int_at("distributable_kobo") == 40_000
   })
 }

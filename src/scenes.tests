@@ -17,12 +17,16 @@ pub fn with_server(scene: fn()) {
 pub const before_payouts = embed "../test/before_payouts/"
 pub const before_corrections = embed "../test/before_corrections/"
 
-// Real password hashes don't work in a scene, so this adds a new admin, "clerk".
+// The same, with October closed. Boss recorded that fee under the key "k", corrected it to 40,000,
+// and reset Ann's password under "r". Ada has a fee of 5,000 for 9999-12, and Cy of 0 for 1926-11.
+pub const before_holds = embed "../test/before_holds/"
+
+// Real password hashes don't work in a scene, so this adds a new admin, "clerk", above boss.
 pub fn with_old_data(saved: [(Str, [u8])], scene: fn()) {
   paths = saved.map(((name, _)) => "data/{name}")
   scenarios.run(
     main.main,
-    settings: ["ADMIN_NAME=clerk", "ADMIN_PASSWORD=clerk password"],
+    settings: ["ADMIN_NAME=clerk", "ADMIN_PASSWORD=clerk password", "ADMIN_ROLE=3"],
     files: List.filled_by(saved.size, i => (paths[i][..], saved[i].1)),
     scene,
   )
@@ -52,6 +56,22 @@ pub fn post_password(client: TestClient, current: Str, new: Str) -> Reply {
 
 pub fn put_password(staff: TestClient, id: Str, password: Str) -> Reply {
   staff.put("/members/{id}/password", json.object().put("password", password).finish())
+}
+
+// Signs in as a member of the old data, whose ids are fixed.
+pub fn old_member(clerk: TestClient, name: Str, id: Str) -> Person {
+  expect put_password(clerk, id, "{name} password").status() == 204
+  log_in(name)
+}
+
+pub fn member_before_holds(name: Str) -> Person {
+  old_member(log_in("clerk").client, name, match name {
+    "boss" => "m066492aee2e888d0a14f4a051e5f4cd1"
+    "ann" => "m066492aee341e87af37a595ef17570ba"
+    "cy" => "m066492aee394ae5b663f22e69e76bdbf"
+    "ada" => "m066492aee3c03f6e2843804cf91f9293"
+    else => panic("no test needs them")
+  })
 }
 
 // Signs up, and changes the password to itself. That shows `POST /password` to the tests that find

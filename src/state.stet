@@ -11,6 +11,8 @@ import ./ledger { Ledger, earned_in, unallocated_in }
 import ./months { Month }
 import ./payouts { Advance, PaymentKey, Payouts }
 import ./reading { Reading }
+import ./split { Fee }
+import ./used_keys { UsedKeys }
 
 // Everyone who signs up has role 0, and is a reader, an author or both. Every role from
 // `admin_role` up is an admin.
@@ -23,9 +25,22 @@ pub type State {
   pub ledger: Ledger = Ledger(),
   pub credits: Credits = Credits(),
   pub payouts: Payouts = Payouts(),
+  pub used_keys: UsedKeys = UsedKeys(),
 }
 
 pub State is store.Tables
+
+// Records a fee or corrects one, unless anyone has already sent just that under this key.
+pub fn State.record_fee(edit self, key: Text?, reader: Str, month: Month, fee: Fee) {
+  spec is_repeat =
+    key is some(sent) and (old @used_keys).fees.row((sent, reader, month, fee)) is not none
+  claim if is_repeat { identical(self, old self) } else { @ledger.fee(reader, month) == fee }
+  claim if key is some(sent) { @used_keys.fees.row((sent, reader, month, fee)) is not none }
+
+  if @used_keys.has_fee(key, reader, month, fee) { return }
+  @ledger.set_fee(reader, month, fee)
+  @used_keys.add_fee(key, reader, month, fee)
+}
 
 pub fn State.close_month(edit self, month: Month, now: Moment) {
   @ledger.close(month, now, @books)
@@ -83,7 +98,7 @@ pub State is saved_state.Stored {
   // This runs after every change, whichever route made it. If a rule is broken, nothing is saved.
   fn rules(before: State, after: State, edit tx: Tx) {
     // A new table won't compile until it's listed here.
-    State { books, reading, ledger, credits, payouts } = after
+    State { books, reading, ledger, credits, payouts, used_keys } = after
     is_finance = tx.role >= finance_role
 
     finance_adds_books = books.all_changes(before.books, (_, _, _) => is_finance)
@@ -218,6 +233,11 @@ pub State is saved_state.Stored {
 
     tx.guard_rule("a run pays just what's owed", audit.payments_leave_just_holds(before, after))
 
+    keys_are_kept = used_keys.fees.all_old_rows(before.used_keys.fees, _ => false)
+      and used_keys.corrections.all_old_rows(before.used_keys.corrections, _ => false)
+    kept_keys = tx.keeps_rule("what was done under a key is never forgotten", keys_are_kept)
+    proved require kept_keys
+
     // These are about every row, so they're proved, and never run.
     if not tx.skips_proof {
       // A word that has been read is never forgotten or moved to a later month, to be new again.
@@ -240,8 +260,9 @@ pub State is saved_state.Stored {
 
       proved require if before.pays_present_authors() { after.pays_present_authors() }
 
-      // A correction changes nothing but books.
-      proved require identical(books, before.books) or identical(after, State { ..before, books })
+      // A correction changes nothing but books and keys.
+      proved require identical(books, before.books)
+        or identical(after, State { ..before, books, used_keys })
 
       // No kobo is paid twice: a new payment leaves its author with just what their adjustments
       // are taking back.

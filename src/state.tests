@@ -6,6 +6,7 @@ import ./ledger { Entry, Totals, forge_entry, forge_first_open, forge_move, forg
 import ./months { Month }
 import ./payouts { Advance, Payment, Run, Status, Terms, forge_advance, forge_payment, forge_run }
 import ./reading { Recounts, Reach, forge_forgetting, forge_reach }
+import ./used_keys { UsedKeys }
 import ./views { View }
 
 fn novel(author: Str) -> Book {
@@ -394,4 +395,15 @@ test "a run leaves just what the open adjustments take back" {
     forge_run(edit state.payouts, 1, a_run)
     forge_payment(edit state.payouts, (1, "ann"), Payment { gross, tax: 0 })
   }) == if gross == 200 and not is_corrected { "" } else { rule }
+}
+
+test "what was done under a key is never forgotten" {
+  var before = usual_state()
+  match each(0..2) {
+    0 => before.used_keys.add_fee("k", "obi", this_month, 500)
+    else => before.used_keys.add_correction("k", 1, "ann")
+  }
+
+  expect rule_broken_from(before, "fin", Moment.epoch(), state => state.used_keys = UsedKeys())
+    == "what was done under a key is never forgotten"
 }

@@ -10,9 +10,9 @@ type Member = ann | bo
 type Digit = Int where 1 <= it <= 2
 
 // These are finance's writes that replace a value. The others can't undo anything.
-data Fee { reader: Member, month: Digit, kobo: Digit }
+data SmallFee { reader: Member, month: Digit, kobo: Digit }
 data Correction { book: Digit, author: Member }
-type Write = fee(Fee) | author(Correction)
+type Write = fee(SmallFee) | author(Correction)
 
 // `again` is an earlier step's key and write, since random steps would seldom repeat one.
 type Step = send(by_fin: Bool, Key?, Write) | again(by_fin: Bool, u8) | restart
@@ -65,8 +65,8 @@ test "no repeat undoes a later write, whoever sends it, and no other write is lo
   set_time_limit(120s)
   (first, correction) = each(
     (
-      Write.fee(Fee { reader: :ann, month: 1, kobo: 2 }),
-      Write.fee(Fee { reader: :ann, month: 1, kobo: 1 }),
+      Write.fee(SmallFee { reader: :ann, month: 1, kobo: 2 }),
+      Write.fee(SmallFee { reader: :ann, month: 1, kobo: 1 }),
     ),
     (
       Write.author(Correction { book: 1, author: :bo }),

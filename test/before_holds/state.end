@@ -1,0 +1,2 @@
+
+3875859337 11301 22 2 5383

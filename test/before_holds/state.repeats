@@ -1,0 +1,1 @@
+BŒsÇ,†“ùÊÞÜÉÌuÃ­h.yQ’fìY¶LÓó»¹¸
