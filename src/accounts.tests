@@ -133,6 +133,30 @@ test "a reset that's repeated under its key doesn't bring its password back" wit
   })
 }
 
+test "a reset of another member under a used key is refused, and not called done" with scenarios {
+  with_server(() => {
+    (boss, ann, bo) = (admin(), sign_up("ann"), sign_up("bo"))
+    keyed = boss.with_header("idempotency-key", "r")
+    expect put_password(keyed, ann.id, "a better password").status() == 204
+    for _ in 0..2 {
+      expect refusal(put_password(keyed, bo.id, "a better password")) == "409 key_reused"
+      expect token_status(bo.client) == 200 and login_status("bo", "bo password") == 200
+      kill()
+      start([])
+    }
+
+    for password in ["a better password", "yet another password"] {
+      expect refusal(put_password(keyed, ann.id, password)) == "409 already_done"
+    }
+
+    expect login_status("ann", "a better password") == 200
+    expect login_status("ann", "yet another password") == 401
+    fresh = boss.with_header("idempotency-key", "s")
+    expect put_password(fresh, bo.id, "a better password").status() == 204
+    expect token_status(bo.client) == 401
+  })
+}
+
 test "a thief who logs in and changes the password during a reset is still shut out"
     with scenarios {
   with_server(() => {
