@@ -1,8 +1,9 @@
 // Staff send a few writes under a few keys, in any order, and a model says what each should do.
 import json
-import server/scenarios { Reply, TestClient, kill, start }
+import server/scenarios { Reply, TestClient, anonymous, as_user, kill, start }
 import ./scenes {
-  Person, add_book, admin, put_author, set_fee, sign_up, sign_up_as_finance, with_server,
+  Person, add_book, admin, log_in, post_password, put_author, put_password, set_fee, sign_up,
+  sign_up_as_finance, with_server,
 }
 
 type Key = k | j
@@ -104,6 +105,80 @@ test "no repeat undoes a later write, whoever sends it, and no other write is lo
 
       for book, author in model.authors {
         expect people[Int(author)].client.get("/author/books/{book}/reach").status() == 200
+      }
+    }
+  })
+}
+
+// `is_valid` says whether joining would accept the password.
+type AdminStep =
+  | reset(by_chief: Bool, Key, Member, is_valid: Bool)
+  | set_role(by_chief: Bool, Key, Member)
+  | change_own_password(Key)
+  | restart
+
+test "a reset is called done just if that admin reset that member under that key" (
+  steps: List<AdminStep>,
+) with scenarios {
+  set_time_limit(120s)
+  opening = [
+    AdminStep.reset(false, :k, :ann, true),
+    each(
+      AdminStep.reset(false, :k, :bo, true),
+      AdminStep.reset(true, :k, :ann, true),
+      AdminStep.reset(false, :k, :ann, false),
+      AdminStep.set_role(false, :j, :bo),
+      AdminStep.change_own_password(:j),
+    ),
+    AdminStep.reset(false, :j, :bo, true),
+  ]
+
+  with_server(() => {
+    start(["ADMIN_NAME=chief", "ADMIN_PASSWORD=chief password"])
+    var boss = admin(), people = Member.all.map(who => sign_up(who.name))
+    chief = log_in("chief").client
+
+    // For each admin and key, whether it was first used for a reset, and on whom.
+    var used = Map<(Bool, Key), (Bool, Member)>()
+    for at, step in opening + steps.first_items(8) {
+      match step {
+        :reset(by_chief, key, who, is_valid) => {
+          expected = match used.get((by_chief, key)) {
+            some((true, earlier)) => if earlier == who {
+              "409 already_done"
+            } else {
+              "409 key_reused"
+            }
+            _ if not is_valid => "400 bad_password"
+            some(_) => "409 key_reused"
+            none => "204"
+          }
+
+          (person, password) = (people[Int(who)], if is_valid { "new password {at}" } else { "x" })
+          reply = put_password(under(if by_chief { chief } else { boss }, key), person.id, password)
+          expect outcome(reply) == expected
+          expect person.client.get("/author/books").status()
+            == if expected == "204" { 401 } else { 200 }
+          if expected == "204" {
+            used[(by_chief, key)] = (true, who)
+            login = anonymous().post("/login", "name={who.name}&password=new+password+{at}", :form)
+            people[Int(who)].client = as_user(who.name).with_login(login)
+          }
+        }
+        :set_role(by_chief, key, who) => {
+          staff = under(if by_chief { chief } else { boss }, key)
+          reply = staff.put("/members/{people[Int(who)].id}/role", `{"role":"member"}`)
+          is_first_use = used.get_or_insert((by_chief, key), (false, who)) == (false, who)
+          expect outcome(reply) == if is_first_use { "204" } else { "409 key_reused" }
+        }
+        :change_own_password(key) => {
+          changed = post_password(under(boss, key), "boss password", "boss password")
+          boss = as_user("boss").with_login(changed)
+        }
+        :restart => {
+          kill()
+          start([])
+        }
       }
     }
   })
