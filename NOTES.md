@@ -34,6 +34,7 @@
 16. A correction moves no money but that book's.
 17. A run never pays what an author's adjustments are already taking back, and what it holds is
     never lost.
+18. A reset gets `already_done` only if that member's password was reset under that key.
 
 ## Other rules
 - The service takes no cut. Finance records, for each reader and month, the amount that is meant for

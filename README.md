@@ -74,11 +74,16 @@ different request under a colleague's key goes through. A key that was saved by 
 | Finance | `PUT /advances/:number` | Records that an `author` was paid `kobo`, before any tax, outside a run |
 | Finance | `POST /advances/:number/cancel` | Voids that advance for good |
 | Admin | `PUT /members/:id/role` | Sets `role` to `finance` or `member`, for anyone with a lower role, even another admin. An admin can also do all that finance can |
-| Admin | `PUT /members/:id/password` | Sets the `password` of a member with a lower role, and ends all of their sessions. Repeated under its key, it gets 409 `already_done` |
+| Admin | `PUT /members/:id/password` | Sets the `password` of a member with a lower role, and ends all of their sessions |
 
 **An admin who resets a password can sign in as that member,** and see and do all that they can. So
 have the member change it afterward. A new password that joining would refuse, such as a short or
 common one or the member's name, gets 400 `bad_password`.
+
+A second reset of the same member under your key gets 409 `already_done`, whatever its password, and
+**that second password isn't set.** Use a new key to set it. A reset of another member under that
+key gets 409 `key_reused`, and changes nothing. A reset's key that was saved by a version without
+`held_kobo` still gets `already_done` for any member.
 
 A view's words are numbered from 0 through the whole book, and `to` is one past the last. A report
 is always safe to send again. If a view is dropped, the rest of its report still counts, but the
@@ -258,8 +263,8 @@ Only tested: that earnings don't depend on the order or timing of reports if pho
 above, the numbers in statements, and that the checks above accept honest changes (all against a
 model that keeps each word separately); that statuses and advances are saved as they're sent
 (against a model that keeps a running balance); who may call each route; that a replaced password
-and its tokens stay out; the admin settings; devices and staff acting at once; crashes and disk
-faults; data from earlier versions; and the largest requests.
+and its tokens stay out; what a reset gets under a used key; the admin settings; devices and staff
+acting at once; crashes and disk faults; data from earlier versions; and the largest requests.
 
 ## Size
 

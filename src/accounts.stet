@@ -7,7 +7,8 @@ import server/account { Password }
 import server/http { Anyone, NoLimit, Request, Response, SignedIn, Staff }
 import server/members
 import server/verbs { Verbs }
-import ./state { admin_role, database, finance_role }
+import ./state { State, admin_role, database, finance_role }
+import ./used_keys
 
 pub fn add_routes(edit router: http.Router<Text>) {
   router.write("POST /logout", log_out)
@@ -62,16 +63,45 @@ fn reset_password(caller: Staff<Text>, request: Request, id: Str) -> Response {
   claim if caller.role < admin_role { members.set_password never called }
 
   if caller.role < admin_role { fail error.forbidden("only an admin resets a password") }
-  new = new_password_in(request, "password")
-  hash = members.hash_password(new, database)
-  database.write(request, caller, (_, tx) => {
-    member = error.found(tx.members.get(id))
-    members.set_password(edit tx, id, hash, members.as_staff(caller), database)
+  key = used_keys.sent_with(request)
+  {
+    new = new_password_in(request, "password")
+    hash = members.hash_password(new, database)
+    database.write(request, caller, (state, tx) => {
+      member = error.found(tx.members.get(id))
+      refuse_used_key(state, key, tx.user_id, id)
+      members.set_password(edit tx, id, hash, members.as_staff(caller), database)
+      state.used_keys.add_reset(key, tx.user_id, id)
 
-    // This comes last, so that someone who's outranked can't use it to guess the name.
-    refuse_name_as_password(member.name, new)
-    http.empty(204)
-  })
+      // This comes last, so that someone who's outranked can't use it to guess the name.
+      refuse_name_as_password(member.name, new)
+      http.empty(204)
+    })
+  } catch refusal {
+    // A used key comes before a bad password, and the store's `already_done` may be for anyone.
+    if refusal.status is 400 | 409 { refuse_used_key(database.state(), key, caller.id, id) }
+    fail refusal
+  }
+}
+
+// These causes give the reply the same headers as the store's own refusals of a key.
+fn refuse_used_key(state: State, key: Text?, admin: Str, id: Str) {
+  member = state.used_keys.member_reset(key, admin) else return
+  if member == id {
+    fail error.new_with_cause(
+      409,
+      "that password was already reset under this key, and isn't set again",
+      :key_conflict,
+      code: "already_done",
+    )
+  }
+
+  fail error.new_with_cause(
+    409,
+    "this key was already used for a different request",
+    :key_conflict,
+    code: "key_reused",
+  )
 }
 
 table Role | level: Int {

@@ -2,8 +2,8 @@ import json
 import tasks
 import server/scenarios { Reply, TestClient, anonymous, as_user, kill, power_loss, start }
 import ./scenes {
-  Person, add_book, admin, close, post_password, put_password, report, set_fee, sign_up, viewed,
-  with_server,
+  Person, add_book, admin, before_holds, close, member_before_holds, post_password, put_password,
+  report, set_fee, sign_up, viewed, with_old_data, with_server,
 }
 
 test "only an admin appoints and dismisses finance staff" with scenarios {
@@ -154,6 +154,31 @@ test "a reset of another member under a used key is refused, and not called done
     fresh = boss.with_header("idempotency-key", "s")
     expect put_password(fresh, bo.id, "a better password").status() == 204
     expect token_status(bo.client) == 401
+  })
+}
+
+test "of three resets under one key at once, one is done and the others say which" with scenarios {
+  with_server(() => {
+    (keyed, ann, bo) = (admin().with_header("idempotency-key", "r"), sign_up("ann"), sign_up("bo"))
+    people = [ann, ann, bo]
+    replies = simulate(only: [], () => tasks.map_index(3, i => {
+      put_password(keyed, people[i].id, "a better password")
+    }))
+
+    is_bo_reset = replies[2].status() == 204
+    expect replies.filter(it => it.status() != 204).map(it => refusal(it)).sorted()
+      == [if is_bo_reset { "409 key_reused" } else { "409 already_done" }, "409 key_reused"]
+    expect (token_status(ann.client), token_status(bo.client))
+      == if is_bo_reset { (200, 401) } else { (401, 200) }
+  })
+}
+
+test "a reset's key that an earlier version saved still stops its repeat" with scenarios {
+  with_old_data(before_holds, () => {
+    (boss, ann) = (member_before_holds("boss").client, member_before_holds("ann"))
+    keyed = boss.with_header("idempotency-key", "r")
+    expect refusal(put_password(keyed, ann.id, "another password")) == "409 already_done"
+    expect token_status(ann.client) == 200
   })
 }
 

@@ -235,6 +235,7 @@ pub State is saved_state.Stored {
 
     keys_are_kept = used_keys.fees.all_old_rows(before.used_keys.fees, _ => false)
       and used_keys.corrections.all_old_rows(before.used_keys.corrections, _ => false)
+      and used_keys.resets.all_old_rows(before.used_keys.resets, _ => false)
     kept_keys = tx.keeps_rule("what was done under a key is never forgotten", keys_are_kept)
     proved require kept_keys
 

@@ -399,9 +399,10 @@ test "a run leaves just what the open adjustments take back" {
 
 test "what was done under a key is never forgotten" {
   var before = usual_state()
-  match each(0..2) {
+  match each(0..3) {
     0 => before.used_keys.add_fee("k", "obi", this_month, 500)
-    else => before.used_keys.add_correction("k", 1, "ann")
+    1 => before.used_keys.add_correction("k", 1, "ann")
+    else => before.used_keys.add_reset("k", "boss", "ann")
   }
 
   expect rule_broken_from(before, "fin", Moment.epoch(), state => state.used_keys = UsedKeys())

@@ -1,5 +1,6 @@
 // What staff have done under each `Idempotency-Key`, where the store's own keys don't tell us. It
-// keeps them apart for each caller, so it takes a colleague's repeat for a new write.
+// keeps them apart for each caller, so it takes a colleague's repeat for a new write. And it keeps
+// nothing of a request that has a password, so it takes any reset for a repeat of any other.
 import error
 import server/http { Request }
 import server/rules
@@ -15,12 +16,14 @@ pub fn sent_with(request: Request) -> Text? {
   rules.bounded_key(key)
 }
 
-// The whole request is in each row's key, since colleagues may use one key for different ones.
+// Colleagues may use one key for different requests, so no table goes by the key alone.
 pub type UsedKeys {
   // By key, reader, month and amount.
   pub readonly fees: store.Table<(Text, Text, Month, Fee), ()> = store.Table(),
   // By key, book and author.
   pub readonly corrections: store.Table<(Text, BookId, Text), ()> = store.Table(),
+  // The member whose password was reset, by key and admin.
+  pub readonly resets: store.Table<(Text, Text), Text> = store.Table(),
 }
 
 pub UsedKeys is store.Tables
@@ -41,4 +44,13 @@ pub fn UsedKeys.has_correction(self, key: Text?, id: BookId, author: Str) -> Boo
 
 pub fn UsedKeys.add_correction(edit self, key: Text?, id: BookId, author: Str) {
   if key is some(sent) { @corrections.insert((sent, id, author), ()) }
+}
+
+// Whose password this admin reset under this key.
+pub fn UsedKeys.member_reset(self, key: Text?, admin: Str) -> Text? {
+  @resets.get((try key, admin))
+}
+
+pub fn UsedKeys.add_reset(edit self, key: Text?, admin: Str, member: Str) {
+  if key is some(sent) { @resets.insert((sent, admin), member) }
 }
