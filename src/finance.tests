@@ -253,3 +253,50 @@ test "a fee's key that an earlier version saved still stops its sender's repeat"
     expect boss.get("/readers/{ada.id}/fees/2026-10").int_at("distributable_kobo") == 40_000
   })
 }
+
+fn fee_answer(staff: TestClient, reader: Person, month: Str) -> Text {
+  reply = staff.put("/readers/{reader.id}/fees/{month}", `{"distributable_kobo":100}`)
+  if reply.status() == 204 { "204" } else { "{reply.status()} {reply.text_at("error")}" }
+}
+
+test "a fee for a mistyped year is refused, so a reset clock still can't count" with scenarios {
+  with_server(() => {
+    move_clock(day * -40)  // It's 20 January 2027.
+    (staff, ann, cy, ada) = (admin(), sign_up("ann"), sign_up("cy"), sign_up("ada"))
+    _ = add_book(staff, 1, ann, [1_000])
+    set_fee(staff, ada, "2026-10", 100_000)
+    _ = report(ada, [viewed(1, 0, 750, "2026-10")])
+    expect close(staff, "2026-10").status() == 204
+
+    for month in ["1926-11", "2009-12", "9999-12"] {
+      expect fee_answer(staff, ada, month) == "400 month_out_of_range"
+      expect staff.get("/readers/{ada.id}/fees/{month}").status() == 404
+    }
+
+    receipt = report(ada, [viewed(1, 0, 750, "1970-01")])
+    expect receipt.text_at("dropped.0.reason") == "before_subscription"
+    expect ann.client.get("/author/months/2026-11").int_at("lines.size") == 0
+
+    for month in ["2010-01", "2029-01"] { expect fee_answer(staff, cy, month) == "204" }
+    expect fee_answer(staff, cy, "2029-02") == "400 month_out_of_range"
+  })
+}
+
+test "a fee that an earlier version saved for a far month can still be corrected" with scenarios {
+  with_old_data(before_holds, () => {
+    (clerk, ada, cy) =
+      (log_in("clerk").client, member_before_holds("ada"), member_before_holds("cy"))
+    for (reader, month) in [(ada, "9999-12"), (cy, "1926-11")] {
+      for kobo in [0, 7, 0] {
+        set_fee(clerk, reader, month, kobo)
+        expect clerk.get("/readers/{reader.id}/fees/{month}").int_at("distributable_kobo") == kobo
+      }
+    }
+
+    // Cy is a subscriber from 1926 for good.
+    expect report(cy, [viewed(1, 0, 10, "1970-01")]).int_at("counted") == 1
+    for month in ["9999-12", "1926-12"] {
+      expect fee_answer(clerk, cy, month) == "400 month_out_of_range"
+    }
+  })
+}
