@@ -89,6 +89,16 @@ pub fn totals_follow_fees(before: State, after: State) -> Bool {
   unexplained.all((_, kobo) => kobo == 0)
 }
 
+// Nobody gains a fee before 2010, or over two years ahead. But someone who already has an earlier
+// one may report reading from before 2010, which is kept under a fee of 0.
+pub fn new_fees_are_in_range(before: State, after: State, time: Moment) -> Bool {
+  after.ledger.splits.all_changes(before.ledger.splits, ((reader, month), was, now) => {
+    if was is not none { return true }
+    if months.name(month).year >= 2010 { return month - months.containing(time) <= 24 }
+    now?.fee == 0 and before.ledger.first_month(reader) is some(first) and first < month
+  })
+}
+
 // For each chapter, its reach has moved by as much as all readers' passages in it.
 pub fn reach_follows_passages(before: State, after: State) -> Bool {
   var unexplained = Map<(BookId, ChapterNumber), (Int, Int, Int)>()  // readers, finished and words

@@ -1,5 +1,6 @@
 import tasks
 import server/scenarios { Reply, TestClient, day, kill, move_clock, start, wait }
+import ./months { Month }
 import ./scenes {
   Person, add_book, admin, before_holds, close, log_in, member_before_holds, report, set_fee,
   sign_up, sign_up_as_finance, viewed, with_old_data, with_server,
@@ -297,6 +298,27 @@ test "a fee that an earlier version saved for a far month can still be corrected
     expect report(cy, [viewed(1, 0, 10, "1970-01")]).int_at("counted") == 1
     for month in ["9999-12", "1926-12"] {
       expect fee_answer(clerk, cy, month) == "400 month_out_of_range"
+    }
+  })
+}
+
+test "a new fee is saved just if its month is from 2010 to 24 months ahead in Lagos" (
+  drawn: List<Month>,
+) with scenarios {
+  set_time_limit(120s)
+
+  // It's just after 23:00 on 31 March in Lagos, or midnight there while it's still March in UTC.
+  (hours, last) = each((13, "2029-03"), (14, "2029-04"))
+  with_server(() => {
+    move_clock(day * 30 + 1h * hours)
+    (staff, ada) = (admin(), sign_up("ada"))
+    for month in drawn.first_items(20).map(it => "{months.name(it)}")
+        + ["2029-03", "2029-04", "2029-05"] {
+      is_in_range = "2010-01" <= month <= last
+      expect fee_answer(staff, ada, month)
+        == if is_in_range { "204" } else { "400 month_out_of_range" }
+      expect staff.get("/readers/{ada.id}/fees/{month}").status()
+        == if is_in_range { 200 } else { 404 }
     }
   })
 }

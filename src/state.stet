@@ -180,6 +180,11 @@ pub State is saved_state.Stored {
 
     tx.guard_rule("reach adds up to what was read", audit.reach_follows_passages(before, after))
 
+    tx.guard_rule(
+      "no fee is added for a month that's out of range",
+      audit.new_fees_are_in_range(before, after, tx.now),
+    )
+
     is_credited = credits.first_uncredited == ledger.first_open
       and audit.credits_follow_statements(before, after)
     tx.guard_rule("authors are credited with just what their closed statements say", is_credited)

@@ -13,8 +13,8 @@ fn novel(author: Str) -> Book {
   Book { author, title: "Harmattan", chapters: List.filled(2, Chapter { title: "T", words: 100 }) }
 }
 
-// The month of `Moment.epoch()`.
-const this_month = 1970 * 12
+const today = Moment.from_seconds(1_798_761_600)  // 1 January 2027
+const this_month = 2027 * 12
 
 fn forge_close(edit state: State, first_open: Month) {
   forge_first_open(edit state.ledger, first_open)
@@ -24,7 +24,7 @@ fn forge_close(edit state: State, first_open: Month) {
 // Returns the name of the rule that refuses this edit, or "" if none does. "fin" is on the finance
 // staff, and months 0 to 2 are closed. Obi's 500 kobo for this month went to Ann's first ten words.
 fn broken_rule(user_id: Str, make_edit: fn(edit State)) -> Text {
-  rule_broken_from(usual_state(), user_id, Moment.epoch(), make_edit)
+  rule_broken_from(usual_state(), user_id, today, make_edit)
 }
 
 fn usual_state() -> State {
@@ -89,14 +89,13 @@ test "a handover on a closed statement isn't taken back" {
   var before = usual_state()
   before.correct_author("fin", 1, "bo")
   forge_close(edit before, 4)
-  expect rule_broken_from(before, "fin", Moment.epoch(), it => it.books.put(1, novel("ann")))
-    == handed_over
+  expect rule_broken_from(before, "fin", today, it => it.books.put(1, novel("ann"))) == handed_over
 }
 
 // These two are the halves of `read_ten_words`.
 fn record_ten_words(edit state: State, reader: Str) {
-  view = View { book: 1, from: 0, to: 10, shown_at: Moment.epoch(), shown_ms: 1_000 }
-  :counted(pieces) = views.judge(view, novel("ann"), 0, Moment.epoch()) else panic("it counts")
+  view = View { book: 1, from: 0, to: 10, shown_at: today, shown_ms: 1_000 }
+  :counted(pieces) = views.judge(view, novel("ann"), 0, today) else panic("it counts")
   _ = state.reading.record(reader, pieces, state.books) catch _ { panic("it's within the quota") }
 }
 
@@ -120,8 +119,8 @@ test "only a reader reports their own reading" {
 }
 
 test "only finance staff set fees" {
-  expect broken_rule("fin", state => state.ledger.set_fee("ada", 5, 100)) == ""
-  expect broken_rule("ada", state => state.ledger.set_fee("ada", 5, 100))
+  expect broken_rule("fin", state => state.ledger.set_fee("ada", this_month, 100)) == ""
+  expect broken_rule("ada", state => state.ledger.set_fee("ada", this_month, 100))
     == "only finance staff set fees"
 }
 
@@ -218,7 +217,9 @@ test "a month's totals add up to its fees" {
 
 test "an amount is on its month's statement, or else the first open one" {
   rule = "an amount is on its month's statement, or else the first open one"
-  expect broken_rule("fin", state => state.ledger.set_fee("ada", 1, 100)) == ""
+  expect rule_broken_from(closed_state(), "fin", next_month, state => {
+    state.ledger.set_fee("ada", this_month - 1, 100)
+  }) == ""
 
   statement = each(this_month - 1, this_month + 1)
   expect broken_rule(
@@ -242,7 +243,27 @@ test "reach adds up to what was read" {
     == "reach adds up to what was read"
 }
 
-const next_month = Moment.epoch() + 31 * 24h
+test "no fee is added for a month that's out of range" {
+  rule = "no fee is added for a month that's out of range"
+  var before = usual_state()
+  before.ledger.set_fee("cy", 1926 * 12, 5)
+  (reader, month, kobo, broken) = each(
+    ("obi", 2010 * 12, 5, ""),
+    ("obi", this_month + 24, 5, ""),
+    ("obi", 2010 * 12 - 1, 0, rule),
+    ("ada", 2010 * 12 - 1, 0, rule),
+    ("obi", this_month + 25, 0, rule),
+    ("cy", 1926 * 12, 7, ""),
+    ("cy", 1970 * 12, 0, ""),
+    ("cy", 1970 * 12, 5, rule),
+    ("cy", 1925 * 12, 0, rule),
+  )
+
+  expect rule_broken_from(before, "fin", today, it => it.ledger.set_fee(reader, month, kobo))
+    == broken
+}
+
+const next_month = today + 31 * 24h
 
 test "authors are credited with just what their closed statements say" {
   rule = "authors are credited with just what their closed statements say"
@@ -405,6 +426,6 @@ test "what was done under a key is never forgotten" {
     else => before.used_keys.add_reset("k", "boss", "ann")
   }
 
-  expect rule_broken_from(before, "fin", Moment.epoch(), state => state.used_keys = UsedKeys())
+  expect rule_broken_from(before, "fin", today, state => state.used_keys = UsedKeys())
     == "what was done under a key is never forgotten"
 }
