@@ -1,6 +1,9 @@
 # Notes
 
 ## Open questions for the owner
+- **Should a fee that's already saved for a year before 2010 stop making its reader a subscriber?**
+  For now it still does, even at 0. So that reader's views from a reset clock still count, and what
+  they've taken from an author isn't given back.
 - **Should admins share their keys too?** Another admin who resends a change of role or a password
   reset under its key does it again, even if it has since been undone. For now an admin's keys for
   those stay their own, since otherwise two admins who chose the same key could be told that a
@@ -63,7 +66,8 @@
   book and chapter, so they don't even out: the first author loses half a kobo a fee on average, and
   the last gains it. A corrected book keeps the place of the author that it was added under, so it
   may be rounded apart from its author's other books.
-- A month with reading but no recorded fee is shown to finance as a fee of 0.
+- A month with reading but no recorded fee is shown to finance as a fee of 0. That counts as saved,
+  so it can be corrected even if the month is out of range.
 - An open month's figures are provisional, and move as reports and fees arrive.
 - A fee that's recorded or corrected after its month has closed is an adjustment too. A refund is a
   correction to 0.

@@ -85,6 +85,11 @@ A second reset of the same member under your key gets 409 `already_done`, whatev
 key gets 409 `key_reused`, and changes nothing. A reset's key that was saved by a version without
 `held_kobo` still gets `already_done` for any member.
 
+A new fee's month has to be from 2010-01 to 24 months after the present one in Lagos. Any other gets
+400 `month_out_of_range`, though a fee that's already saved for it can still be corrected. **A slip
+inside that range isn't caught,** such as 2016 for 2026. Even once it's corrected to 0, that fee lets
+the reader's views count from its month on.
+
 A view's words are numbered from 0 through the whole book, and `to` is one past the last. A report
 is always safe to send again. If a view is dropped, the rest of its report still counts, but the
 service doesn't remember that view. A report that's refused saves nothing.
@@ -210,6 +215,9 @@ Proved:
   statements give it to its present author. That the moved earnings reach both balances at the next
   close is checked on every change. That later fees are divided as they would have been is only
   tested.
+- **A fee's month.** A new fee is accepted just if its month is from 2010-01 to 24 months ahead,
+  and a refused one saves nothing. A month that already shows a fee for that reader, even one of 0,
+  is always accepted.
 - **Repeated fees.** A fee that's recorded under a key is remembered, no route forgets it, and the
   same fee under that key then changes nothing. That a repeated correction of an author changes
   nothing is only tested.
@@ -251,6 +259,7 @@ Checked on every change, which is refused if it breaks one:
   are proved as well.
 - Each month of each statement balances, and a month's total of fees moves with its readers' fees.
 - An amount goes on its own month's statement, or else on one no later than the first that's open.
+- No fee is added for a month that's out of range, except the 0 that reading is kept under.
 - A chapter's reach moves with its readers' passages.
 - Only finance staff add or correct books, set fees and close months, and only a month that has
   ended is closed.

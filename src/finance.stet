@@ -32,7 +32,7 @@ fn record_fee(
   (key, number, fee) = (used_keys.sent_with(request), months.number(month), new.distributable_kobo)
   database.write(request, caller, (state, tx) => {
     _ = error.found(tx.members.get(id))
-    state.record_fee(key, id, number, fee)
+    state.record_fee(key, id, number, fee, tx.now)
     http.empty(204)
   }) catch refusal {
     // The store refuses some repeats, such as one whose caller has used the key for something else.

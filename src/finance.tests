@@ -299,6 +299,9 @@ test "a fee that an earlier version saved for a far month can still be corrected
     for month in ["9999-12", "1926-12"] {
       expect fee_answer(clerk, cy, month) == "400 month_out_of_range"
     }
+
+    // His reading is kept under a fee of 0, which can't be told from one that was recorded.
+    expect fee_answer(clerk, cy, "1970-01") == "204"
   })
 }
 

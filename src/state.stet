@@ -30,14 +30,36 @@ pub type State {
 
 pub State is store.Tables
 
+// A fee can't be removed, and a reader's first one decides which views are too early to count.
+const first_fee_month = 2010 * 12
+const max_months_ahead = 24
+
 // Records a fee or corrects one, unless anyone has already sent just that under this key.
-pub fn State.record_fee(edit self, key: Text?, reader: Str, month: Month, fee: Fee) {
+pub fn State.record_fee(edit self, key: Text?, reader: Str, month: Month, fee: Fee, now: Moment) {
   spec is_repeat =
     key is some(sent) and (old @used_keys).fees.row((sent, reader, month, fee)) is not none
-  claim if is_repeat { identical(self, old self) } else { @ledger.fee(reader, month) == fee }
-  claim if key is some(sent) { @used_keys.fees.row((sent, reader, month, fee)) is not none }
+  spec is_saved = (old @ledger).splits.row((reader, month)) is not none
+  spec is_in_range = months.name(month).year >= 2010 and month - months.containing(now) <= 24
+  claim succeeds == (is_repeat or is_saved or is_in_range)
+  claim if is_repeat or fails {
+    identical(self, old self)
+  } else {
+    @ledger.fee(reader, month) == fee
+  }
+
+  claim if succeeds and key is some(sent) {
+    @used_keys.fees.row((sent, reader, month, fee)) is not none
+  }
 
   if @used_keys.has_fee(key, reader, month, fee) { return }
+  last_month = months.containing(now) + max_months_ahead
+  if not (first_fee_month <= month <= last_month or @ledger.splits.has((reader, month))) {
+    fail error.bad_request(
+      "a new fee's month has to be from 2010-01 to 24 months from now",
+      code: "month_out_of_range",
+    )
+  }
+
   @ledger.set_fee(reader, month, fee)
   @used_keys.add_fee(key, reader, month, fee)
 }
