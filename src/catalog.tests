@@ -1,5 +1,5 @@
-import server/scenarios { kill, start }
-import ./scenes { add_book, admin, sign_up, with_server }
+import server/scenarios { TestClient, kill, start }
+import ./scenes { add_book, admin, put_author, sign_up, sign_up_as_finance, with_server }
 
 test "a book is added once, and can't be changed even after a crash" with scenarios {
   with_server(() => {
@@ -34,5 +34,29 @@ test "a book needs an author who is a member, and chapters with words" with scen
       body = "\{\"author\":\"{author}\",\"title\":\"T\",\"chapters\":{chapters}}"
       expect staff.put("/books/1", body).status() == 400
     }
+  })
+}
+
+const plain_book = `{"id":1,"title":"Book 1","chapters":[{"title":"A chapter","words":1000}]}`
+
+fn author_shown(staff: TestClient) -> (Text, Text) {
+  book = staff.get("/books/1")
+  expect book.body.starts_with(plain_book.trim_suffix("}"))
+  (book.text_at("author"), book.text_at("author_name"))
+}
+
+test "finance and admins see a book's present author, and nobody else does" with scenarios {
+  with_server(() => {
+    (boss, fin) = (admin(), sign_up_as_finance("fin"))
+    (ann, cy, ada) = (sign_up("ann"), sign_up("cy"), sign_up("ada"))
+    expect add_book(boss, 1, ann, [1_000]).body == plain_book
+    for author in [(ann.id, "ann"), (cy.id, "cy")] {
+      expect put_author(boss, 1, author.0).status() == 204
+      for staff in [fin.client, boss] { expect author_shown(staff) == author }
+      for member in [ann, cy, ada] { expect member.client.get("/books/1").body == plain_book }
+    }
+
+    expect boss.put("/members/{fin.id}/role", `{"role":"member"}`).status() == 204
+    expect fin.client.get("/books/1").body == plain_book
   })
 }
