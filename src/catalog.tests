@@ -1,5 +1,8 @@
 import server/scenarios { TestClient, kill, start }
-import ./scenes { add_book, admin, put_author, sign_up, sign_up_as_finance, with_server }
+import ./scenes {
+  add_book, admin, close, put_author, report, set_fee, sign_up, sign_up_as_finance, viewed,
+  with_server,
+}
 
 test "a book is added once, and can't be changed even after a crash" with scenarios {
   with_server(() => {
@@ -58,5 +61,35 @@ test "finance and admins see a book's present author, and nobody else does" with
 
     expect boss.put("/members/{fin.id}/role", `{"role":"member"}`).status() == 204
     expect fin.client.get("/books/1").body == plain_book
+  })
+}
+
+type Name = ann | bo | cy
+
+test "finance are shown whoever a book now pays, after any corrections and closes" (
+  corrections: List<(Name, Bool)>,
+) with scenarios {
+  set_time_limit(120s)
+  with_server(() => {
+    (boss, fin, ada) = (admin(), sign_up_as_finance("fin"), sign_up("ada"))
+    people = Name.all.map(who => sign_up(who.name))
+    _ = add_book(boss, 1, people[0], [1_000])
+    for (month, word) in [("2026-01", 0), ("2027-03", 1)] {
+      set_fee(boss, ada, month, 100)
+      _ = report(ada, [viewed(1, word, word + 1, month)])
+    }
+
+    var closed = 0
+    for (who, closes_first) in [(Name.ann, true)] + corrections.first_items(10) {
+      if closes_first {
+        closed += 1
+        expect close(boss, "2026-{closed.zero_pad(2)}").status() == 204
+      }
+
+      expect put_author(boss, 1, people[Int(who)].id).status() == 204
+      paid = boss.get("/months/2027-03").text_at("authors.0.id")
+      expect author_shown(fin.client) == (paid, who.name)
+      for member in people { expect member.client.get("/books/1").body == plain_book }
+    }
   })
 }
