@@ -53,7 +53,7 @@ different request under a colleague's key goes through. A key that was saved by 
 | Anyone | `POST /join`, `POST /login`, `GET /healthz` | The first two take `name` and `password`, and return the member's `id` and `token` |
 | Members | `POST /logout` | Ends the session |
 | Members | `POST /password` | Takes `old_password` and `new_password`, ends all of your sessions, and answers as a login does. A wrong old password gets 403 `bad_password` |
-| Members | `GET /books/:id` | A book's title and chapters |
+| Members | `GET /books/:id` | A book's title and chapters. Finance also get its present `author` and `author_name` |
 | Readers | `POST /reports` | Takes `views`, and returns how many were `counted` and which were `dropped` |
 | Readers | `GET /reading/:id` | Your merged passages in a book, and the month in which each was first read |
 | Authors | `GET /author/books` | Your books |
@@ -169,8 +169,8 @@ low, because nobody can outrank 1,000.
 5. Go through those lines of the log. Take back any finance role that they gave, reset any password
    that they set, even if it has been changed since, and correct their fees. A month that they
    closed stays closed, and a book that they added stays. Check the author of each book that they
-   added or corrected. Check their runs, statuses and advances against the bank's records. Those
-   can't be removed, but a payment can be failed and an advance cancelled.
+   added or corrected, with `GET /books/:id`. Check their runs, statuses and advances against the
+   bank's records. Those can't be removed, but a payment can be failed and an advance cancelled.
 
 ## What's proved, and what isn't
 
@@ -250,6 +250,8 @@ Proved:
   That those come out the same whoever does the reading, and that no other route tells an author,
   are only tested. Nothing covers how long a reply takes, or what an author can guess from the
   amounts (NOTES.md, on small audiences).
+- **A book's author.** `GET /books/:id` names no author to anyone but staff. That staff get the right
+  one is only tested.
 - **Admins only.** The routes that set a member's role or reset their password do so only for an
   admin. That the admin's role has to be the higher is the server library's check, and is only
   tested here.

@@ -5,7 +5,7 @@ import json { Json }
 import unicode
 import server/account { Password }
 import server/http { Anyone, NoLimit, Request, Response, SignedIn, Staff }
-import server/members
+import server/members { Members }
 import server/verbs { Verbs }
 import ./state { State, admin_role, database, finance_role }
 import ./used_keys
@@ -21,6 +21,11 @@ pub fn add_routes(edit router: http.Router<Text>) {
     group.write("POST /password", change_password)
     group.write("PUT /members/:id/password", reset_password)
   })
+}
+
+// Outside a change, read the members after the state, in case someone has only just joined.
+pub fn name_of(people: Members, id: Str) -> Text {
+  people.get(id)?.name else panic("accounts are never deleted")
 }
 
 // server/members limits the rate of these two itself.

@@ -1,8 +1,9 @@
 // The routes for the catalog of books.
 import error
 import json { Json }
-import server/http { Request, Response, SignedIn, Staff }
+import server/http { MaybeStaff, Request, Response, Staff }
 import server/verbs { Verbs }
+import ./accounts
 import ./book { Book, BookId, Chapters, Title }
 import ./state { database }
 import ./used_keys
@@ -14,7 +15,15 @@ pub fn add_routes(edit router: http.Router<Text>) {
 }
 
 data NewBook is Json { author: Text, title: Title, chapters: Chapters }
-data BookReply is Json { id: BookId, title: Title, chapters: Chapters }
+
+// Only staff who ask for a book are told its author.
+data BookReply is Json {
+  id: BookId,
+  title: Title,
+  chapters: Chapters,
+  author: Text? = none,
+  author_name: Text? = none,
+}
 
 // Word counts decide what authors are paid, so staff enter them and authors don't.
 fn add(caller: Staff<Text>, request: Request, id: BookId, new: NewBook) -> Response {
@@ -35,11 +44,19 @@ fn add(caller: Staff<Text>, request: Request, id: BookId, new: NewBook) -> Respo
   })
 }
 
-fn show(_: SignedIn<Text>, request: Request, id: BookId) -> BookReply {
-  database.read(request, state => {
-    book = error.found(state.books.get(id))
-    BookReply { id, title: book.title, chapters: book.chapters }
-  })
+fn show(caller: MaybeStaff<Text>, request: Request, id: BookId) -> BookReply {
+  claim if succeeds and caller.staff is none {
+    result.author is none and result.author_name is none
+  }
+
+  book = database.read(request, state => error.found(state.books.get(id)))
+  reply = BookReply { id, title: book.title, chapters: book.chapters }
+  if caller.staff is none { return reply }
+  BookReply {
+    ..reply,
+    author: book.author,
+    author_name: accounts.name_of(database.members(), book.author),
+  }
 }
 
 data NewAuthor is Json { author: Text }

@@ -5,6 +5,7 @@ import time { YearMonth }
 import server/http { Request, Response, Staff }
 import server/members { Members }
 import server/verbs { Verbs }
+import ./accounts { name_of }
 import ./author_account { Account }
 import ./holds
 import ./months
@@ -21,11 +22,6 @@ pub fn add_routes(edit router: http.Router<Text>) {
   router.write("POST /advances/:number/cancel", cancel_advance)
   router.read("GET /balances", list_balances)
   router.read("GET /authors/:id/account", show_account)
-}
-
-// Outside a change, read the members after the state, in case someone has only just joined.
-fn name_of(people: Members, id: Str) -> Text {
-  people.get(id)?.name else panic("accounts are never deleted")
 }
 
 data NewRun is Json { minimum_kobo: Minimum, tax_basis_points: BasisPoints }
