@@ -104,6 +104,10 @@ def correct_author(staff, wrong, right):
         call(staff, "POST", f"/months/{month}/close", status=204)
 
     call(staff, "PUT", "/books/4/author", {"author": right["id"]}, 204)
+    assert call(staff, "GET", "/books/4")["author"] == right["id"]
+    assert call(wrong, "GET", "/author/account")["held_kobo"] == fee * len(months)
+    run = call(staff, "PUT", "/payouts/1", {"minimum_kobo": 1, "tax_basis_points": 0}, 201)
+    assert wrong["id"] not in [it["author"] for it in run["payments"]]
     call(staff, "POST", "/months/2021-01/close", status=204)
     for author, sign in (wrong, -1), (right, 1):
         statement = call(author, "GET", "/author/months/2021-01")

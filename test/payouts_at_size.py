@@ -1,5 +1,5 @@
 #!/usr/bin/env python3
-"""Times payouts and corrections for 1,000 authors and 36 closed months of 30,000 chapters each."""
+"""Times payouts, holds and corrections for 1,000 authors and 36 closed months of 30,000 chapters each."""
 import http.client
 import json
 import os
@@ -52,6 +52,10 @@ def join(i):
     return call(None, "POST", "/join", login, address=(f"127.1.{i // 250}.{1 + i % 250}", 0))
 
 
+def month_name(i):
+    return f"{2020 + i // 12}-{1 + i % 12:02}"
+
+
 def read_everything(boss, readers, month):
     """Has these readers share out the catalog, so that every chapter is on the statement."""
     for i, reader in enumerate(readers):
@@ -92,6 +96,26 @@ def correct_every_book(boss, authors):
     timed("close", boss, "POST", "/months/2023-01/close", status=204)
 
 
+def hold_from_everyone(boss, authors):
+    """Refunds a little of every fee, which adjusts every chapter in every month, and pays again."""
+    refund = 1_000_000
+    held = MONTHS * refund * READERS // AUTHORS
+    for i, reader in enumerate(authors[:MONTHS * READERS]):
+        path = f"/readers/{reader['id']}/fees/{month_name(i // READERS)}"
+        timed("fee", boss, "PUT", path, {"distributable_kobo": FEE - refund}, 204, key=f"fee-{i}")
+    for author in authors:
+        call(boss, "PUT", f"/payouts/2/authors/{author['id']}", {"status": "failed"}, 204)
+
+    listed = timed("held balances", boss, "GET", "/balances")
+    assert [it["held_kobo"] for it in listed["authors"]] == [held] * AUTHORS
+    assert timed("held account", authors[0], "GET", "/author/account")["held_kobo"] == held
+    terms = {"minimum_kobo": 1, "tax_basis_points": 500}
+    run = timed("held run", boss, "PUT", f"/payouts/{MONTHS + 1}", terms, 201)
+    assert run["gross_kobo"] == listed["owed_kobo"] - AUTHORS * held
+    timed("close", boss, "POST", "/months/2023-02/close", status=204)
+    assert call(boss, "GET", "/balances")["authors"] == []
+
+
 server = start()
 try:
     boss = call(None, "POST", "/login", {"name": "boss", "password": "a long password"})
@@ -103,7 +127,7 @@ try:
         call(boss, "PUT", f"/books/{i + 1}", book, 201)
 
     for i in range(MONTHS):
-        month = f"{2020 + i // 12}-{1 + i % 12:02}"
+        month = month_name(i)
         read_everything(boss, authors[i * READERS:][:READERS], month)
         timed("close", boss, "POST", f"/months/{month}/close", status=204)
         assert timed("balances", boss, "GET", "/balances")["owed_kobo"] == AUTHORS * MONTHLY
@@ -122,6 +146,7 @@ try:
     server = start()
     check_account(boss, ann)
     assert timed("balances", boss, "GET", "/balances")["owed_kobo"] == MONTHLY
+    hold_from_everyone(boss, authors)
 
     print(", ".join(f"{name} {seconds * 1000:.0f} ms" for name, seconds in slowest.items()))
     assert max(slowest.values()) < 1
