@@ -12,7 +12,6 @@ pub proof fn of_keys<K: Exact + Equal, V: Exact>(keys: [K], rows: [(K, V)], amou
 
   (last, _) = rows.last() else return
   if keys.find(last) is some(at) {
-    sum_without(keys, at, amount)
     of_keys(keys.without(at), rows[..rows.size - 1], amount)
   } else {
     of_keys(keys, rows[..rows.size - 1], amount)
