@@ -23,8 +23,8 @@
 8. Once a password is replaced, neither the old password nor any earlier token gets in, even after a
    restart.
 9. Only an admin of a higher role can change another member's password or role.
-10. A fee that's repeated under its key never undoes a later correction, whoever repeats it. Nor does
-    a repeated correction of a book's author.
+10. A fee that's repeated under its key never undoes a later correction, whoever repeats it. Nor
+    does a repeated correction of a book's author.
 11. No kobo is paid twice: a run pays only what's owed at that moment, however requests repeat or
     overlap.
 12. Each author's closed earnings equal their advances, paid and pending payments and balance, to
@@ -38,6 +38,8 @@
 17. A run never pays what an author's adjustments are already taking back, and what it holds is
     never lost.
 18. A reset gets `already_done` only if that member's password was reset under that key.
+
+Keys that earlier versions saved are exceptions to rules 10 and 18, as README.md says.
 
 ## Other rules
 - The service takes no cut. Finance records, for each reader and month, the amount that is meant for

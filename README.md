@@ -46,7 +46,8 @@ so give each write a new one: a different request under a key that you've used g
 The same reader, month and amount under the same key is a repeat of a fee whichever member of staff
 sends it. It gets 204 and changes nothing, and so does the same book and author in a correction. A
 different request under a colleague's key goes through. A key that was saved by a version without
-`held_kobo` only stops its own sender's repeat.
+`held_kobo` only stops its own sender's repeat. That version refuses the data once a fee, a
+correction or a reset has been saved here under a key.
 
 | Who | Route | What it does |
 |-|-|-|
@@ -87,8 +88,8 @@ key gets 409 `key_reused`, and changes nothing. A reset's key that was saved by 
 
 A new fee's month has to be from 2010-01 to 24 months after the present one in Lagos. Any other gets
 400 `month_out_of_range`, though a fee that's already saved for it can still be corrected. **A slip
-inside that range isn't caught,** such as 2016 for 2026. Even once it's corrected to 0, that fee lets
-the reader's views count from its month on.
+inside that range isn't caught,** such as 2016 for 2026. Even once it's corrected to 0, that fee
+lets the reader's views count from its month on.
 
 A view's words are numbered from 0 through the whole book, and `to` is one past the last. A report
 is always safe to send again. If a view is dropped, the rest of its report still counts, but the
@@ -287,11 +288,13 @@ Closing a month adds up its statement's lines, however many readers there are. T
 ms for 30,000 lines, and 0.3 s for a million. A change may take a second, so a statement of over
 about 3 million lines couldn't be closed. For 1,000 authors with 36 closed months of 30,000 chapters
 and 36 runs, each payout route answers in under 0.1 s. A run that has an `Idempotency-Key` also
-keeps its answer, which is about 150 bytes a payment.
+keeps its answer, which is about 150 bytes a payment. A run and `GET /balances` read the first open
+statement to find what's held, which takes about 0.1 s for a million lines.
 
 A correction adds up its book's closed entries, and the two authors' statements then have a line for
 each chapter and month. For 2,000 chapters and 120 months, each of those requests takes about 0.1 s
 or less.
 
-Each staff write that has an `Idempotency-Key` adds about 350 bytes, or 85 MB a year for those
-readers' fees. A key that was saved by a version without `ADMIN_ROLE` still expires after a day.
+Each staff write that has an `Idempotency-Key` adds up to about 450 bytes, or 110 MB a year for
+those readers' fees. A key that was saved by a version without `ADMIN_ROLE` still expires after a
+day.
