@@ -251,8 +251,8 @@ Proved:
   That those come out the same whoever does the reading, and that no other route tells an author,
   are only tested. Nothing covers how long a reply takes, or what an author can guess from the
   amounts (NOTES.md, on small audiences).
-- **A book's author.** `GET /books/:id` names no author to anyone but staff. That staff get the right
-  one is only tested.
+- **A book's author.** `GET /books/:id` names no author to anyone but staff. That staff get the
+  right one is only tested.
 - **Admins only.** The routes that set a member's role or reset their password do so only for an
   admin. That the admin's role has to be the higher is the server library's check, and is only
   tested here.
