@@ -2,22 +2,23 @@ import json
 import tasks
 import server/scenarios { Reply, TestClient, anonymous, as_user, kill, power_loss, start }
 import ./scenes {
-  Person, add_book, admin, before_holds, close, member_before_holds, post_password, put_password,
-  report, set_fee, sign_up, viewed, with_old_data, with_server,
+  Person, add_book, admin, before_holds, close, member_before_holds, outcome, post_password,
+  put_fee, put_password, put_role, report, set_fee, sign_up, sign_up_as_finance, viewed, with_key,
+  with_old_data, with_server,
 }
 
 test "only an admin appoints and dismisses finance staff" with scenarios {
   with_server(() => {
     (boss, fin, ann) = (admin(), sign_up("fin"), sign_up("ann"))
-    expect fin.client.put("/members/{fin.id}/role", `{"role":"finance"}`).status() == 403
+    expect put_role(fin.client, fin.id, "finance").status() == 403
 
-    expect boss.put("/members/{fin.id}/role", `{"role":"finance"}`).status() == 204
+    expect put_role(boss, fin.id, "finance").status() == 204
     expect add_book(fin.client, 1, ann, [100]).status() == 201
-    expect fin.client.put("/members/{ann.id}/role", `{"role":"finance"}`).status() == 403
+    expect put_role(fin.client, ann.id, "finance").status() == 403
 
-    expect boss.put("/members/{fin.id}/role", `{"role":"member"}`).status() == 204
+    expect put_role(boss, fin.id, "member").status() == 204
     expect add_book(fin.client, 2, ann, [100]).status() == 403
-    expect boss.put("/members/nobody/role", `{"role":"finance"}`).status() == 404
+    expect put_role(boss, "nobody", "finance").status() == 404
   })
 }
 
@@ -27,7 +28,6 @@ fn try_password(path: Str, name: Str, password: Str) -> Reply {
 
 fn login_status(name: Str, password: Str) -> Int { try_password("/login", name, password).status() }
 fn token_status(client: TestClient) -> Int { client.get("/author/books").status() }
-fn refusal(reply: Reply) -> Text { "{reply.status()} {reply.text_at("error")}" }
 
 test "a changed password shuts out the old one and every earlier token" with scenarios {
   with_server(() => {
@@ -54,9 +54,9 @@ test "a changed password shuts out the old one and every earlier token" with sce
 test "a refused change leaves the password and the session as they were" with scenarios {
   with_server(() => {
     ada = sign_up("ada").client
-    expect refusal(post_password(ada, "a wrong guess", "a better password")) == "403 bad_password"
-    expect refusal(post_password(ada, "ada password", "x")) == "400 bad_password"
-    expect refusal(ada.post("/password", `{"old_password":"ada password"}`)) == "400 bad_password"
+    expect outcome(post_password(ada, "a wrong guess", "a better password")) == "403 bad_password"
+    expect outcome(post_password(ada, "ada password", "x")) == "400 bad_password"
+    expect outcome(ada.post("/password", `{"old_password":"ada password"}`)) == "400 bad_password"
     expect post_password(anonymous(), "ada password", "a better password").status() == 401
 
     expect token_status(ada) == 200 and login_status("ada", "ada password") == 200
@@ -94,10 +94,6 @@ test "a reset shuts out the old password and tokens, and the member keeps the re
   })
 }
 
-fn put_role(staff: TestClient, id: Str, role: Str) -> Reply {
-  staff.put("/members/{id}/role", json.object().put("role", role).finish())
-}
-
 test "only an admin resets a password, and a refusal changes nothing" with scenarios {
   with_server(() => {
     (boss, fin, ann, ada) = (scenes.log_in("boss"), sign_up("fin"), sign_up("ann"), sign_up("ada"))
@@ -110,8 +106,8 @@ test "only an admin resets a password, and a refusal changes nothing" with scena
 
     expect put_password(anonymous(), ann.id, new).status() == 401
     expect put_password(boss.client, "nobody", new).status() == 404
-    expect refusal(put_password(boss.client, boss.id, new)) == "403 outranked"
-    expect refusal(put_password(boss.client, ann.id, "x")) == "400 bad_password"
+    expect outcome(put_password(boss.client, boss.id, new)) == "403 outranked"
+    expect outcome(put_password(boss.client, ann.id, "x")) == "400 bad_password"
     expect token_status(ann.client) == 200 and login_status("ann", "ann password") == 200
     expect token_status(boss.client) == 200 and login_status("boss", "boss password") == 200
 
@@ -122,12 +118,12 @@ test "only an admin resets a password, and a refusal changes nothing" with scena
 
 test "a reset that's repeated under its key doesn't bring its password back" with scenarios {
   with_server(() => {
-    (boss, ann) = (admin().with_header("idempotency-key", "reset-1"), sign_up("ann"))
+    (boss, ann) = (with_key(admin(), "reset-1"), sign_up("ann"))
     expect put_password(boss, ann.id, "for one day only").status() == 204
     client = as_user("ann").with_login(try_password("/login", "ann", "for one day only"))
     changed = post_password(client, "for one day only", "a better password")
 
-    expect refusal(put_password(boss, ann.id, "for one day only")) == "409 already_done"
+    expect outcome(put_password(boss, ann.id, "for one day only")) == "409 already_done"
     expect login_status("ann", "for one day only") == 401
     expect token_status(as_user("ann").with_login(changed)) == 200
   })
@@ -136,22 +132,22 @@ test "a reset that's repeated under its key doesn't bring its password back" wit
 test "a reset of another member under a used key is refused, and not called done" with scenarios {
   with_server(() => {
     (boss, ann, bo) = (admin(), sign_up("ann"), sign_up("bo"))
-    keyed = boss.with_header("idempotency-key", "r")
+    keyed = with_key(boss, "r")
     expect put_password(keyed, ann.id, "a better password").status() == 204
     for _ in 0..2 {
-      expect refusal(put_password(keyed, bo.id, "a better password")) == "409 key_reused"
+      expect outcome(put_password(keyed, bo.id, "a better password")) == "409 key_reused"
       expect token_status(bo.client) == 200 and login_status("bo", "bo password") == 200
       kill()
       start([])
     }
 
     for password in ["a better password", "yet another password"] {
-      expect refusal(put_password(keyed, ann.id, password)) == "409 already_done"
+      expect outcome(put_password(keyed, ann.id, password)) == "409 already_done"
     }
 
     expect login_status("ann", "a better password") == 200
     expect login_status("ann", "yet another password") == 401
-    fresh = boss.with_header("idempotency-key", "s")
+    fresh = with_key(boss, "s")
     expect put_password(fresh, bo.id, "a better password").status() == 204
     expect token_status(bo.client) == 401
   })
@@ -159,14 +155,14 @@ test "a reset of another member under a used key is refused, and not called done
 
 test "of three resets under one key at once, one is done and the others say which" with scenarios {
   with_server(() => {
-    (keyed, ann, bo) = (admin().with_header("idempotency-key", "r"), sign_up("ann"), sign_up("bo"))
+    (keyed, ann, bo) = (with_key(admin(), "r"), sign_up("ann"), sign_up("bo"))
     people = [ann, ann, bo]
     replies = simulate(only: [], () => tasks.map_index(3, i => {
       put_password(keyed, people[i].id, "a better password")
     }))
 
     is_bo_reset = replies[2].status() == 204
-    expect replies.filter(it => it.status() != 204).map(it => refusal(it)).sorted()
+    expect replies.filter(it => it.status() != 204).map(it => outcome(it)).sorted()
       == [if is_bo_reset { "409 key_reused" } else { "409 already_done" }, "409 key_reused"]
     expect (token_status(ann.client), token_status(bo.client))
       == if is_bo_reset { (200, 401) } else { (401, 200) }
@@ -176,8 +172,8 @@ test "of three resets under one key at once, one is done and the others say whic
 test "a reset's key that an earlier version saved still stops its repeat" with scenarios {
   with_old_data(before_holds, () => {
     (boss, ann) = (member_before_holds("boss").client, member_before_holds("ann"))
-    keyed = boss.with_header("idempotency-key", "r")
-    expect refusal(put_password(keyed, ann.id, "another password")) == "409 already_done"
+    keyed = with_key(boss, "r")
+    expect outcome(put_password(keyed, ann.id, "another password")) == "409 already_done"
     expect token_status(ann.client) == 200
   })
 }
@@ -220,14 +216,14 @@ test "a password that joining refuses can't replace another" with scenarios {
   with_server(() => {
     (name, password) = ("Adébayo-Strauss", "a good password")
     for bad in bad_passwords {
-      expect refusal(try_password("/join", name, bad)) == "400 bad_password"
+      expect outcome(try_password("/join", name, bad)) == "400 bad_password"
     }
 
     joined = try_password("/join", name, password)
     (boss, client) = (admin(), as_user("ade").with_login(joined))
     for bad in bad_passwords {
-      expect refusal(post_password(client, password, bad)) == "400 bad_password"
-      expect refusal(put_password(boss, joined.text_at("id"), bad)) == "400 bad_password"
+      expect outcome(post_password(client, password, bad)) == "400 bad_password"
+      expect outcome(put_password(boss, joined.text_at("id"), bad)) == "400 bad_password"
     }
 
     expect token_status(client) == 200 and login_status(name, password) == 200
@@ -238,11 +234,11 @@ test "a password that joining refuses can't replace another" with scenarios {
 test "someone who isn't staff stores no idempotency key" with scenarios {
   with_server(() => {
     form = "name=ada&password=ada+password"
-    _ = anonymous().with_header("idempotency-key", "1").post("/join", form, :form)
-    login = anonymous().with_header("idempotency-key", "2").post("/login", form, :form)
-    ada = as_user("ada").with_login(login).with_header("idempotency-key", "3")
+    _ = with_key(anonymous(), "1").post("/join", form, :form)
+    login = with_key(anonymous(), "2").post("/login", form, :form)
+    ada = with_key(as_user("ada").with_login(login), "3")
     changed = post_password(ada, "ada password", "a better password")
-    leaving = as_user("ada").with_login(changed).with_header("idempotency-key", "4")
+    leaving = with_key(as_user("ada").with_login(changed), "4")
     expect leaving.post("/logout", "").status() == 204
     expect scenarios.stored_rows("kit_keys_used").is_empty()
   })
@@ -256,8 +252,8 @@ fn restart_with_admin(name: Str, role: Int?) -> Person {
 }
 
 fn expect_outranked(staff: Person, member: Person) {
-  expect refusal(put_role(staff.client, member.id, "member")) == "403 outranked"
-  expect refusal(put_password(staff.client, member.id, "a better password")) == "403 outranked"
+  expect outcome(put_role(staff.client, member.id, "member")) == "403 outranked"
+  expect outcome(put_password(staff.client, member.id, "a better password")) == "403 outranked"
 }
 
 test "a higher admin dismisses a lower, whom the settings don't bring back" with scenarios {
@@ -267,7 +263,7 @@ test "a higher admin dismisses a lower, whom the settings don't bring back" with
     expect_outranked(boss, chief)
 
     expect put_role(chief.client, boss.id, "member").status() == 204
-    fee = boss.client.put("/readers/{boss.id}/fees/2026-11", `{"distributable_kobo":1}`)
+    fee = put_fee(boss.client, boss.id, "2026-11", 1)
     expect fee.status() == 403 and close(boss.client, "2026-11").status() == 403
     expect put_password(chief.client, boss.id, "a better password").status() == 204
 
@@ -326,12 +322,7 @@ test "a bad ADMIN_ROLE stops the service before it touches the data" with scenar
 
 fn member_with_role(name: Str, role: Int) -> Person {
   if role >= 2 { return restart_with_admin(name, role) }
-  person = sign_up(name)
-  if role == 1 {
-    expect put_role(admin(), person.id, "finance").status() == 204
-  }
-
-  person
+  if role == 1 { sign_up_as_finance(name) } else { sign_up(name) }
 }
 
 test "just an admin of a higher role changes another's role or password" with scenarios {

@@ -1,7 +1,7 @@
 import server/scenarios { TestClient, kill, start }
 import ./scenes {
-  add_book, admin, close, put_author, report, set_fee, sign_up, sign_up_as_finance, viewed,
-  with_server,
+  add_book, admin, close, put_author, put_role, report, set_fee, sign_up, sign_up_as_finance,
+  viewed, with_server,
 }
 
 test "a book is added once, and can't be changed even after a crash" with scenarios {
@@ -59,7 +59,7 @@ test "finance and admins see a book's present author, and nobody else does" with
       for member in [ann, cy, ada] { expect member.client.get("/books/1").body == plain_book }
     }
 
-    expect boss.put("/members/{fin.id}/role", `{"role":"member"}`).status() == 204
+    expect put_role(boss, fin.id, "member").status() == 204
     expect fin.client.get("/books/1").body == plain_book
   })
 }

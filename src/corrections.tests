@@ -2,8 +2,9 @@
 import tasks
 import server/scenarios { Reply, TestClient, kill, start }
 import ./scenes {
-  Person, add_book, admin, before_corrections, before_payouts, close, log_in, old_member,
-  put_advance, put_author, put_run, report, set_fee, sign_up, viewed, with_old_data, with_server,
+  Person, add_book, admin, before_corrections, before_payouts, close, log_in, old_member, outcome,
+  put_advance, put_author, put_role, put_run, report, set_fee, sign_up, viewed, with_key,
+  with_old_data, with_server,
 }
 
 data Shop { boss: TestClient, ann: Person, bo: Person, cy: Person, ada: Person }
@@ -69,8 +70,6 @@ fn lines_of(author: Person, month: Str) -> Text {
   author.client.get("/author/months/{month}").json_at("lines")
 }
 
-fn refusal(reply: Reply) -> (Int, Text) { (reply.status(), reply.text_at("error")) }
-
 fn Shop.expect_cy_has_book_1(self) {
   expect books_of(@cy) == [1] and books_of(@ann).is_empty()
   reach = @cy.client.get("/author/books/1/reach")
@@ -133,7 +132,7 @@ test "a corrected book is only added again under its new author" with scenarios 
   with_server(() => {
     shop = open_shop()
     shop.correct(1, shop.cy)
-    expect refusal(add_book(shop.boss, 1, shop.ann, [1_000])) == (409, "book_exists")
+    expect outcome(add_book(shop.boss, 1, shop.ann, [1_000])) == "409 book_exists"
     expect add_book(shop.boss, 1, shop.cy, [1_000]).status() == 200
     shop.expect_cy_has_book_1()
   })
@@ -148,10 +147,10 @@ test "only finance correct a known book, and to another member" with scenarios {
     for id in [cy.id[..], own_id, "nobody"] { expect put_author(boss, 9, id).status() == 404 }
     expect put_author(boss, 1, "nobody").status() == 400
     expect boss.put("/books/1/author", `{}`).status() == 400
-    expect refusal(put_author(boss, 1, own_id)) == (403, "own_payment")
+    expect outcome(put_author(boss, 1, own_id)) == "403 own_payment"
     for member in [cy, ann] {
-      expect boss.put("/members/{member.id}/role", `{"role":"finance"}`).status() == 204
-      expect refusal(put_author(member.client, 1, member.id)) == (403, "own_payment")
+      expect put_role(boss, member.id, "finance").status() == 204
+      expect outcome(put_author(member.client, 1, member.id)) == "403 own_payment"
     }
 
     expect books_of(ann) == [1] and shop.totals("2026-10") == [75_000, 25_000, 0]
@@ -165,7 +164,7 @@ test "only finance correct a known book, and to another member" with scenarios {
 test "a correction that's repeated under its key doesn't undo a later one" with scenarios {
   with_server(() => {
     shop = open_shop()
-    keyed = shop.boss.with_header("idempotency-key", "correction-1")
+    keyed = with_key(shop.boss, "correction-1")
     expect put_author(keyed, 1, shop.bo.id).status() == 204
     shop.correct(1, shop.cy)
     expect put_author(keyed, 1, shop.bo.id).status() == 204
@@ -177,10 +176,9 @@ test "a colleague's repeat of a correction is refused if it names them" with sce
   with_server(() => {
     shop = open_shop()
     Shop { boss, cy, .. } = shop
-    expect boss.put("/members/{cy.id}/role", `{"role":"finance"}`).status() == 204
-    expect put_author(boss.with_header("idempotency-key", "k"), 1, cy.id).status() == 204
-    expect refusal(put_author(cy.client.with_header("idempotency-key", "k"), 1, cy.id))
-      == (403, "own_payment")
+    expect put_role(boss, cy.id, "finance").status() == 204
+    expect put_author(with_key(boss, "k"), 1, cy.id).status() == 204
+    expect outcome(put_author(with_key(cy.client, "k"), 1, cy.id)) == "403 own_payment"
   })
 }
 
@@ -201,7 +199,7 @@ test "a closed month stays as it was, and its earnings move in the next" with sc
     expect shop.totals("2026-11") == [-75_000, 0, 75_000] and shop.totals("2026-12") == [0, 0, 0]
     expect shop.balances() == [75_000, 25_000, 0]
 
-    expect refusal(close(boss, "2026-12")) == (409, "earlier_month_open")
+    expect outcome(close(boss, "2026-12")) == "409 earlier_month_open"
     november = shop.totals("2026-11")
     shop.close("2026-11")
     kill()

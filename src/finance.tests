@@ -2,8 +2,9 @@ import tasks
 import server/scenarios { Reply, TestClient, day, kill, move_clock, start, wait }
 import ./months { Month }
 import ./scenes {
-  Person, add_book, admin, before_holds, close, log_in, member_before_holds, report, set_fee,
-  sign_up, sign_up_as_finance, viewed, with_old_data, with_server,
+  Person, add_book, admin, before_holds, close, log_in, member_before_holds, outcome, put_fee,
+  put_role, report, set_fee, sign_up, sign_up_as_finance, viewed, with_key, with_old_data,
+  with_server,
 }
 
 test "a fee is unallocated until something is read, and can be corrected" with scenarios {
@@ -19,7 +20,7 @@ test "a fee is unallocated until something is read, and can be corrected" with s
 }
 
 fn set_november_fee(staff: TestClient, reader: Person, kobo: Int, key: Str) {
-  set_fee(staff.with_header("idempotency-key", key), reader, "2026-11", kobo)
+  set_fee(with_key(staff, key), reader, "2026-11", kobo)
 }
 
 // Returns a reader's fee for November, and the month's total.
@@ -191,15 +192,13 @@ test "a repeat is the same fee under the same key, however else the key was used
 
     // Fin has used the key for another fee, and boss spells this one differently.
     set_november_fee(fin, ada, 100_000, key)
-    (keyed, path) =
-      (boss.client.with_header("idempotency-key", key), "/readers/{ada.id}/fees/2026-11")
+    (keyed, path) = (with_key(boss.client, key), "/readers/{ada.id}/fees/2026-11")
     expect keyed.put(path, `{ "distributable_kobo": 100000 }`).status() == 204
-    expect keyed.put(path, `{"distributable_kobo":6}`).text_at("error") == "key_reused"
+    expect outcome(put_fee(keyed, ada.id, "2026-11", 6)) == "409 key_reused"
 
     // Boss has been demoted since.
     start(["ADMIN_NAME=chief", "ADMIN_PASSWORD=chief password", "ADMIN_ROLE=3"])
-    expect log_in("chief").client.put("/members/{boss.id}/role", `{"role":"finance"}`).status()
-      == 204
+    expect put_role(log_in("chief").client, boss.id, "finance").status() == 204
     set_november_fee(boss.client, ada, 100_000, key)
     expect november_fees(fin, ada) == (5, 5)
 
@@ -238,9 +237,8 @@ test "whatever fails, a fee and its key are saved together" with scenarios {
   set_time_limit(120s)
   with_server(() => {
     (boss, ada, fin) = (admin(), sign_up("ada"), sign_up_as_finance("fin").client)
-    (keyed, path) = (boss.with_header("idempotency-key", "k"), "/readers/{ada.id}/fees/2026-11")
-    _ = simulate(() => keyed.put(path, `{"distributable_kobo":100000}`))
-    was_saved = boss.get(path).status() == 200
+    _ = simulate(() => put_fee(with_key(boss, "k"), ada.id, "2026-11", 100_000))
+    was_saved = boss.get("/readers/{ada.id}/fees/2026-11").status() == 200
     set_fee(boss, ada, "2026-11", 5)
     set_november_fee(fin, ada, 100_000, "k")
     expect november_fees(boss, ada).0 == if was_saved { 5 } else { 100_000 }
@@ -250,14 +248,9 @@ test "whatever fails, a fee and its key are saved together" with scenarios {
 test "a fee's key that an earlier version saved still stops its sender's repeat" with scenarios {
   with_old_data(before_holds, () => {
     (boss, ada) = (member_before_holds("boss").client, member_before_holds("ada"))
-    set_fee(boss.with_header("idempotency-key", "k"), ada, "2026-10", 100_000)
+    set_fee(with_key(boss, "k"), ada, "2026-10", 100_000)
     expect boss.get("/readers/{ada.id}/fees/2026-10").int_at("distributable_kobo") == 40_000
   })
-}
-
-fn fee_answer(staff: TestClient, reader: Person, month: Str) -> Text {
-  reply = staff.put("/readers/{reader.id}/fees/{month}", `{"distributable_kobo":100}`)
-  if reply.status() == 204 { "204" } else { "{reply.status()} {reply.text_at("error")}" }
 }
 
 test "a fee for a mistyped year is refused, so a reset clock still can't count" with scenarios {
@@ -270,7 +263,7 @@ test "a fee for a mistyped year is refused, so a reset clock still can't count" 
     expect close(staff, "2026-10").status() == 204
 
     for month in ["1926-11", "2009-12", "9999-12"] {
-      expect fee_answer(staff, ada, month) == "400 month_out_of_range"
+      expect outcome(put_fee(staff, ada.id, month, 100)) == "400 month_out_of_range"
       expect staff.get("/readers/{ada.id}/fees/{month}").status() == 404
     }
 
@@ -278,8 +271,11 @@ test "a fee for a mistyped year is refused, so a reset clock still can't count" 
     expect receipt.text_at("dropped.0.reason") == "before_subscription"
     expect ann.client.get("/author/months/2026-11").int_at("lines.size") == 0
 
-    for month in ["2010-01", "2029-01"] { expect fee_answer(staff, cy, month) == "204" }
-    expect fee_answer(staff, cy, "2029-02") == "400 month_out_of_range"
+    for month in ["2010-01", "2029-01"] {
+      expect outcome(put_fee(staff, cy.id, month, 100)) == "204"
+    }
+
+    expect outcome(put_fee(staff, cy.id, "2029-02", 100)) == "400 month_out_of_range"
   })
 }
 
@@ -297,11 +293,11 @@ test "a fee that an earlier version saved for a far month can still be corrected
     // Cy is a subscriber from 1926 for good.
     expect report(cy, [viewed(1, 0, 10, "1970-01")]).int_at("counted") == 1
     for month in ["9999-12", "1926-12"] {
-      expect fee_answer(clerk, cy, month) == "400 month_out_of_range"
+      expect outcome(put_fee(clerk, cy.id, month, 100)) == "400 month_out_of_range"
     }
 
     // His reading is kept under a fee of 0, which can't be told from one that was recorded.
-    expect fee_answer(clerk, cy, "1970-01") == "204"
+    expect outcome(put_fee(clerk, cy.id, "1970-01", 100)) == "204"
   })
 }
 
@@ -318,7 +314,7 @@ test "a new fee is saved just if its month is from 2010 to 24 months ahead in La
     for month in drawn.first_items(20).map(it => "{months.name(it)}")
         + ["2029-03", "2029-04", "2029-05"] {
       is_in_range = "2010-01" <= month <= last
-      expect fee_answer(staff, ada, month)
+      expect outcome(put_fee(staff, ada.id, month, 100))
         == if is_in_range { "204" } else { "400 month_out_of_range" }
       expect staff.get("/readers/{ada.id}/fees/{month}").status()
         == if is_in_range { 200 } else { 404 }

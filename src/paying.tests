@@ -2,8 +2,9 @@ import json
 import tasks
 import server/scenarios { Reply, TestClient, kill, start }
 import ./scenes {
-  Person, add_book, admin, before_payouts, close, log_in, put_advance, put_author, put_run,
-  put_status, report, set_fee, sign_up, viewed, with_old_data, with_server,
+  Person, add_book, admin, before_payouts, close, log_in, outcome, put_advance, put_author,
+  put_role, put_run, put_status, report, set_fee, sign_up, viewed, with_key, with_old_data,
+  with_server,
 }
 
 data Shop { boss: TestClient, ann: Person, bo: Person, ada: Person }
@@ -18,12 +19,6 @@ fn open_shop() -> Shop {
 }
 
 fn Shop.close(self, month: Str) { expect close(@boss, month).status() == 204 }
-
-fn Shop.appoint(self, person: Person) {
-  expect @boss.put("/members/{person.id}/role", `{"role":"finance"}`).status() == 204
-}
-
-fn refusal(reply: Reply) -> (Int, Text) { (reply.status(), reply.text_at("error")) }
 
 // Returns the balances that finance is shown, by name.
 fn balances(staff: TestClient) -> List<(Text, Int)> {
@@ -111,7 +106,7 @@ test "an advance needs a free number, a member and an amount in range" with scen
       expect reply.status() == status and reply.body == saved
     }
 
-    expect refusal(put_advance(boss, number, bo.id, kobo)) == (409, "advance_exists")
+    expect outcome(put_advance(boss, number, bo.id, kobo)) == "409 advance_exists"
     expect balances(boss) == [("ann", -kobo)]
   })
 }
@@ -120,12 +115,12 @@ test "nobody records or cancels their own advance, not even an admin" with scena
   (name, colleague) = each(("ann", "boss"), ("boss", "ann"))
   with_server(() => {
     shop = open_shop()
-    shop.appoint(shop.ann)
+    expect put_role(shop.boss, shop.ann.id, "finance").status() == 204
     (own, other) = (log_in(name), log_in(colleague))
-    expect refusal(put_advance(own.client, 1, own.id, 5)) == (403, "own_payment")
+    expect outcome(put_advance(own.client, 1, own.id, 5)) == "403 own_payment"
     expect put_advance(other.client, 1, own.id, 5).status() == 201
-    expect refusal(put_advance(own.client, 1, own.id, 5)) == (403, "own_payment")
-    expect refusal(own.client.post("/advances/1/cancel", "")) == (403, "own_payment")
+    expect outcome(put_advance(own.client, 1, own.id, 5)) == "403 own_payment"
+    expect outcome(own.client.post("/advances/1/cancel", "")) == "403 own_payment"
     expect owed_and_recoverable(shop.boss) == (0, 5)
   })
 }
@@ -135,7 +130,7 @@ test "a run pays those who have the minimum, once, and carries the rest forward"
     shop = open_shop()
     Shop { boss, ann, ada, .. } = shop
     expect shop.account(ann) == [0, 0, 0, 0, 0]
-    expect refusal(put_run(boss, 1, 1, 0)) == (409, "nothing_closed")
+    expect outcome(put_run(boss, 1, 1, 0)) == "409 nothing_closed"
     shop.close("2026-10")
     expect pay(boss, 1, 30_000, 333) == [("ann", (75_000, 2_497, 72_503))]
     expect boss.get("/payouts/1").body
@@ -154,8 +149,8 @@ test "a run pays those who have the minimum, once, and carries the rest forward"
     expect again.status() == 200 and payments(again).is_empty()
     expect again.text_at("through") == "2026-10"
     expect pay(boss, 3, 30_000, 500) == [("bo", (30_000, 1_500, 28_500))]
-    expect refusal(put_run(boss, 3, 1, 500)) == (409, "payout_exists")
-    expect refusal(put_run(boss, 3, 30_000, 501)) == (409, "payout_exists")
+    expect outcome(put_run(boss, 3, 1, 500)) == "409 payout_exists"
+    expect outcome(put_run(boss, 3, 30_000, 501)) == "409 payout_exists"
   })
 }
 
@@ -179,7 +174,7 @@ test "of two runs at the same moment, one pays everything and the other nothing"
   with_server(() => {
     shop = open_shop()
     shop.close("2026-10")
-    shop.appoint(shop.ada)
+    expect put_role(shop.boss, shop.ada.id, "finance").status() == 204
     staff = [shop.boss, shop.ada.client]
     runs = simulate(only: [], () => tasks.map_index(2, i => put_run(staff[i], i + 1, 1, 0)))
     expect runs.all(run => run.status() == 201)
@@ -212,7 +207,7 @@ test "a payment that fails, even after it was paid, goes back to the balance onc
     }
 
     expect balances(boss) == [("ann", 75_000)]
-    expect refusal(put_status(boss, 1, ann, "paid")) == (409, "already_failed")
+    expect outcome(put_status(boss, 1, ann, "paid")) == "409 already_failed"
 
     // Repeating the run shows the failure, and doesn't pay it again.
     again = put_run(boss, 1, 1, 500)
@@ -238,15 +233,15 @@ test "staff may make a run that pays themselves, but not set their own status" w
     shop = open_shop()
     Shop { boss, ann, bo, ada } = shop
     shop.close("2026-10")
-    shop.appoint(ann)
+    expect put_role(shop.boss, ann.id, "finance").status() == 204
     expect pay(ann.client, 1, 1, 0).size == 2
     expect put_status(ann.client, 1, bo, "paid").status() == 204
     run = boss.get("/payouts/1")
     for status in ["failed", "paid"] {
-      expect refusal(put_status(ann.client, 1, ann, status)) == (403, "own_payment")
+      expect outcome(put_status(ann.client, 1, ann, status)) == "403 own_payment"
     }
 
-    expect refusal(put_advance(ann.client, 1, ann.id, 1)) == (403, "own_payment")
+    expect outcome(put_advance(ann.client, 1, ann.id, 1)) == "403 own_payment"
     expect bo.client.get("/payouts/1").status() == 403
     expect put_run(bo.client, 1, 1, 0).status() == 403
     expect bo.client.get("/balances").status() == 403
@@ -279,7 +274,7 @@ test "an admin who is an author can't set their own status either" with scenario
     _ = report(shop.ada, [viewed(3, 0, 1_000, "2026-10")])
     shop.close("2026-10")
     expect pay(shop.boss, 1, 50_000, 0) == [("boss", (50_000, 0, 50_000))]
-    expect refusal(put_status(shop.boss, 1, boss, "failed")) == (403, "own_payment")
+    expect outcome(put_status(shop.boss, 1, boss, "failed")) == "403 own_payment"
   })
 }
 
@@ -325,7 +320,7 @@ test "advances come off a run, and a cancelled one stays cancelled and listed" w
       expect put_advance(boss, 1, ann.id, 60_000).status() == status
     }
 
-    expect refusal(put_advance(boss, 1, ann.id, 61_000)) == (409, "advance_exists")
+    expect outcome(put_advance(boss, 1, ann.id, 61_000)) == "409 advance_exists"
     expect put_advance(boss, 2, bo.id, 40_000).status() == 201
     expect owed_and_recoverable(boss) == (0, 100_000)
     shop.close("2026-10")
@@ -410,7 +405,7 @@ test "a run that's repeated under its key gets its first answer, and pays nothin
   with_server(() => {
     shop = open_shop()
     shop.close("2026-10")
-    keyed = shop.boss.with_header("idempotency-key", "run-1")
+    keyed = with_key(shop.boss, "run-1")
     first = put_run(keyed, 1, 1, 0)
     expect put_status(shop.boss, 1, shop.ann, "failed").status() == 204
     again = put_run(keyed, 1, 1, 0)

@@ -1,5 +1,7 @@
 import server/scenarios { TestClient }
-import ./scenes { Person, add_book, admin, report, set_fee, sign_up, viewed, with_server, log_in }
+import ./scenes {
+  Person, add_book, admin, log_in, report, set_fee, sign_up, viewed, with_key, with_server,
+}
 
 test "overlapping views from two devices are merged, and the others are dropped" with scenarios {
   with_server(() => {
@@ -138,7 +140,7 @@ test "a report that's sent again is judged afresh, even under the same idempoten
     with scenarios {
   with_server(() => {
     (staff, ada) = (admin(), sign_up("ada"))
-    phone = Person { ..ada, client: ada.client.with_header("idempotency-key", "report-1") }
+    phone = Person { ..ada, client: with_key(ada.client, "report-1") }
     set_fee(staff, ada, "2027-01", 1_000)
     early = [viewed(1, 0, 100, "2027-01")]
     expect report(phone, early).text_at("dropped.0.reason") == "unknown_book"

@@ -45,8 +45,25 @@ pub fn admin() -> TestClient { log_in("boss").client }
 
 pub fn sign_up_as_finance(name: Str) -> Person {
   person = sign_up(name)
-  expect admin().put("/members/{person.id}/role", `{"role":"finance"}`).status() == 204
+  expect put_role(admin(), person.id, "finance").status() == 204
   person
+}
+
+pub fn with_key(client: TestClient, key: Str) -> TestClient {
+  client.with_header("idempotency-key", key)
+}
+
+// Returns a reply's status, with its code if it's a refusal, as in "204" or "409 key_reused".
+pub fn outcome(reply: Reply) -> Text {
+  if reply.status() < 400 {
+    "{reply.status()}"
+  } else {
+    "{reply.status()} {reply.text_at("error")}"
+  }
+}
+
+pub fn put_role(staff: TestClient, id: Str, role: Str) -> Reply {
+  staff.put("/members/{id}/role", json.object().put("role", role).finish())
 }
 
 pub fn post_password(client: TestClient, current: Str, new: Str) -> Reply {
@@ -92,9 +109,13 @@ pub fn put_author(staff: TestClient, id: Int, author: Str) -> Reply {
   staff.put("/books/{id}/author", json.object().put("author", author).finish())
 }
 
+pub fn put_fee(staff: TestClient, reader: Str, month: Str, kobo: Int) -> Reply {
+  body = json.object().put("distributable_kobo", kobo)
+  staff.put("/readers/{reader}/fees/{month}", body.finish())
+}
+
 pub fn set_fee(staff: TestClient, reader: Person, month: Str, kobo: Int) {
-  body = json.object().put("distributable_kobo", kobo).finish()
-  expect staff.put("/readers/{reader.id}/fees/{month}", body).status() == 204
+  expect put_fee(staff, reader.id, month, kobo).status() == 204
 }
 
 // A view at the start of a month such as "2027-01", which was just slow enough to count.

@@ -1,9 +1,8 @@
 // Staff send a few writes under a few keys, in any order, and a model says what each should do.
-import json
 import server/scenarios { Reply, TestClient, anonymous, as_user, kill, start }
 import ./scenes {
-  Person, add_book, admin, log_in, post_password, put_author, put_password, set_fee, sign_up,
-  sign_up_as_finance, with_server,
+  Person, add_book, admin, log_in, outcome, post_password, put_author, put_fee, put_password,
+  put_role, sign_up, sign_up_as_finance, with_key, with_server,
 }
 
 type Key = k | j
@@ -19,19 +18,12 @@ type Write = fee(SmallFee) | author(Correction)
 type Step = send(by_fin: Bool, Key?, Write) | again(by_fin: Bool, u8) | restart
 
 fn under(client: TestClient, key: Key?) -> TestClient {
-  if key is some(sent) { client.with_header("idempotency-key", sent.name) } else { copy client }
-}
-
-fn outcome(reply: Reply) -> Text {
-  if reply.status() == 204 { "204" } else { "{reply.status()} {reply.text_at("error")}" }
+  if key is some(sent) { with_key(client, sent.name) } else { copy client }
 }
 
 fn send(staff: TestClient, write: Write, people: [Person]) -> Reply {
   match write {
-    :fee(fee) => staff.put(
-      "/readers/{people[Int(fee.reader)].id}/fees/2027-0{fee.month}",
-      json.object().put("distributable_kobo", fee.kobo).finish(),
-    )
+    :fee(fee) => put_fee(staff, people[Int(fee.reader)].id, "2027-0{fee.month}", fee.kobo)
     :author(it) => put_author(staff, it.book, people[Int(it.author)].id)
   }
 }
@@ -167,7 +159,7 @@ test "a reset is called done just if that admin reset that member under that key
         }
         :set_role(by_chief, key, who) => {
           staff = under(if by_chief { chief } else { boss }, key)
-          reply = staff.put("/members/{people[Int(who)].id}/role", `{"role":"member"}`)
+          reply = put_role(staff, people[Int(who)].id, "member")
           is_first_use = used.get_or_insert((by_chief, key), (false, who)) == (false, who)
           expect outcome(reply) == if is_first_use { "204" } else { "409 key_reused" }
         }
