@@ -2,30 +2,11 @@
 import tasks
 import server/scenarios { Reply, TestClient, kill, start }
 import ./scenes {
-  Person, add_book, admin, before_corrections, before_payouts, close, log_in, old_member, outcome,
-  put_advance, put_author, put_role, put_run, report, set_fee, sign_up, viewed, with_key,
+  Person, add_book, before_corrections, before_payouts, close, log_in, member_before_corrections,
+  outcome, put_advance, put_author, put_role, report, set_fee, sign_up, viewed, with_key,
   with_old_data, with_server,
 }
-
-data Shop { boss: TestClient, ann: Person, bo: Person, cy: Person, ada: Person }
-
-// Book 1 is under Ann and book 2 under Bo, and Ada reads this many words of each in October.
-fn open_shop(fee: Int = 100_000, words: (Int, Int) = (750, 250)) -> Shop {
-  boss = admin()
-  [ann, bo, cy] = ["ann", "bo", "cy"].map(name => sign_up(name)) else panic("there are three")
-  expect ann.id < bo.id < cy.id
-  ada = sign_up("ada")
-  _ = (add_book(boss, 1, ann, [1_000]), add_book(boss, 2, bo, [1_000]))
-  set_fee(boss, ada, "2026-10", fee)
-  _ = report(ada, [viewed(1, 0, words.0, "2026-10"), viewed(2, 0, words.1, "2026-10")])
-  Shop { boss, ann, bo, cy, ada }
-}
-
-fn Shop.correct(self, id: Int, author: Person) {
-  expect put_author(@boss, id, author.id).status() == 204
-}
-
-fn Shop.close(self, month: Str) { expect close(@boss, month).status() == 204 }
+import ./shop { Shop, lines_of, open_shop }
 
 // Returns Ann's, Bo's and Cy's totals for the month. Finance sees the same.
 fn Shop.totals(self, month: Str) -> List<Int> {
@@ -53,21 +34,9 @@ fn Shop.statements(self, month: Str) -> List<Text> {
     + [@boss.get("/months/{month}").body]
 }
 
-// Makes a run with no tax, and returns each payment's name and gross.
-fn Shop.pay(self, number: Int) -> List<(Text, Int)> {
-  run = put_run(@boss, number, 1, 0)
-  List.filled_by(run.int_at("payments.size"), i => {
-    (run.text_at("payments.{i}.name"), run.int_at("payments.{i}.gross_kobo"))
-  })
-}
-
 fn books_of(author: Person) -> List<Int> {
   list = author.client.get("/author/books")
   List.filled_by(list.int_at("books.size"), i => list.int_at("books.{i}.id"))
-}
-
-fn lines_of(author: Person, month: Str) -> Text {
-  author.client.get("/author/months/{month}").json_at("lines")
 }
 
 fn Shop.expect_cy_has_book_1(self) {
@@ -267,7 +236,8 @@ test "what the wrong author was paid is owed back, however often the book moves"
 }
 
 // Finance may have recorded such an advance before runs held money back by themselves.
-test "an advance keeps a run from paying the wrong author before the close" with scenarios {
+test "an advance that only held money back is cancelled, and the former author owes nothing"
+    with scenarios {
   with_server(() => {
     shop = open_shop()
     shop.close("2026-10")
@@ -314,13 +284,12 @@ test "whatever fails, a correction that's retried moves the money once" with sce
 
 test "a book that was saved before corrections existed can be corrected" with scenarios {
   with_old_data(before_corrections, () => {
-    boss = log_in("clerk").client
     shop = Shop {
-      boss,
-      ann: old_member(boss, "ann", "m06648fec5d6eb2970c2c32036273b34a"),
-      bo: old_member(boss, "bo", "m06648fec5dba5180bcea671bd6cbd0ac"),
-      cy: old_member(boss, "cy", "m06648fec5df62815d4752e9ade7d342d"),
-      ada: old_member(boss, "ada", "m06648fec5e31fb9ab8e9c6116cf9bfe1"),
+      boss: log_in("clerk").client,
+      ann: member_before_corrections("ann"),
+      bo: member_before_corrections("bo"),
+      cy: member_before_corrections("cy"),
+      ada: member_before_corrections("ada"),
     }
 
     expect shop.totals("2026-10") == [75_000, 25_000, 0]

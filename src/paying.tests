@@ -2,23 +2,10 @@ import json
 import tasks
 import server/scenarios { Reply, TestClient, kill, start }
 import ./scenes {
-  Person, add_book, admin, before_payouts, close, log_in, outcome, put_advance, put_author,
-  put_role, put_run, put_status, report, set_fee, sign_up, viewed, with_key, with_old_data,
-  with_server,
+  Person, add_book, before_payouts, close, log_in, outcome, put_advance, put_author, put_role,
+  put_run, put_status, report, set_fee, viewed, with_key, with_old_data, with_server,
 }
-
-data Shop { boss: TestClient, ann: Person, bo: Person, ada: Person }
-
-// Ada's fee for October gives Ann 75,000 kobo and Bo 25,000. No month is closed.
-fn open_shop() -> Shop {
-  (boss, ann, bo, ada) = (admin(), sign_up("ann"), sign_up("bo"), sign_up("ada"))
-  _ = (add_book(boss, 1, ann, [1_000]), add_book(boss, 2, bo, [1_000]))
-  set_fee(boss, ada, "2026-10", 100_000)
-  _ = report(ada, [viewed(1, 0, 750, "2026-10"), viewed(2, 0, 250, "2026-10")])
-  Shop { boss, ann, bo, ada }
-}
-
-fn Shop.close(self, month: Str) { expect close(@boss, month).status() == 204 }
+import ./shop { Shop, amounts, open_shop, pay, payments }
 
 // Returns the balances that finance is shown, by name.
 fn balances(staff: TestClient) -> List<(Text, Int)> {
@@ -40,31 +27,10 @@ fn Shop.account(self, author: Person) -> List<Int> {
   ["earned", "advanced", "paid", "pending", "balance"].map(name => own.int_at("{name}_kobo"))
 }
 
-type Amounts = (Int, Int, Int)  // gross, tax and net
-
-// `at` is empty, or a path that ends in a dot.
-fn amounts(reply: Reply, at: Str) -> Amounts {
-  (reply.int_at("{at}gross_kobo"), reply.int_at("{at}tax_kobo"), reply.int_at("{at}net_kobo"))
-}
-
-// Returns a run's payments, by name.
-fn payments(run: Reply) -> List<(Text, Amounts)> {
-  lines = List.filled_by(run.int_at("payments.size"), i => "payments.{i}.")
-  expect lines.map(at => run.text_at("{at}author")).is_sorted()
-  lines.map(at => (run.text_at("{at}name"), amounts(run, at))).sorted()
-}
-
-// Makes a new run, and returns its payments.
-fn pay(staff: TestClient, number: Int, minimum: Int, tax_rate: Int) -> List<(Text, Amounts)> {
-  run = put_run(staff, number, minimum, tax_rate)
-  expect run.status() == 201 and staff.get("/payouts/{number}").body == run.body
-  payments(run)
-}
-
 test "a balance is closed earnings less the advances that aren't cancelled" with scenarios {
   with_server(() => {
     shop = open_shop()
-    Shop { boss, ann, bo, ada } = shop
+    Shop { boss, ann, bo, ada, .. } = shop
     expect boss.get("/balances").body == `{"owed_kobo":0,"recoverable_kobo":0,"authors":[]}`
     shop.close("2026-10")
     expect balances(boss) == [("ann", 75_000), ("bo", 25_000)]
@@ -231,7 +197,7 @@ test "a payment that fails, even after it was paid, goes back to the balance onc
 test "staff may make a run that pays themselves, but not set their own status" with scenarios {
   with_server(() => {
     shop = open_shop()
-    Shop { boss, ann, bo, ada } = shop
+    Shop { boss, ann, bo, ada, .. } = shop
     shop.close("2026-10")
     expect put_role(shop.boss, ann.id, "finance").status() == 204
     expect pay(ann.client, 1, 1, 0).size == 2
@@ -281,7 +247,7 @@ test "an admin who is an author can't set their own status either" with scenario
 test "an adjustment counts once it's closed, and is recovered from later earnings" with scenarios {
   with_server(() => {
     shop = open_shop()
-    Shop { boss, ann, bo, ada } = shop
+    Shop { boss, ann, bo, ada, .. } = shop
     shop.close("2026-10")
     expect pay(boss, 1, 1, 0) == [("ann", (75_000, 0, 75_000)), ("bo", (25_000, 0, 25_000))]
     for author in [ann, bo] { expect put_status(boss, 1, author, "paid").status() == 204 }
@@ -353,7 +319,7 @@ test "runs overlap with a failure, an advance, a close and a repeat" with scenar
   set_time_limit(120s)
   with_server(() => {
     shop = open_shop()
-    Shop { boss, ann, bo, ada } = shop
+    Shop { boss, ann, bo, ada, .. } = shop
     shop.close("2026-10")
     _ = pay(boss, 1, 30_000, 0)
     set_fee(boss, ada, "2026-11", 8_000)
@@ -415,26 +381,12 @@ test "a run that's repeated under its key gets its first answer, and pays nothin
   })
 }
 
-// Returns an author's balance and what's held of it. Their account and finance's list agree.
-fn Shop.held(self, author: Person) -> (Int, Int) {
-  (own, list) = (author.client.get("/author/account"), @boss.get("/balances"))
-  expect @boss.get("/authors/{author.id}/account").body == own.body
-  listed = Map.of_pairs(List.filled_by(list.int_at("authors.size"), i => {
-    amounts = (list.int_at("authors.{i}.balance_kobo"), list.int_at("authors.{i}.held_kobo"))
-    (list.text_at("authors.{i}.author"), amounts)
-  }))
-
-  shown = (own.int_at("balance_kobo"), own.int_at("held_kobo"))
-  expect shown == (listed.get(author.id) else (0, 0))
-  shown
-}
-
 test "a run holds what a corrected book is taking back, until it's settled" with scenarios {
   with_server(() => {
-    (shop, cy) = (open_shop(), sign_up("cy"))
-    Shop { boss, ann, bo, .. } = shop
+    shop = open_shop()
+    Shop { boss, ann, bo, cy, .. } = shop
     shop.close("2026-10")
-    expect put_author(boss, 1, cy.id).status() == 204
+    shop.correct(1, cy)
     expect pay(boss, 1, 1, 0) == [("bo", (25_000, 0, 25_000))]
     expect shop.held(ann) == (75_000, 75_000) and shop.held(bo) == (0, 0)
 
@@ -443,7 +395,7 @@ test "a run holds what a corrected book is taking back, until it's settled" with
       expect shop.held(ann) == (0, 0)
       expect pay(boss, 2, 1, 0) == [("cy", (75_000, 0, 75_000))]
     } else {
-      expect put_author(boss, 1, ann.id).status() == 204
+      shop.correct(1, ann)
       expect pay(boss, 2, 1, 0) == [("ann", (75_000, 0, 75_000))]
     }
   })
@@ -453,7 +405,7 @@ test "what's held still counts as owed" with scenarios {
   with_server(() => {
     shop = open_shop()
     shop.close("2026-10")
-    expect put_author(shop.boss, 1, sign_up("cy").id).status() == 204
+    shop.correct(1, shop.cy)
     expect shop.held(shop.ann) == (75_000, 75_000) and shop.held(shop.bo) == (25_000, 0)
     expect owed_and_recoverable(shop.boss) == (100_000, 0)
   })
@@ -462,7 +414,7 @@ test "what's held still counts as owed" with scenarios {
 test "a run holds what a refund is taking back, and its minimum is for the rest" with scenarios {
   with_server(() => {
     shop = open_shop()
-    Shop { boss, ann, bo, ada } = shop
+    Shop { boss, ann, bo, ada, .. } = shop
     shop.close("2026-10")
     set_fee(boss, ada, "2026-10", 0)
     expect pay(boss, 1, 1, 0).is_empty()
@@ -485,7 +437,7 @@ test "a run holds what a refund is taking back, and its minimum is for the rest"
 test "a run holds what late reading is taking back, despite open royalties" with scenarios {
   with_server(() => {
     shop = open_shop()
-    Shop { boss, ann, bo, ada } = shop
+    Shop { boss, ann, bo, ada, .. } = shop
     shop.close("2026-10")
     set_fee(boss, ada, "2026-11", 40_000)
     _ = report(ada, [viewed(2, 250, 750, "2026-10"), viewed(1, 750, 1_000, "2026-11")])
@@ -502,7 +454,7 @@ test "no more is held than the balance, and nothing of one that's 0 or less" wit
     Shop { boss, ann, .. } = shop
     shop.close("2026-10")
     expect pay(boss, 1, 1, 0) == [("ann", (75_000, 0, 75_000)), ("bo", (25_000, 0, 25_000))]
-    expect put_author(boss, 1, sign_up("cy").id).status() == 204
+    shop.correct(1, shop.cy)
     expect shop.held(ann) == (0, 0)
 
     expect put_status(boss, 1, ann, "failed").status() == 204
@@ -518,8 +470,8 @@ test "no more is held than the balance, and nothing of one that's 0 or less" wit
 test "a run overlaps with a refund and a corrected author, and nothing is lost" with scenarios {
   set_time_limit(120s)
   with_server(() => {
-    (shop, cy) = (open_shop(), sign_up("cy"))
-    Shop { boss, ann, bo, ada } = shop
+    shop = open_shop()
+    Shop { boss, ann, bo, cy, ada } = shop
     shop.close("2026-10")
     simulate(only: [], () => _ = tasks.map_index(3, i => match i {
       0 => expect put_run(boss, 1, 1, 0).status() == 201
@@ -532,7 +484,7 @@ test "a run overlaps with a refund and a corrected author, and nothing is lost" 
     expect paid is [75_000, 25_000] | [30_000, 10_000] | [25_000] | [10_000]
     expect pay(boss, 2, 1, 0).is_empty()
 
-    expect put_author(boss, 1, ann.id).status() == 204
+    shop.correct(1, ann)
     set_fee(boss, ada, "2026-10", 100_000)
     _ = pay(boss, 3, 1, 0)
     expect shop.account(ann) == [75_000, 0, 0, 75_000, 0]

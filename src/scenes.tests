@@ -76,13 +76,23 @@ pub fn put_password(staff: TestClient, id: Str, password: Str) -> Reply {
 }
 
 // Signs in as a member of the old data, whose ids are fixed.
-pub fn old_member(clerk: TestClient, name: Str, id: Str) -> Person {
-  expect put_password(clerk, id, "{name} password").status() == 204
+fn old_member(name: Str, id: Str) -> Person {
+  expect put_password(log_in("clerk").client, id, "{name} password").status() == 204
   log_in(name)
 }
 
+pub fn member_before_corrections(name: Str) -> Person {
+  old_member(name, match name {
+    "ann" => "m06648fec5d6eb2970c2c32036273b34a"
+    "bo" => "m06648fec5dba5180bcea671bd6cbd0ac"
+    "cy" => "m06648fec5df62815d4752e9ade7d342d"
+    "ada" => "m06648fec5e31fb9ab8e9c6116cf9bfe1"
+    else => panic("no test needs them")
+  })
+}
+
 pub fn member_before_holds(name: Str) -> Person {
-  old_member(log_in("clerk").client, name, match name {
+  old_member(name, match name {
     "boss" => "m066492aee2e888d0a14f4a051e5f4cd1"
     "ann" => "m066492aee341e87af37a595ef17570ba"
     "cy" => "m066492aee394ae5b663f22e69e76bdbf"
