@@ -6,6 +6,7 @@ import ./scenes {
   put_fee, put_password, put_role, report, set_fee, sign_up, sign_up_as_finance, viewed, with_key,
   with_old_data, with_server,
 }
+import ./shop { Shop, open_shop }
 
 test "only an admin appoints and dismisses finance staff" with scenarios {
   with_server(() => {
@@ -339,5 +340,36 @@ test "just an admin of a higher role changes another's role or password" with sc
     expect put_role(ada.client, obi.id, "finance").status() == status
     role = try_password("/login", "obi", password).int_at("role")
     expect role == if is_allowed { 1 } else { obi_role }
+  })
+}
+
+test "a refused reset leaves its key free, and a used key comes before other refusals"
+    with scenarios {
+  with_server(() => {
+    (shop, fin) = (open_shop(), sign_up_as_finance("fin").client)
+    Shop { boss, ann, bo, .. } = shop
+    shop.close("2026-10")
+    (keyed, ade, good) = (with_key(boss, "r"), sign_up("adebayo-strauss"), "a better password")
+    expect outcome(put_password(keyed, ade.id, "adebayo-strauss")) == "400 bad_password"
+    expect token_status(ade.client) == 200
+    expect outcome(put_password(keyed, bo.id, good)) == "204"
+
+    expect outcome(put_password(keyed, "nobody", good)) == "409 key_reused"
+    expect outcome(put_password(keyed, scenes.log_in("boss").id, good)) == "409 key_reused"
+    expect outcome(put_password(keyed, ann.id, "x")) == "409 key_reused"
+    expect outcome(put_password(keyed, bo.id, "x")) == "409 already_done"
+    expect put_password(with_key(fin, "r"), bo.id, good).status() == 403
+  })
+}
+
+test "logging out ends just that session, even after a restart" with scenarios {
+  with_server(() => {
+    shop = open_shop()
+    shop.close("2026-10")
+    (first, second) = (shop.ada.client, scenes.log_in("ada").client)
+    expect first.post("/logout", "").status() == 204
+    kill()
+    start([])
+    expect first.get("/books/1").status() == 401 and second.get("/books/1").status() == 200
   })
 }

@@ -3,10 +3,10 @@ import tasks
 import server/scenarios { Reply, TestClient, kill, start }
 import ./scenes {
   Person, add_book, before_corrections, before_payouts, close, log_in, member_before_corrections,
-  outcome, put_advance, put_author, put_role, report, set_fee, sign_up, viewed, with_key,
-  with_old_data, with_server,
+  outcome, put_advance, put_author, put_role, report, set_fee, sign_up, sign_up_as_finance, viewed,
+  with_key, with_old_data, with_server,
 }
-import ./shop { Shop, lines_of, open_shop }
+import ./shop { Shop, lines_of, october_adjustment, open_shop }
 
 // Returns Ann's, Bo's and Cy's totals for the month. Finance sees the same.
 fn Shop.totals(self, month: Str) -> List<Int> {
@@ -151,11 +151,6 @@ test "a colleague's repeat of a correction is refused if it names them" with sce
   })
 }
 
-fn october_adjustment(words: Int, kobo: Int) -> Text {
-  `[{"book":1,"chapter":1,"month":"2026-10","kind":"adjustment",`
-    + "\"words\":{words},\"kobo\":{kobo}}]"
-}
-
 test "a closed month stays as it was, and its earnings move in the next" with scenarios {
   with_server(() => {
     shop = open_shop()
@@ -163,8 +158,8 @@ test "a closed month stays as it was, and its earnings move in the next" with sc
     shop.close("2026-10")
     october = shop.statements("2026-10")
     shop.correct(1, cy)
-    expect lines_of(ann, "2026-11") == october_adjustment(-750, -75_000)
-    expect lines_of(cy, "2026-11") == october_adjustment(750, 75_000)
+    expect lines_of(ann, "2026-11") == "[{october_adjustment(1, -750, -75_000)}]"
+    expect lines_of(cy, "2026-11") == "[{october_adjustment(1, 750, 75_000)}]"
     expect shop.totals("2026-11") == [-75_000, 0, 75_000] and shop.totals("2026-12") == [0, 0, 0]
     expect shop.balances() == [75_000, 25_000, 0]
 
@@ -187,8 +182,8 @@ test "late reading goes to the new author alone, before a correction or after it
     if not is_reported_first { shop.correct(1, shop.cy) }
     _ = report(shop.ada, [viewed(1, 750, 1_000, "2026-10")])
     shop.correct(1, shop.cy)
-    expect lines_of(shop.ann, "2026-11") == october_adjustment(-750, -75_000)
-    expect lines_of(shop.cy, "2026-11") == october_adjustment(1_000, 80_000)
+    expect lines_of(shop.ann, "2026-11") == "[{october_adjustment(1, -750, -75_000)}]"
+    expect lines_of(shop.cy, "2026-11") == "[{october_adjustment(1, 1_000, 80_000)}]"
     shop.close("2026-11")
     expect shop.balances() == [0, 20_000, 80_000]
   })
@@ -308,5 +303,42 @@ test "what a book earned before payouts existed moves too" with scenarios {
     expect close(clerk, "2026-11").status() == 204
     expect cy.client.get("/author/account").int_at("balance_kobo") == 75_000
     expect clerk.get("/balances").int_at("owed_kobo") == 100_000
+  })
+}
+
+test "a corrected author and a refund on one statement hold from the former author alone"
+    with scenarios {
+  with_server(() => {
+    shop = open_shop()
+    Shop { boss, ann, bo, ada, .. } = shop
+    shop.close("2026-10")
+    shop.correct(1, bo)
+    set_fee(boss, ada, "2026-10", 40_000)
+    expect lines_of(ann, "2026-11") == "[{october_adjustment(1, -750, -75_000)}]"
+    expect lines_of(bo, "2026-11")
+      == "[{october_adjustment(1, 750, 30_000)},{october_adjustment(2, 0, -15_000)}]"
+    expect shop.held(ann) == (75_000, 75_000) and shop.held(bo) == (25_000, 0)
+
+    expect shop.pay(1) == [("bo", 25_000)]
+    shop.close("2026-11")
+    expect shop.pay(2) == [("bo", 15_000)]
+  })
+}
+
+test "a repeated correction is refused if its sender has used the key for another" with scenarios {
+  with_server(() => {
+    (shop, fin) = (open_shop(), sign_up_as_finance("fin").client)
+    Shop { boss, ann, bo, cy, .. } = shop
+    shop.close("2026-10")
+    expect outcome(put_author(with_key(boss, "c"), 1, cy.id)) == "204"
+    expect outcome(put_author(with_key(fin, "c"), 2, ann.id)) == "204"
+    shop.correct(1, bo)
+    kill()
+    start([])
+
+    expect outcome(put_author(with_key(boss, "c"), 1, cy.id)) == "204"
+    expect outcome(put_author(with_key(fin, "c"), 1, cy.id)) == "409 key_reused"
+    expect books_of(bo) == [1] and books_of(ann) == [2]
+    expect shop.held(ann) == (75_000, 50_000) and shop.held(bo) == (25_000, 0)
   })
 }

@@ -6,6 +6,7 @@ import ./scenes {
   put_role, report, set_fee, sign_up, sign_up_as_finance, viewed, with_key, with_old_data,
   with_server,
 }
+import ./shop { Shop, open_shop }
 
 test "a fee is unallocated until something is read, and can be corrected" with scenarios {
   with_server(() => {
@@ -319,5 +320,23 @@ test "a new fee is saved just if its month is from 2010 to 24 months ahead in La
       expect staff.get("/readers/{ada.id}/fees/{month}").status()
         == if is_in_range { 200 } else { 404 }
     }
+  })
+}
+
+test "a refused fee leaves its key free, and a saved one uses up only its sender's" with scenarios {
+  with_server(() => {
+    (shop, fin) = (open_shop(), sign_up_as_finance("fin").client)
+    Shop { boss, bo, ada, .. } = shop
+    shop.close("2026-10")
+    keyed = with_key(boss, "k")
+    expect outcome(put_fee(keyed, ada.id, "1926-11", 5_000)) == "400 month_out_of_range"
+    expect put_fee(keyed, "nobody", "1926-11", 5_000).status() == 404
+    expect outcome(put_fee(keyed, ada.id, "2026-11", 5_000)) == "204"
+    expect november_fees(boss, ada) == (5_000, 5_000)
+
+    expect outcome(put_fee(keyed, ada.id, "1926-11", 5_000)) == "409 key_reused"
+    expect outcome(put_fee(with_key(fin, "k"), ada.id, "1926-11", 5_000))
+      == "400 month_out_of_range"
+    expect put_fee(with_key(bo.client, "k"), ada.id, "2026-11", 5_000).status() == 403
   })
 }

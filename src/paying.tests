@@ -491,3 +491,44 @@ test "a run overlaps with a refund and a corrected author, and nothing is lost" 
     expect shop.account(bo) == [25_000, 0, 0, 25_000, 0]
   })
 }
+
+test "cancelling an advance frees only what a refund isn't taking back" with scenarios {
+  with_server(() => {
+    shop = open_shop()
+    Shop { boss, ann, ada, .. } = shop
+    shop.close("2026-10")
+    expect put_advance(boss, 1, ann.id, 60_000).status() == 201
+    set_fee(boss, ada, "2026-10", 40_000)
+    expect shop.held(ann) == (15_000, 15_000)
+    expect shop.pay(1, minimum: 15_000).is_empty()
+
+    expect boss.post("/advances/1/cancel", "").status() == 204
+    expect shop.held(ann) == (75_000, 45_000)
+    expect shop.pay(2, minimum: 30_001).is_empty()
+    expect shop.pay(3, minimum: 30_000) == [("ann", 30_000)]
+  })
+}
+
+test "an author earns from their own fee, and a blank month closes with a later one"
+    with scenarios {
+  with_server(() => {
+    shop = open_shop()
+    Shop { boss, ann, .. } = shop
+    shop.close("2026-10")
+    set_fee(boss, ann, "2026-12", 9_000)
+    _ = report(ann, [viewed(1, 0, 200, "2026-12"), viewed(2, 0, 100, "2026-12")])
+    shop.close("2026-12")
+    expect boss.get("/months/2026-11").body
+      == `{"month":"2026-11","closed":true,`
+        + `"this_month":{"distributable_kobo":0,"earned_kobo":0,"unallocated_kobo":0},`
+        + `"adjustments":[],"authors":[]}`
+
+    expect shop.pay(1) == [("ann", 81_000), ("bo", 28_000)]
+    expect boss.get("/payouts/1").text_at("through") == "2026-12"
+    expect ann.client.get("/author/account").json_at("months")
+      == `[{"month":"2026-10","total_kobo":75000},{"month":"2026-12","total_kobo":6000}]`
+    reach = ann.client.get("/author/books/1/reach")
+    expect ["readers", "finished", "words_read"].map(it => reach.int_at("chapters.0.{it}"))
+      == [2, 0, 950]
+  })
+}

@@ -2,6 +2,7 @@ import server/scenarios { TestClient }
 import ./scenes {
   Person, add_book, admin, log_in, report, set_fee, sign_up, viewed, with_key, with_server,
 }
+import ./shop { Shop, lines_of, october_adjustment, open_shop }
 
 test "overlapping views from two devices are merged, and the others are dropped" with scenarios {
   with_server(() => {
@@ -152,5 +153,24 @@ test "a report that's sent again is judged afresh, even under the same idempoten
     // The phone's queue has grown since its last try.
     expect report(phone, early + [viewed(1, 100, 200, "2027-01")]).int_at("counted") == 2
     expect shares(staff, ada, "2027-01") == "1.1=500 1.2=500"
+  })
+}
+
+test "a report has from 0 to 1,000 views, and copies of one earn once" with scenarios {
+  with_server(() => {
+    shop = open_shop()
+    Shop { ann, bo, ada, .. } = shop
+    shop.close("2026-10")
+    late = viewed(1, 750, 1_000, "2026-10")
+    expect report(ada, List.filled(1_001, late)).status() == 400
+    expect ada.client.get("/reading/1").json_at("passages")
+      == `[{"chapter":1,"from":0,"to":750,"first_read":"2026-10"}]`
+
+    expect report(ada, List.filled(1_000, late)).int_at("counted") == 1_000
+    expect lines_of(ann, "2026-11") == "[{october_adjustment(1, 250, 5_000)}]"
+    expect lines_of(bo, "2026-11") == "[{october_adjustment(2, 0, -5_000)}]"
+
+    empty = report(ada, [])
+    expect empty.status() == 200 and empty.body == `{"counted":0,"dropped":[]}`
   })
 }

@@ -1,4 +1,5 @@
 // The scene that tests of payouts and corrections start from, and helpers that read its answers.
+import json
 import server/scenarios { Reply, TestClient }
 import ./scenes {
   Person, add_book, admin, close, put_author, put_run, report, set_fee, sign_up, viewed,
@@ -65,4 +66,16 @@ pub fn pay(staff: TestClient, number: Int, minimum: Int, tax_rate: Int) -> List<
 // Makes a new run with no tax, and returns each payment's name and gross.
 pub fn Shop.pay(self, number: Int, minimum: Int = 1) -> List<(Text, Int)> {
   pay(@boss, number, minimum, 0).map(((name, (gross, _, _))) => (name, gross))
+}
+
+// An adjustment to October, as `lines_of` shows it.
+pub fn october_adjustment(book: Int, words: Int, kobo: Int) -> Text {
+  json.object()
+    .put("book", book)
+    .put("chapter", 1)
+    .put("month", "2026-10")
+    .put("kind", "adjustment")
+    .put("words", words)
+    .put("kobo", kobo)
+    .finish()
 }
