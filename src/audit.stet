@@ -1,9 +1,10 @@
-// The rules in `State.rules` that tie one table to another. Each adds up what a change did to both
-// tables, and expects the two to cancel out, so it only reads the rows that changed. They don't
-// call the code that makes those changes, or a slip there would be in the rule too. The one on
-// payments also reads the other rows and open adjustments of each author who's paid, and the one on
-// handovers reads a corrected book's closed entries.
+// The checks for the rules in state_rules.stet that tie one table to another. Each adds up what a
+// change did to both tables, and expects the two to cancel out, so it only reads the rows that
+// changed. They don't call the code that makes those changes, or a slip there would be in the rule
+// too. The one on payments also reads the other rows and open adjustments of each author who's
+// paid, and the one on handovers reads a corrected book's closed entries.
 import ./book { BookId, ChapterNumber, Handover }
+import ./ledger { Posting }
 import ./months { Month }
 import ./passages { Passages }
 import ./reading { History }
@@ -85,6 +86,29 @@ pub fn totals_follow_fees(before: State, after: State) -> Bool {
     unexplained.get_or_insert(month, 0) -= (now?.fees else 0) - (was?.fees else 0)
     true
   })
+
+  unexplained.all((_, kobo) => kobo == 0)
+}
+
+// For each month of each statement, the entries have moved by as much as the fees that aren't
+// unallocated.
+pub fn entries_follow_totals(before: State, after: State) -> Bool {
+  var unexplained = Map<Posting, Int>()
+  _ = after.ledger.totals.all_changes(before.ledger.totals, ((statement, month), was, now) => {
+    allocated = (now?.fees else 0) - (now?.unallocated else 0)
+    was_allocated = (was?.fees else 0) - (was?.unallocated else 0)
+    unexplained.get_or_insert(Posting { statement, month }, 0) += allocated - was_allocated
+    true
+  })
+
+  _ = after.ledger.entries.all_changes(
+    before.ledger.entries,
+    ((statement, _, month, _), was, now) => {
+      earned = (now?.kobo else 0) - (was?.kobo else 0)
+      unexplained.get_or_insert(Posting { statement, month }, 0) -= earned
+      true
+    },
+  )
 
   unexplained.all((_, kobo) => kobo == 0)
 }

@@ -404,22 +404,3 @@ fn Ledger.post(edit self, posting: Posting, divided: Split, sign: Sign) {
   totals.unallocated += sign * divided.unallocated()
   @totals.put((posting.statement, posting.month), totals)
 }
-
-// Returns whether the changes since `before` left each month of each statement in balance.
-pub fn Ledger.stays_balanced(self, before: Ledger) -> Bool {
-  var unexplained = Map<Posting, Int>()
-  _ = @totals.all_changes(before.totals, ((statement, month), was, now) => {
-    allocated = (now?.fees else 0) - (now?.unallocated else 0)
-    was_allocated = (was?.fees else 0) - (was?.unallocated else 0)
-    unexplained.get_or_insert(Posting { statement, month }, 0) += allocated - was_allocated
-    true
-  })
-
-  _ = @entries.all_changes(before.entries, ((statement, _, month, _), was, now) => {
-    earned = (now?.kobo else 0) - (was?.kobo else 0)
-    unexplained.get_or_insert(Posting { statement, month }, 0) -= earned
-    true
-  })
-
-  unexplained.all((_, kobo) => kobo == 0)
-}
