@@ -7,7 +7,7 @@ import server/account { Password }
 import server/http { Anyone, NoLimit, Request, Response, SignedIn, Staff }
 import server/members { Members }
 import server/verbs { Verbs }
-import ./state { State, admin_role, database, finance_role }
+import ./state { admin_role, database, finance_role }
 import ./used_keys
 
 pub fn add_routes(edit router: http.Router<Text>) {
@@ -69,44 +69,25 @@ fn reset_password(caller: Staff<Text>, request: Request, id: Str) -> Response {
 
   if caller.role < admin_role { fail error.forbidden("only an admin resets a password") }
   key = used_keys.sent_with(request)
-  {
-    new = new_password_in(request, "password")
-    hash = members.hash_password(new, database)
-    database.write(request, caller, (state, tx) => {
-      member = error.found(tx.members.get(id))
-      refuse_used_key(state, key, tx.user_id, id)
-      members.set_password(edit tx, id, hash, members.as_staff(caller), database)
-      state.used_keys.add_reset(key, tx.user_id, id)
-
-      // This comes last, so that someone who's outranked can't use it to guess the name.
-      refuse_name_as_password(member.name, new)
-      http.empty(204)
-    })
-  } catch refusal {
-    // A used key comes before a bad password, and the store's `already_done` may be for anyone.
-    if refusal.status is 400 | 409 { refuse_used_key(database.state(), key, caller.id, id) }
-    fail refusal
+  replace_password(caller, request, key, id) catch refusal {
+    used_keys.answer_for(refusal, key, :reset(caller.id, id))
   }
 }
 
-// These causes give the reply the same headers as the store's own refusals of a key.
-fn refuse_used_key(state: State, key: Text?, admin: Str, id: Str) {
-  member = state.used_keys.member_reset(key, admin) else return
-  if member == id {
-    fail error.new_with_cause(
-      409,
-      "that password was already reset under this key, and isn't set again",
-      :key_conflict,
-      code: "already_done",
-    )
-  }
+fn replace_password(admin: Staff<Text>, request: Request, key: Text?, id: Str) -> Response {
+  new = new_password_in(request, "password")
+  hash = members.hash_password(new, database)
+  database.write(request, admin, (state, tx) => {
+    member = error.found(tx.members.get(id))
+    state.used_keys.once(key, :reset(admin.id, id), () => {
+      members.set_password(edit tx, id, hash, members.as_staff(admin), database)
 
-  fail error.new_with_cause(
-    409,
-    "this key was already used for a different request",
-    :key_conflict,
-    code: "key_reused",
-  )
+      // This comes last, so that someone who's outranked can't use it to guess the name.
+      refuse_name_as_password(member.name, new)
+    })
+
+    http.empty(204)
+  })
 }
 
 table Role | level: Int {

@@ -66,13 +66,9 @@ fn correct_author(caller: Staff<Text>, request: Request, id: BookId, new: NewAut
   database.write(request, caller, (state, tx) => {
     if not state.books.has(id) { fail error.not_found() }
     _ = error.check_field("author", tx.members.get(new.author), "must be a member's id")
-
-    // Naming yourself is refused even in a repeat.
-    if new.author == tx.user_id or not state.used_keys.has_correction(key, id, new.author) {
-      state.correct_author(tx.user_id, id, new.author)
-      state.used_keys.add_correction(key, id, new.author)
-    }
-
+    state.correct_author(key, tx.user_id, id, new.author)
     http.empty(204)
-  })
+  }) catch refusal {
+    used_keys.answer_for(refusal, key, :correction(id, new.author))
+  }
 }

@@ -35,9 +35,7 @@ fn record_fee(
     state.record_fee(key, id, number, fee, tx.now)
     http.empty(204)
   }) catch refusal {
-    // The store refuses some repeats, such as one whose caller has used the key for something else.
-    is_repeat = refusal.status == 409 and database.state().used_keys.has_fee(key, id, number, fee)
-    if is_repeat { http.empty(204) } else { fail refusal }
+    used_keys.answer_for(refusal, key, :fee(id, number, fee))
   }
 }
 

@@ -254,7 +254,7 @@ test "statements agree with a model that keeps each word" (steps: List<Step>) {
         }
       }
       :correct(id, author) => {
-        real.correct_author("fin", id, author.name)
+        real.correct_author(none, "fin", id, author.name)
         model.corrected[id] = author.name
       }
     }
@@ -301,7 +301,7 @@ test "a view that arrives before its book, its fee or its time earns the same on
         closed += 1
       }
       :correct(id, author) => if early.books.has(id) {
-        early.correct_author("fin", id, author.name)
+        early.correct_author(none, "fin", id, author.name)
       }
     }
   }
@@ -327,7 +327,7 @@ fn played_by(ids: [Str], steps: [Step]) -> State {
         real.close_month(january + closed, mid_month(5))
         closed += 1
       }
-      :correct(id, author) => real.correct_author("fin", id, author.name)
+      :correct(id, author) => real.correct_author(none, "fin", id, author.name)
     }
   }
 

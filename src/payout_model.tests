@@ -128,7 +128,7 @@ fn apply(edit real: State, step: Step) -> Int {
       return if real.payouts.add_advance("fin", number, who.name, kobo) { 201 } else { 200 }
     }
     :cancel(number) => real.payouts.cancel_advance("fin", number)
-    :correct(first, who) => real.correct_author("fin", Int(first) + 1, who.name)
+    :correct(first, who) => real.correct_author(none, "fin", Int(first) + 1, who.name)
   }
 
   204

@@ -29,10 +29,6 @@ pub type State {
 
 pub State is store.Tables
 
-// A fee can't be removed, and a reader's first one decides which views are too early to count.
-const first_fee_month = 2010 * 12
-const max_months_ahead = 24
-
 // Records a fee or corrects one, unless anyone has already sent just that under this key.
 pub fn State.record_fee(edit self, key: Text?, reader: Str, month: Month, fee: Fee, now: Moment) {
   spec is_repeat =
@@ -50,17 +46,23 @@ pub fn State.record_fee(edit self, key: Text?, reader: Str, month: Month, fee: F
     @used_keys.fees.row((sent, reader, month, fee)) is not none
   }
 
-  if @used_keys.has_fee(key, reader, month, fee) { return }
-  last_month = months.containing(now) + max_months_ahead
-  if not (first_fee_month <= month <= last_month or @ledger.splits.has((reader, month))) {
+  @used_keys.once(key, :fee(reader, month, fee), () => {
+    if not @ledger.splits.has((reader, month)) { refuse_month_out_of_range(month, now) }
+    @ledger.set_fee(reader, month, fee)
+  })
+}
+
+// A fee can't be removed, and a reader's first one decides which views are too early to count.
+const first_fee_month = 2010 * 12
+const max_months_ahead = 24
+
+fn refuse_month_out_of_range(month: Month, now: Moment) {
+  if not (first_fee_month <= month <= months.containing(now) + max_months_ahead) {
     fail error.bad_request(
       "a new fee's month has to be from 2010-01 to 24 months from now",
       code: "month_out_of_range",
     )
   }
-
-  @ledger.set_fee(reader, month, fee)
-  @used_keys.add_fee(key, reader, month, fee)
 }
 
 pub fn State.close_month(edit self, month: Month, now: Moment) {
@@ -68,28 +70,46 @@ pub fn State.close_month(edit self, month: Month, now: Moment) {
   @credits.catch_up(@ledger, @books)
 }
 
-// No entry changes, since each is kept under its book. Statements read the handover.
-pub fn State.correct_author(edit self, staff: Str, id: BookId, author: Str) {
+// Gives a book to this author, unless anyone has already sent just that under this key.
+pub fn State.correct_author(edit self, key: Text?, staff: Str, id: BookId, author: Str) {
+  spec is_repeat =
+    key is some(sent) and (old @used_keys).corrections.row((sent, id, author)) is not none
   claim succeeds == ((old @books).row(id) is not none and author != staff)
-  claim if succeeds { @books.row(id)?.author == author } else { identical(@books, old @books) }
-  claim @books.differs_only_at(old @books, id)
-    and identical(self, State { ..old self, books: @books })
+  claim if is_repeat or fails {
+    identical(self, old self)
+  } else {
+    @books.row(id)?.author == author
+  }
 
-  var book = error.found(@books.get(id))
+  claim @books.differs_only_at(old @books, id)
+    and identical(self, State { ..old self, books: @books, used_keys: @used_keys })
+  claim identical(@used_keys.fees, old @used_keys.fees)
+    and identical(@used_keys.resets, old @used_keys.resets)
+  claim if succeeds and key is some(sent) {
+    @used_keys.corrections.row((sent, id, author)) is not none
+  }
+
+  if not @books.has(id) { fail error.not_found() }
   if author == staff {
     fail error.forbidden("someone else has to make you a book's author", code: "own_payment")
   }
 
+  @used_keys.once(key, :correction(id, author), () => give_book(edit @books, id, author, @ledger))
+}
+
+// No entry changes, since each is kept under its book. Statements read the handover.
+fn give_book(edit books: Books, id: BookId, author: Str, ledger: Ledger) {
+  var book = books.get(id) else panic("the caller found it")
   if author == book.author { return }
-  earned = @ledger.earned_before(id, @ledger.first_open).values()
+  earned = ledger.earned_before(id, ledger.first_open).values()
   book.hand_over(author, Handover {
-    statement: @ledger.first_open,
+    statement: ledger.first_open,
     former: book.author,
     words: earned.sum(entry => entry.words),
     kobo: earned.sum(entry => entry.kobo),
   })
 
-  @books.put(id, book)
+  books.put(id, book)
 }
 
 // Each fee is divided by just the words that its reader first read in that month.

@@ -6,7 +6,7 @@ import ./ledger { Entry, Totals, forge_entry, forge_first_open, forge_move, forg
 import ./months { Month }
 import ./payouts { Advance, Payment, Run, Status, Terms, forge_advance, forge_payment, forge_run }
 import ./reading { Recounts, Reach, forge_forgetting, forge_reach }
-import ./used_keys { UsedKeys }
+import ./used_keys { UsedKeys, KeyedWrite }
 import ./views { View }
 
 fn novel(author: Str) -> Book {
@@ -48,7 +48,7 @@ fn rule_broken_from(before: State, user_id: Str, now: Moment, make_edit: fn(edit
 test "only finance staff add or correct books" {
   (user_id, broken) = each(("fin", ""), ("ann", "only finance staff add or correct books"))
   expect broken_rule(user_id, state => state.books.insert(2, novel("bo"))) == broken
-  expect broken_rule(user_id, state => state.correct_author(user_id, 1, "bo")) == broken
+  expect broken_rule(user_id, state => state.correct_author(none, user_id, 1, "bo")) == broken
 }
 
 test "a book keeps its title and chapters" {
@@ -63,7 +63,7 @@ test "a book keeps its title and chapters" {
 }
 
 test "nobody corrects a book's author to themselves" {
-  expect broken_rule("fin", state => state.correct_author("other", 1, "fin"))
+  expect broken_rule("fin", state => state.correct_author(none, "other", 1, "fin"))
     == "nobody corrects a book's author to themselves"
 }
 
@@ -87,7 +87,7 @@ test "a corrected book is handed over on the first open statement" {
 
 test "a handover on a closed statement isn't taken back" {
   var before = usual_state()
-  before.correct_author("fin", 1, "bo")
+  before.correct_author(none, "fin", 1, "bo")
   forge_close(edit before, 4)
   expect rule_broken_from(before, "fin", today, it => it.books.put(1, novel("ann"))) == handed_over
 }
@@ -305,7 +305,7 @@ test "a handover is credited to both of its authors" {
   rule = "authors are credited with just what their closed statements say"
   (anns, bos, broken) = each((-500, 500, ""), (0, 0, rule), (0, 500, rule), (-500, 0, rule))
   var before = closed_state()
-  before.correct_author("fin", 1, "bo")
+  before.correct_author(none, "fin", 1, "bo")
   expect rule_broken_from(before, "fin", next_month + 31 * 24h, state => {
     forge_first_open(edit state.ledger, this_month + 2)
     forge_first_uncredited(edit state.credits, this_month + 2)
@@ -409,7 +409,7 @@ test "a run leaves just what the open adjustments take back" {
   var before = closed_state()
   before.ledger.set_fee("obi", this_month, 200)
   is_corrected = each(false, true)
-  if is_corrected { before.correct_author("fin", 1, "bo") }
+  if is_corrected { before.correct_author(none, "fin", 1, "bo") }
 
   gross = each(199, 200, 201, 500)
   expect rule_broken_from(before, "fin", next_month, state => {
@@ -420,12 +420,12 @@ test "a run leaves just what the open adjustments take back" {
 
 test "what was done under a key is never forgotten" {
   var before = usual_state()
-  match each(0..3) {
-    0 => before.used_keys.add_fee("k", "obi", this_month, 500)
-    1 => before.used_keys.add_correction("k", 1, "ann")
-    else => before.used_keys.add_reset("k", "boss", "ann")
-  }
-
+  write = each(
+    KeyedWrite.fee("obi", this_month, 500),
+    KeyedWrite.correction(1, "ann"),
+    KeyedWrite.reset("boss", "ann"),
+  )
+  before.used_keys.once("k", write, () => {})
   expect rule_broken_from(before, "fin", today, state => state.used_keys = UsedKeys())
     == "what was done under a key is never forgotten"
 }
