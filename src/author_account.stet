@@ -64,15 +64,24 @@ pub fn for_author(state: State, author: Str) -> Account {
     .to_list()
     .map(((key, kobo)) => { MonthLine { month: months.name(key.1), total_kobo: kobo } })
 
-  advances = state.payouts.advances
-    .all_with_key(it => it.author, author)
-    .to_list()
-    .map(((number, advance)) => advance_line(number, advance))
-
-  payments = state.payouts.payments
-    .all_with_key(it => it.author, author)
-    .to_list()
-    .map(((key, payment)) => {
+  advances = state.payouts.advances.all_with_key(it => it.author, author).to_list()
+  payments = state.payouts.payments.all_with_key(it => it.author, author).to_list()
+  earned = credited.sum(line => line.total_kobo)
+  advanced = advances.sum(((_, advance)) => advance.deducted())
+  paid_or_pending = payments.sum(((_, payment)) => payment.deducted())
+  pending =
+    payments.sum(((_, payment)) => if payment.status is :pending { payment.gross } else { 0 })
+  balance = earned - advanced - paid_or_pending
+  Account {
+    earned_kobo: earned,
+    advanced_kobo: advanced,
+    paid_kobo: paid_or_pending - pending,
+    pending_kobo: pending,
+    balance_kobo: balance,
+    held_kobo: holds.held(balance, author, state.ledger, state.books),
+    months: credited,
+    advances: advances.map(((number, advance)) => advance_line(number, advance)),
+    payments: payments.map(((key, payment)) => {
       run = state.payouts.runs.get(key.0) else panic("runs are never removed")
       PaymentLine {
         number: key.0,
@@ -82,22 +91,6 @@ pub fn for_author(state: State, author: Str) -> Account {
         net_kobo: payment.net(),
         status: payment.status,
       }
-    })
-
-  earned = credited.sum(line => line.total_kobo)
-  advanced = advances.sum(line => if line.cancelled { 0 } else { line.kobo })
-  paid = payments.sum(line => if line.status is :paid { line.gross_kobo } else { 0 })
-  pending = payments.sum(line => if line.status is :pending { line.gross_kobo } else { 0 })
-  balance = earned - advanced - paid - pending
-  Account {
-    earned_kobo: earned,
-    advanced_kobo: advanced,
-    paid_kobo: paid,
-    pending_kobo: pending,
-    balance_kobo: balance,
-    held_kobo: holds.held(balance, author, state.ledger, state.books),
-    months: credited,
-    advances,
-    payments,
+    }),
   }
 }

@@ -41,8 +41,15 @@ pub fn Book.handover_on(self, statement: Month) -> Handover? {
   @handovers.first_where(handover => handover.statement == statement)
 }
 
+// What its handover on this statement gives to this member, or takes from them.
+pub fn Book.kobo_moved_to(self, member: Str, statement: Month) -> Int {
+  handover = @handover_on(statement) else return 0
+  if member == @author_on(statement) { return handover.kobo }
+  if member == handover.former { -handover.kobo } else { 0 }
+}
+
 // The author that it was added under.
-pub fn Book.first_author(self) -> Text { @author_on(-1) }
+pub fn Book.first_author(self) -> Text { @handovers.first()?.former else @author }
 
 // No handover comes after this statement, so it and all later ones are the present author's.
 pub spec fn Book.is_settled_from(self, statement: Int) -> Bool {
@@ -53,6 +60,7 @@ pub spec fn Book.is_settled_from(self, statement: Int) -> Bool {
 pub fn Book.hand_over(edit self, author: Str, take handover: Handover) {
   require handover.former == @author
   claim @author == author and @title == old @title and @chapters == old @chapters
+  claim @first_author() == (old self).first_author()
   claim every statement: Int {
     if statement < (old handover).statement {
       @author_on(statement) == (old self).author_on(statement)
@@ -123,10 +131,9 @@ pub fn moved_kobo(books: Books, statement: Month) -> List<(Text, Int)> {
   var moved = List<(Text, Int)>()
   for row in books.all_with_key(it => it.moved_on, statement) {
     book = row.value()
-    for handover in book.handovers {
-      if handover.statement != statement { continue }
-      moved.push((handover.former, -handover.kobo))
-      moved.push((book.author_on(statement), handover.kobo))
+    handover = book.handover_on(statement) else panic("it was listed")
+    for author in [handover.former, book.author_on(statement)] {
+      moved.push((author, book.kobo_moved_to(author, statement)))
     }
   }
 

@@ -30,11 +30,10 @@ pub fn held(balance: Int, author: Str, ledger: Ledger, books: Books) -> Int {
   for at, id in ids {
     invariant adjustments == ids[..at].sum(done => adjusted_by(done, author, ledger, books))
 
-    moved = books.read(id, book => book.handover_on(ledger.first_open)) else panic("it was listed")
+    adjustments += books.read(id, book => book.kobo_moved_to(author, ledger.first_open))
+      else panic("it was listed")
     if book.author_of(books, id, ledger.first_open) == author {
-      adjustments += ledger.open_adjustments(id) + (moved?.kobo else 0)
-    } else if moved is some(handover) and handover.former == author {
-      adjustments -= handover.kobo
+      adjustments += ledger.open_adjustments(id)
     }
   }
 

@@ -1,12 +1,12 @@
 // Compares balances, runs and accounts with a model that keeps a running balance for each member,
-// and takes its earnings and adjustments from finance's statements.
+// and takes its earnings and adjustments from the authors' statements.
 import error
 import server/saved_state
 import ./book { Book, Chapter }
 import ./payouts { BankAnswer, BasisPoints, Status, Terms }
 import ./scenes { viewed }
 import ./state { State, finance_role }
-import ./statements
+import ./statements { Earnings }
 import ./reports
 import ./author_account
 
@@ -42,9 +42,17 @@ data Model {
   advances: Map<Int, (Member, Int, Bool)> = Map(),
 }
 
-fn Model.held(self, who: Member, real: State) -> Int {
+// Finance's statement shares its sums with credits and holds, so the model goes by the author's
+// own.
+fn Model.open_earnings(self, who: Member, real: State) -> Earnings {
+  own = statements.for_author(real, who.name, january + @closed).earnings
   lines = statements.for_finance(real, january + @closed).authors
-  adjustments = lines.first_where(line => line.id == who.name)?.earnings.adjustments_kobo else 0
+  expect own == (lines.first_where(line => line.id == who.name)?.earnings else Earnings {})
+  own
+}
+
+fn Model.held(self, who: Member, real: State) -> Int {
+  adjustments = @open_earnings(who, real).adjustments_kobo
   balance = @balances.get(who) else 0
   if adjustments < 0 and balance > 0 { min(-adjustments, balance) } else { 0 }
 }
@@ -54,9 +62,8 @@ fn Model.apply(edit self, step: Step, real: State) -> Int {
   match step {
     :fee(_, _) | :reading(_, _, _) => {}
     :close => {
-      for line in statements.for_finance(real, january + @closed).authors {
-        who = Member.from_name(line.id) else panic("they wrote a book")
-        kobo = line.earnings.total_kobo
+      for who in Member.all {
+        kobo = @open_earnings(who, real).total_kobo
         @balances.get_or_insert(who, 0) += kobo
         if kobo != 0 { @earned.get_or_insert(who, []).push(kobo) }
       }

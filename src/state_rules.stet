@@ -41,12 +41,16 @@ pub fn for_books(before: State, after: State, edit tx: Tx) {
   tx.guard_rule("a corrected book is handed over on the first open statement", handed_over)
 
   if not tx.skips_proof {
-    // A correction changes neither who has a closed statement's lines nor, at -1, the author by
-    // whom odd kobo are ordered.
+    // A correction doesn't change who has a closed statement's lines.
     proved require every id: BookId, statement: Int {
       if before.books.row(id) is some(was) and statement < before.ledger.first_open {
         books.row(id) is some(now) and now.author_on(statement) == was.author_on(statement)
       }
+    }
+
+    // Nor does it change the author by whom odd kobo are ordered.
+    proved require every id: BookId {
+      if before.books.row(id) is some(was) { books.row(id)?.first_author() == was.first_author() }
     }
 
     proved require if before.pays_present_authors() { after.pays_present_authors() }
