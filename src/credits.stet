@@ -1,7 +1,8 @@
 // What each closed statement gave each author. A closed statement never changes, so it's added up
 // once, and a balance doesn't have to read every chapter's entries since the service began.
 import server/store
-import ./book { BookId, Books }
+import ./book { Books }
+import ./earnings
 import ./ledger { Ledger }
 import ./months { Month }
 
@@ -17,26 +18,12 @@ pub fn Credits.new() -> Credits { Credits {} }
 
 // Credits the statements that have been closed since the last call.
 pub fn Credits.catch_up(edit self, ledger: Ledger, books: Books) {
-  // Going by book first is several times faster than finding each entry's author.
-  var by_book = Map<(BookId, Month), Int>()
-  for row in ledger.entries.all().from(@first_uncredited).before(ledger.first_open) {
-    (statement, id, _, _) = row.key()
-    by_book.get_or_insert((id, statement), 0) += row.value().kobo
-  }
-
-  var by_author = Map<(Text, Month), Int>()
-  for (id, statement), kobo in by_book {
-    by_author.get_or_insert((book.author_of(books, id, statement), statement), 0) += kobo
-  }
-
-  for statement in @first_uncredited..ledger.first_open {
-    for (author, kobo) in book.moved_kobo(books, statement) {
-      by_author.get_or_insert((author, statement), 0) += kobo
+  // The first close covers every month since the year 0, so it skips those before any earnings.
+  first = max(@first_uncredited, ledger.first_with_entries() else ledger.first_open)
+  for statement in first..ledger.first_open {
+    for author, earned in earnings.add_up(ledger, books, statement).by_author {
+      if earned.total_kobo != 0 { @totals.insert((author, statement), earned.total_kobo) }
     }
-  }
-
-  for key, kobo in by_author {
-    if kobo != 0 { @totals.insert(key, kobo) }
   }
 
   @first_uncredited = ledger.first_open

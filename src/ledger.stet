@@ -120,7 +120,7 @@ pub fn Ledger.earned_before(self, id: BookId, end: Int) -> Map<(Month, ChapterNu
   }
 
   var earned = Map<(Month, ChapterNumber), Entry>()
-  (first, _, _, _) = @entries.all().limit(1).keys().first() else return earned
+  first = @first_with_entries() else return earned
   for statement in first..end {
     invariant every month: Month, number: ChapterNumber, unit: Unit {
       (earned.get((month, number)) else Entry {}).amount(unit)
@@ -143,6 +143,12 @@ pub fn Ledger.earned_before(self, id: BookId, end: Int) -> Map<(Month, ChapterNu
   }
 
   earned
+}
+
+// The earliest statement that has an entry.
+pub fn Ledger.first_with_entries(self) -> Month? {
+  (statement, _, _, _) = try @entries.all().limit(1).keys().first()
+  statement
 }
 
 // What the first open statement adds to a book's earnings from closed months.

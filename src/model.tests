@@ -183,11 +183,9 @@ fn check_statements(real: State, model: Model) {
 
 fn check_credits(real: State, model: Model) {
   var expected = Map<(Text, Month), Int>()
-  for month, statement in model.closed {
-    for line in statement.authors {
-      kobo = line.earnings.total_kobo
-      if kobo != 0 { expected[(line.id, january + month)] = kobo }
-    }
+  for (month, author), lines in model.closed_lines {
+    kobo = lines.sum(line => line.kobo)
+    if kobo != 0 { expected[(author, january + month)] = kobo }
   }
 
   expect real.credits.totals.all().to_map() == expected

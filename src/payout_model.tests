@@ -3,10 +3,11 @@
 import error
 import server/saved_state
 import ./book { Book, Chapter }
+import ./earnings { Earnings }
 import ./payouts { BankAnswer, BasisPoints, Status, Terms }
 import ./scenes { viewed }
 import ./state { State, finance_role }
-import ./statements { Earnings }
+import ./statements
 import ./reports
 import ./author_account
 

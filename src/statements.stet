@@ -2,18 +2,11 @@
 import json { Json }
 import time { YearMonth }
 import ./book { BookId, ChapterId, ChapterNumber }
+import ./earnings { Earnings, LineKind, add_up, kind_of }
 import ./ledger { Entry, EntryKey, Ledger, Sign }
 import ./months { Month }
 import ./split { Unit }
 import ./state { State }
-
-// Royalties are for the statement's own month, and adjustments are for months that were closed.
-pub data Earnings { royalties_kobo: Int = 0, adjustments_kobo: Int = 0, total_kobo: Int = 0 }
-
-fn Earnings.add(edit self, kind: LineKind, kobo: Int) {
-  if kind is :royalty { @royalties_kobo += kobo } else { @adjustments_kobo += kobo }
-  @total_kobo += kobo
-}
 
 pub data Balance { distributable_kobo: Int = 0, earned_kobo: Int = 0, unallocated_kobo: Int = 0 }
 
@@ -39,18 +32,8 @@ pub fn for_finance(state: State, statement: Month) -> Statement {
     }
   }
 
-  var authors = Map<Text, Earnings>(), author_of = Map<BookId, Text>()
-  for row in state.ledger.entries.all().under(statement) {
-    ((_, book_id, month, _), kobo) = (row.key(), row.value().kobo)
-    author =
-      author_of.get_or_insert_by(book_id, () => book.author_of(state.books, book_id, statement))
-    authors.get_or_insert(author, Earnings {}).add(kind_of(statement, month), kobo)
-    balances[month].earned_kobo += kobo
-  }
-
-  for (author, kobo) in book.moved_kobo(state.books, statement) {
-    authors.get_or_insert(author, Earnings {}).add(:adjustment, kobo)
-  }
+  sums = add_up(state.ledger, state.books, statement)
+  for month, kobo in sums.by_month { balances[month].earned_kobo = kobo }
 
   Statement {
     month: months.name(statement),
@@ -59,16 +42,10 @@ pub fn for_finance(state: State, statement: Month) -> Statement {
     adjustments: balances.filter_map((month, change) => {
       if month == statement { none } else { Adjustment { month: months.name(month), change } }
     }),
-    authors: authors
+    authors: sums.by_author
       .map((id, earnings) => AuthorLine { id, earnings })
       .sorted_by(line => line.id[..]),
   }
-}
-
-pub type LineKind = royalty | adjustment
-
-fn kind_of(statement: Month, month: Month) -> LineKind {
-  if month == statement { :royalty } else { :adjustment }
 }
 
 // What one chapter earned from one month's fees. An adjustment's numbers are changes.
