@@ -11,6 +11,6 @@ limits src/main.stet
   // `apply_report` is proved to record just the words that were shown for long enough.
   only src/reports may use src/reading.Reading.record
   // Without `allowed_by_app`, server/members lets staff edit only someone with a lower role.
-  // src/accounts adds that they have to be an admin.
+  // src/member_routes adds that they have to be an admin.
   nobody may use members.allowed_by_app
-  only src/accounts may use members.as_staff
+  only src/member_routes may use members.as_staff

@@ -18,7 +18,7 @@ pub fn advance_line(number: Int, advance: Advance) -> AdvanceLine {
   }
 }
 
-pub data PaymentLine {
+pub data AccountPayment {
   number: Int,
   through: YearMonth,
   gross_kobo: Int,
@@ -36,7 +36,7 @@ pub data Account is Json {
   held_kobo: Int,
   months: List<MonthLine>,
   advances: List<AdvanceLine>,
-  payments: List<PaymentLine>,
+  payments: List<AccountPayment>,
 }
 
 pub fn for_author(state: State, author: Str) -> Account {
@@ -83,7 +83,7 @@ pub fn for_author(state: State, author: Str) -> Account {
     advances: advances.map(((number, advance)) => advance_line(number, advance)),
     payments: payments.map(((key, payment)) => {
       run = state.payouts.runs.get(key.0) else panic("runs are never removed")
-      PaymentLine {
+      AccountPayment {
         number: key.0,
         through: months.name(run.through),
         gross_kobo: payment.gross,

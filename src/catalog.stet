@@ -3,8 +3,8 @@ import error
 import json { Json }
 import server/http { MaybeStaff, Request, Response, Staff }
 import server/verbs { Verbs }
-import ./accounts
 import ./book { Book, BookId, Chapters, Title }
+import ./member_routes
 import ./state { database }
 import ./used_keys
 
@@ -55,7 +55,7 @@ fn show(caller: MaybeStaff<Text>, request: Request, id: BookId) -> BookReply {
   BookReply {
     ..reply,
     author: book.author,
-    author_name: accounts.name_of(database.members(), book.author),
+    author_name: member_routes.name_of(database.members(), book.author),
   }
 }
 

@@ -10,21 +10,21 @@ import server/http
 import server/members
 import server/rules
 import server/saved_state
-import ./accounts
 import ./authors
 import ./catalog
 import ./finance
-import ./paying
+import ./member_routes
+import ./payout_routes
 import ./privacy
 import ./reports
 import ./state { admin_role, database, finance_role }
 
 fn add_routes(edit router: http.Router<Text>) {
-  accounts.add_routes(edit router)
   authors.add_routes(edit router)
   catalog.add_routes(edit router)
   finance.add_routes(edit router)
-  paying.add_routes(edit router)
+  member_routes.add_routes(edit router)
+  payout_routes.add_routes(edit router)
   reports.add_routes(edit router)
   router.health("/healthz", () => true)
 }

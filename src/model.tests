@@ -163,16 +163,17 @@ fn check_statements(real: State, model: Model) {
   for month in 0..=4 {
     statement = statements.for_finance(real, january + month)
     if month < model.closed.size { expect statement == model.closed[month] }
-    balances = statement.adjustments.map(it => it.change) + [statement.this_month]
-    expect balances.all(it => it.earned_kobo + it.unallocated_kobo == it.distributable_kobo)
-    expect statement.authors.sum(it => it.earnings.total_kobo) == balances.sum(it => it.earned_kobo)
+    allocations = statement.adjustments.map(it => it.change) + [statement.this_month]
+    expect allocations.all(it => it.earned_kobo + it.unallocated_kobo == it.distributable_kobo)
+    expect statement.authors.sum(it => it.earnings.total_kobo)
+      == allocations.sum(it => it.earned_kobo)
     for line in statement.authors {
       expect line.earnings == statements.for_author(real, line.id, january + month).earnings
     }
 
     expect statement.authors.map(line => copy line.id)
       == authors.filter(it => not statements.for_author(real, it, january + month).lines.is_empty())
-    all_fees += balances.sum(it => it.distributable_kobo)
+    all_fees += allocations.sum(it => it.distributable_kobo)
   }
 
   expect all_fees == model.fees.values().sum()

@@ -8,38 +8,39 @@ import ./months { Month }
 import ./split { Unit }
 import ./state { State }
 
-pub data Balance { distributable_kobo: Int = 0, earned_kobo: Int = 0, unallocated_kobo: Int = 0 }
+// Where a month's fees went.
+pub data Allocation { distributable_kobo: Int = 0, earned_kobo: Int = 0, unallocated_kobo: Int = 0 }
 
 // How much a closed month's figures have moved.
-pub data Adjustment { month: YearMonth, change: Balance }
+pub data Adjustment { month: YearMonth, change: Allocation }
 
 pub data AuthorLine { id: Text, earnings: Earnings }
 
 pub data Statement is Json {
   month: YearMonth,
   closed: Bool,
-  this_month: Balance,
+  this_month: Allocation,
   adjustments: List<Adjustment>,
   authors: List<AuthorLine>,
 }
 
 pub fn for_finance(state: State, statement: Month) -> Statement {
-  var balances = Map<Month, Balance>()
+  var allocations = Map<Month, Allocation>()
   for ((_, month), totals) in state.ledger.totals.all().under(statement).to_list() {
-    balances[month] = Balance {
+    allocations[month] = Allocation {
       distributable_kobo: totals.fees,
       unallocated_kobo: totals.unallocated,
     }
   }
 
   sums = add_up(state.ledger, state.books, statement)
-  for month, kobo in sums.by_month { balances[month].earned_kobo = kobo }
+  for month, kobo in sums.by_month { allocations[month].earned_kobo = kobo }
 
   Statement {
     month: months.name(statement),
     closed: state.ledger.is_closed(statement),
-    this_month: balances.get(statement) else Balance {},
-    adjustments: balances.filter_map((month, change) => {
+    this_month: allocations.get(statement) else Allocation {},
+    adjustments: allocations.filter_map((month, change) => {
       if month == statement { none } else { Adjustment { month: months.name(month), change } }
     }),
     authors: sums.by_author
@@ -173,7 +174,7 @@ fn line_for(key: EntryKey, entry: Entry, sign: Sign) -> Line {
 
 // What an author should have had of a chapter's earnings from one month, over all statements before
 // `end`: everything if the book is theirs by then, and otherwise nothing.
-spec fn held(
+spec fn due_before(
   state: State,
   author: Text,
   end: Int,
@@ -190,8 +191,8 @@ spec fn held(
 
 spec fn due(state: State, author: Text, key: EntryKey, unit: Unit) -> Int {
   spec chapter = ChapterId { book: key.1, number: key.3 }
-  held(state, author, key.0 + 1, chapter, key.2, unit)
-    - held(state, author, key.0, chapter, key.2, unit)
+  due_before(state, author, key.0 + 1, chapter, key.2, unit)
+    - due_before(state, author, key.0, chapter, key.2, unit)
 }
 
 spec fn Line.key(self, statement: Month) -> EntryKey {

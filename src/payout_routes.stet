@@ -5,9 +5,9 @@ import time { YearMonth }
 import server/http { Request, Response, Staff }
 import server/members { Members }
 import server/verbs { Verbs }
-import ./accounts { name_of }
 import ./author_account { Account }
 import ./holds
+import ./member_routes { name_of }
 import ./months
 import ./payouts {
   AdvanceKobo, BankAnswer, BasisPoints, Minimum, Number, Payment, PaymentKey, Run, Status, Terms,
@@ -26,7 +26,7 @@ pub fn add_routes(edit router: http.Router<Text>) {
 
 data NewRun is Json { minimum_kobo: Minimum, tax_basis_points: BasisPoints }
 
-data PaymentLine {
+data RunPayment {
   author: Text,
   name: Text,
   gross_kobo: Int,
@@ -43,7 +43,7 @@ data RunReply is Json {
   gross_kobo: Int,
   tax_kobo: Int,
   net_kobo: Int,
-  payments: List<PaymentLine>,
+  payments: List<RunPayment>,
 }
 
 data FoundRun { number: Number, run: Run, payments: List<(PaymentKey, Payment)> }
@@ -54,7 +54,7 @@ fn find_run(state: State, number: Number) -> FoundRun {
 }
 
 fn FoundRun.reply(self, people: Members) -> RunReply {
-  payments = @payments.map((((_, author), payment)) => PaymentLine {
+  payments = @payments.map((((_, author), payment)) => RunPayment {
     author,
     name: name_of(people, author),
     gross_kobo: payment.gross,

@@ -1,5 +1,5 @@
-// Signing up, logging in and out, replacing passwords and appointing staff. Accounts aren't
-// deleted, since closed statements refer to them.
+// The routes for signing up, logging in and out, replacing passwords and appointing staff. Members
+// aren't deleted, since closed statements refer to them.
 import error
 import json { Json }
 import unicode
@@ -25,7 +25,7 @@ pub fn add_routes(edit router: http.Router<Text>) {
 
 // Outside a change, read the members after the state, in case someone has only just joined.
 pub fn name_of(people: Members, id: Str) -> Text {
-  people.get(id)?.name else panic("accounts are never deleted")
+  people.get(id)?.name else panic("members are never deleted")
 }
 
 // server/members limits the rate of these two itself.
