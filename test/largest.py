@@ -1,41 +1,6 @@
 #!/usr/bin/env python3
 """Sends the built server the largest requests that its limits allow, and then kills it."""
-import http.client
-import json
-import os
-import subprocess
-import time
-
-
-def start():
-    settings = dict(os.environ, ADMIN_NAME="boss", ADMIN_PASSWORD="a long password")
-    server = subprocess.Popen([os.environ["PROGRAM"]], env=settings, stdout=subprocess.PIPE)
-    assert server.stdout.readline(), "the server didn't start"
-    return server
-
-
-def call(who, method, path, body=None, status=200, address=None):
-    connection = http.client.HTTPConnection(
-        "127.0.0.1", int(os.environ["PORT"]), timeout=60, source_address=address
-    )
-    headers = {"content-type": "application/json"}
-    if who:
-        headers["authorization"] = "Bearer " + who["token"]
-    began = time.monotonic()
-    connection.request(method, path, None if body is None else json.dumps(body), headers)
-    response = connection.getresponse()
-    text = response.read()
-    connection.close()
-    if (seconds := time.monotonic() - began) > 0.1:
-        print(f"{method} {path} took {seconds:.2f} s")
-    assert response.status == status, (method, path, response.status, text[:300])
-    return json.loads(text) if text else None
-
-
-def join(name, address=None):
-    """Joining is limited for each address, so many members need other loopback addresses."""
-    login = {"name": name, "password": "a long password"}
-    return call(None, "POST", "/join", login, address=address)
+from service import call, join, log_in, start
 
 
 def add_book(staff, book, author, chapters, words):
@@ -50,9 +15,9 @@ def set_fee(staff, reader, month, kobo):
 
 def report(reader, ranges):
     views = [
-        {"book": book, "from": start, "to": end, "shown_at": f"{month}-15T12:00:00+01:00",
-         "shown_ms": max(1000, 100 * (end - start))}
-        for book, start, end, month in ranges
+        {"book": book, "from": first, "to": end, "shown_at": f"{month}-15T12:00:00+01:00",
+         "shown_ms": max(1000, 100 * (end - first))}
+        for book, first, end, month in ranges
     ]
     assert call(reader, "POST", "/reports", {"views": views})["counted"] == len(views)
 
@@ -96,7 +61,7 @@ def correct_author(staff, wrong, right):
     for i, month in enumerate(months):
         # A reader has at most 10,000 passages in a book, which is five months of these.
         if i % 5 == 0:
-            reader = join(f"reader{i}", address=(f"127.1.0.{1 + i}", 0))
+            reader = join(f"reader{i}", number=i)
         set_fee(staff, reader, month, fee)
         starts = [chapter * 5 + i % 5 for chapter in range(chapters)]
         for part in starts[:1000], starts[1000:]:
@@ -127,7 +92,7 @@ def replace_passwords(admin, member):
 
 server = start()
 try:
-    boss = call(None, "POST", "/login", {"name": "boss", "password": "a long password"})
+    boss = log_in("boss")
     main(boss, join("ann"), join("ada"), join("obi"))
     correct_author(boss, join("bola"), join("chidi"))
     statements = [call(boss, "GET", f"/months/2010-0{month}") for month in (1, 2)]

@@ -1,11 +1,10 @@
 #!/usr/bin/env python3
 """Times payouts, holds and corrections for 1,000 authors and 36 closed months of 30,000 chapters each."""
-import http.client
-import json
-import os
 import subprocess
 import time
 from concurrent.futures import ThreadPoolExecutor
+
+from service import call, join, log_in, start
 
 AUTHORS, CHAPTERS, MONTHS, READERS = 1000, 30, 36, 10  # CHAPTERS is for each author
 FEE = 1_000_000_000
@@ -13,43 +12,11 @@ MONTHLY = FEE * READERS // AUTHORS  # what each author earns
 slowest = {}
 
 
-def start():
-    settings = dict(os.environ, ADMIN_NAME="boss", ADMIN_PASSWORD="a long password")
-    server = subprocess.Popen(
-        [os.environ["PROGRAM"]], env=settings, stdout=subprocess.PIPE, stderr=subprocess.DEVNULL
-    )
-    assert server.stdout.readline(), "the server didn't start"
-    return server
-
-
-def call(who, method, path, body=None, status=200, key=None, address=None):
-    connection = http.client.HTTPConnection(
-        "127.0.0.1", int(os.environ["PORT"]), timeout=60, source_address=address
-    )
-    headers = {"content-type": "application/json"}
-    if who:
-        headers["authorization"] = "Bearer " + who["token"]
-    if key:
-        headers["idempotency-key"] = key
-    connection.request(method, path, None if body is None else json.dumps(body), headers)
-    response = connection.getresponse()
-    text = response.read()
-    connection.close()
-    assert response.status == status, (method, path, response.status, text[:300])
-    return json.loads(text) if text else None
-
-
 def timed(name, *request, **options):
     began = time.monotonic()
     reply = call(*request, **options)
     slowest[name] = max(slowest.get(name, 0), time.monotonic() - began)
     return reply
-
-
-def join(i):
-    # Each comes from another loopback address, since joining is limited for each.
-    login = {"name": f"author{i}", "password": "a long password"}
-    return call(None, "POST", "/join", login, address=(f"127.1.{i // 250}.{1 + i % 250}", 0))
 
 
 def month_name(i):
@@ -116,11 +83,11 @@ def hold_from_everyone(boss, authors):
     assert call(boss, "GET", "/balances")["authors"] == []
 
 
-server = start()
+server = start(log=subprocess.DEVNULL)
 try:
-    boss = call(None, "POST", "/login", {"name": "boss", "password": "a long password"})
+    boss = log_in("boss")
     with ThreadPoolExecutor(2) as pool:
-        authors = list(pool.map(join, range(AUTHORS)))
+        authors = list(pool.map(lambda i: join(f"author{i}", number=i), range(AUTHORS)))
     chapters = [{"title": "t", "words": 10}] * CHAPTERS
     for i, author in enumerate(authors):
         book = {"author": author["id"], "title": "t", "chapters": chapters}
@@ -143,7 +110,7 @@ try:
 
     server.kill()
     server.wait()
-    server = start()
+    server = start(log=subprocess.DEVNULL)
     check_account(boss, ann)
     assert timed("balances", boss, "GET", "/balances")["owed_kobo"] == MONTHLY
     hold_from_everyone(boss, authors)
