@@ -94,6 +94,8 @@ Keys that earlier versions saved are exceptions to the last two, as README.md sa
 
 ### Members
 - Members can't be deleted. Every role from 2 up is an admin, and only the startup settings add one.
+  Those change neither the role nor the password of an existing member. Unless `ADMIN_ROLE` is a
+  whole number from 2 to 1,000, the service doesn't start.
 - A new password can't have a NUL character, and may be the same as the old one. Setting it changes
   nothing else of the member's but their sessions, and a refusal changes nothing.
 - A session ends 30 days after its login, and a member keeps only the 20 that they used last.

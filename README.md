@@ -1,39 +1,68 @@
 # Royalties by Words Read
 
-An HTTP service that divides each subscriber's monthly fee among the authors whose words they newly
-read. Phones upload the word ranges that were on screen, however late and from any number of
-devices. The service merges them and drops pages that were flipped too quickly. Finance staff close
-each month, and reading that arrives afterward appears as an adjustment in the first open one.
-They then record what each author is paid, and the bank moves the money.
+This HTTP service pays ebook authors for what subscribers really read. Phones upload the word ranges
+that were on screen, however late and from any number of devices. The service merges them, drops
+pages that were flipped too quickly, and divides each reader's monthly fee among the authors whose
+words they newly read. Finance staff close each month, and reading that arrives afterward appears as
+an adjustment in the first open one. They then record what each author is paid, and the bank moves
+the money.
 
-NOTES.md has the rules that must always hold, and the owner's decisions where SPEC.md is silent.
+NOTES.md has the rules that must always hold, and the finer ones that this page leaves out.
 
 ## Running it
 
     stet build
     ADMIN_NAME=boss ADMIN_PASSWORD='a long password' tmp/main
 
-It listens on `HOST` and `PORT` (127.0.0.1:8080), and saves to the folder `DATA` (data/).
-`ADMIN_NAME` and `ADMIN_PASSWORD` add an admin, whose role is `ADMIN_ROLE` (2). Unless that's a whole
-number from 2 to 1,000, the service doesn't start. These settings only ever add a new name, and
-change neither the role nor the password of an existing member. In another shell:
+It listens on `HOST` and `PORT` (127.0.0.1:8080), and saves to the folder `DATA` (data/). If nobody
+has the name `ADMIN_NAME`, it adds them as an admin, whose role is `ADMIN_ROLE` (2).
 
-    api() { curl -s -X "$2" "127.0.0.1:8080$3" -H "Authorization: Bearer $1" ${4:+--json "$4"}; echo; }
-    enter() { curl -s "127.0.0.1:8080/$1" -d "name=$2" -d 'password=a long password'; }
-    field() { echo "$2" | sed "s/.*\"$1\":\"\([^\"]*\)\".*/\1/"; }
-    boss=$(field token "$(enter login boss)"); ann=$(enter join ann); ada=$(enter join ada)
+This example goes from a new service to an author's payment. Run it in another shell, with bash and
+curl. Each `#>` shows an answer, wrapped to fit, with `…` for a member's id. Money is in kobo.
+
+    api() { curl -s -X "$2" "127.0.0.1:8080$3" -H "Authorization: Bearer $1" \
+      ${4:+--json "$4"} -w ' %{http_code}\n'; }
+    enter() { curl -s "127.0.0.1:8080/$1" -d "name=$2" -d 'password=a long password' |
+      sed 's/.*"id":"\([^"]*\)".*"token":"\([^"]*\)".*/\1 \2/'; }
+    read boss_id boss <<< "$(enter login boss)"
+    read ann_id ann <<< "$(enter join ann)"
+    read ada_id ada <<< "$(enter join ada)"
 
     # Ann wrote a book, and Ada paid ₦1,000 for December.
-    api $boss PUT /books/1 '{"author": "'$(field id "$ann")'", "title": "Harmattan",
+    api $boss PUT /books/1 '{"author": "'$ann_id'", "title": "Harmattan",
       "chapters": [{"title": "One", "words": 300}, {"title": "Two", "words": 500}]}'
-    api $boss PUT /readers/$(field id "$ada")/fees/2026-12 '{"distributable_kobo": 100000}'
+    #> {"id":1,"title":"Harmattan",
+    #> "chapters":[{"title":"One","words":300},{"title":"Two","words":500}]} 201
+    api $boss PUT /readers/$ada_id/fees/2026-12 '{"distributable_kobo": 100000}'
+    #> 204
 
-    # December is closed before Ada's phone comes online, so Ann gets an adjustment in January.
+    # Ada read the first 400 words, and flipped past the rest.
+    api $ada POST /reports '{"views": [
+      {"book": 1, "from": 0, "to": 400, "shown_at": "2026-12-20T21:00:00Z", "shown_ms": 95000},
+      {"book": 1, "from": 400, "to": 800, "shown_at": "2026-12-20T21:02:00Z", "shown_ms": 700}]}'
+    #> {"counted":1,"dropped":[{"view":1,"reason":"too_quick"}]} 200
+
+    # December is closed, and Ann sees what each chapter earned.
     api $boss POST /months/2026-12/close
-    api $(field token "$ada") POST /reports '{"views": [
-      {"book": 1, "from": 0, "to": 400, "shown_at": "2026-12-20T21:00:00+01:00", "shown_ms": 95000},
-      {"book": 1, "from": 400, "to": 800, "shown_at": "2026-12-20T21:02:00+01:00", "shown_ms": 700}]}'
-    api $(field token "$ann") GET /author/months/2027-01
+    #> 204
+    api $ann GET /author/months/2026-12
+    #> {"month":"2026-12","closed":true,
+    #> "earnings":{"royalties_kobo":100000,"adjustments_kobo":0,"total_kobo":100000},"lines":[
+    #> {"book":1,"chapter":1,"month":"2026-12","kind":"royalty","words":300,"kobo":75000},
+    #> {"book":1,"chapter":2,"month":"2026-12","kind":"royalty","words":100,"kobo":25000}]} 200
+
+    # A run pays her balance, less 5% tax. Once the bank has sent it, it's marked as paid.
+    api $boss PUT /payouts/1 '{"minimum_kobo": 1, "tax_basis_points": 500}'
+    #> {"number":1,"minimum_kobo":1,"tax_basis_points":500,"through":"2026-12",
+    #> "gross_kobo":100000,"tax_kobo":5000,"net_kobo":95000,"payments":[{"author":"…","name":"ann",
+    #> "gross_kobo":100000,"tax_kobo":5000,"net_kobo":95000,"status":"pending"}]} 201
+    api $boss PUT /payouts/1/authors/$ann_id '{"status": "paid"}'
+    #> 204
+    api $ann GET /author/account
+    #> {"earned_kobo":100000,"advanced_kobo":0,"paid_kobo":100000,"pending_kobo":0,"balance_kobo":0,
+    #> "held_kobo":0,"months":[{"month":"2026-12","total_kobo":100000}],"advances":[],
+    #> "payments":[{"number":1,"through":"2026-12","gross_kobo":100000,"tax_kobo":5000,
+    #> "net_kobo":95000,"status":"paid"}]} 200
 
 ## Routes
 
