@@ -27,17 +27,20 @@
     whoever repeats it.
 16. A reset gets `already_done` only if that member's password was reset under that key.
 
-Keys that earlier versions saved are exceptions to the last two, as README.md says.
+Keys that earlier versions saved are exceptions to the last two (README.md, on upgrading).
 
 ## Other rules
 
 ### Reading
 - Each showing is judged alone, so several quick flips don't add up to a reading, and views that
   overlap in time all count. There's no deadline for a late report.
+- A phone's clock is believed, since nothing tells a slow clock from a late report. A view is only
+  dropped for its date if it's from before the reader's first month with a fee, or ends over ten
+  minutes ahead of the server's clock.
 - Months begin and end in Lagos time, and a view belongs to the month in which it began.
 - A word belongs to the month in which it was first read, whenever the report arrives, and that
-  month's fee is divided again. So an adjustment, and even an author's total for a month, can be
-  negative.
+  month's fee is divided again. That takes back what the word earned later, so an adjustment, and
+  even an author's total for a month, can be negative.
 - Reading in a month with no fee uses a word up. It earns nothing unless a fee is recorded for that
   month, and isn't new when it's reread in a paid one.
 - Reach covers all time, and includes reading in months that have no fee.
@@ -51,8 +54,9 @@ Keys that earlier versions saved are exceptions to the last two, as README.md sa
 - A member is a subscriber from their first month with a fee, and until they have one their reports
   get 403 `not_subscribed`. A fee can't be removed, so nothing ends a subscription. That goes even
   for a fee of 0, one on the wrong member, or one that's saved for a year before 2010.
-- A month with reading but no recorded fee is shown to finance as a fee of 0. That counts as saved,
-  so it can be corrected even if the month is out of range.
+- A new fee's month has to be from 2010-01 to 24 months ahead, or it gets 400 `month_out_of_range`.
+  A slip inside that range, such as 2016 for 2026, isn't caught. A saved fee can be corrected
+  whatever its month, and so can the 0 that finance is shown for a month with reading but no fee.
 - If anything new was read, the whole fee goes to authors, even to the reader if the book is theirs.
   Otherwise it's the unallocated remainder, which isn't carried forward, and which only late reading
   for that month can still claim.
@@ -75,20 +79,31 @@ Keys that earlier versions saved are exceptions to the last two, as README.md sa
 
 ### Payouts
 - A balance is an author's total over all closed statements, less their uncancelled advances, less
-  the gross of their payments that haven't failed.
+  the gross of their payments that haven't failed. A negative one is only recovered from that
+  author's later earnings.
+- What's held is never more than the balance, and open royalties don't offset it. It still counts in
+  `owed_kobo`.
+- Runs and advances each have their own numbers, from 1 to 999,999,999. A different request under a
+  used one gets 409 `payout_exists` or `advance_exists`. A run before any month is closed gets 409
+  `nothing_closed`, and `paid` after `failed` gets 409 `already_failed`.
 - A run pays even the member of staff who makes it. One with nobody due is saved, and uses up its
   number. A failed payment stays in its run's totals.
 - An advance can go to any member. Cancelling it doesn't free its number.
 - A payment or an advance that doesn't exist gets 404, even if it would be the caller's own.
-  Otherwise `own_payment` comes before any 409, and applies to a repeat too. So does naming yourself
-  in a correction, even if the book is already yours. Staff may correct their own book to someone
-  else.
+  Otherwise their own gets 403 `own_payment` before any 409, even in a repeat. So does naming
+  yourself in a correction, even if the book is already yours. Staff may correct their own book to
+  someone else.
 
 ### Keys
+- Keys are kept for 31 years, which is the longest that the store allows. A report's is ignored.
 - A run or an advance that's repeated under its key gets its first answer, which may be 201. Without
   that key, it gets 200 and shows how things stand now.
-- A fee's repeat gets 204 even if its sender has used that key for something else, where a
-  correction's gets `key_reused`. Sending a colleague's repeat uses up that key for its sender too.
+- The same fee or correction under the same key is a repeat whichever member of staff sends it. It
+  gets 204, and uses up that key for its sender too. If they had used the key for something else, a
+  fee still gets 204, but a correction gets `key_reused`. A different request under a colleague's
+  key goes through.
+- A second reset of the same member under one key gets 409 `already_done`, and its password isn't
+  set. A reset of another member gets 409 `key_reused`. Both come before a bad password's 400.
 - An admin's keys for roles and resets are their own. Another admin who sends the same request under
   the same key does it again, even if it has since been undone.
 
@@ -96,8 +111,9 @@ Keys that earlier versions saved are exceptions to the last two, as README.md sa
 - Members can't be deleted. Every role from 2 up is an admin, and only the startup settings add one.
   Those change neither the role nor the password of an existing member. Unless `ADMIN_ROLE` is a
   whole number from 2 to 1,000, the service doesn't start.
-- A new password can't have a NUL character, and may be the same as the old one. Setting it changes
-  nothing else of the member's but their sessions, and a refusal changes nothing.
+- A new password gets 400 `bad_password` if it has a NUL character or joining would refuse it, as
+  when it's short, common or the member's name. It may be the same as the old one. A wrong old
+  password gets 403 `bad_password`. A refusal changes no password and ends no session.
 - A session ends 30 days after its login, and a member keeps only the 20 that they used last.
 
 ### Quotas
