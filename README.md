@@ -61,8 +61,8 @@ curl. Each `#>` shows an answer, wrapped to fit, with `…` for a member's id. M
     api $ann GET /author/account
     #> {"earned_kobo":100000,"advanced_kobo":0,"paid_kobo":100000,"pending_kobo":0,
     #> "balance_kobo":0,"held_kobo":0,"months":[{"month":"2026-12","total_kobo":100000}],
-    #> "advances":[],"payments":[{"number":1,"through":"2026-12","gross_kobo":100000,"tax_kobo":5000,
-    #> "net_kobo":95000,"status":"paid"}]} 200
+    #> "advances":[],"payments":[{"number":1,"through":"2026-12","gross_kobo":100000,
+    #> "tax_kobo":5000,"net_kobo":95000,"status":"paid"}]} 200
 
 ## Routes
 
